@@ -1,0 +1,92 @@
+// A study's cards, dealt into piles. A participant's table, each level of the cluster tree and the
+// menus are all Piles, so none of them can lose a topic or show one twice.
+import json { Json }
+
+// A card is known by its topic's place in the study's list.
+pub type Card = Size
+
+pub data Pile is Json { name: Text = "", cards: List<Card> = [] }
+
+pub type Piles { pub readonly card_count: Size, pub readonly all: List<Pile> }
+  // Every card appears exactly once, and nothing else does.
+  claim every card in 0..@card_count { appearances(@all, card) == 1 }
+  claim every pile in @all {
+    every card in pile.cards { card < @card_count }
+  }
+
+pub Piles is Json
+
+pub spec fn appearances(piles: [Pile], card: Int) -> Int {
+  piles.sum(pile => pile.cards.count(other => other == card))
+}
+
+// One pile of all the cards, in order.
+pub fn Piles.stacked(card_count: Size) -> Piles {
+  claim result.card_count == card_count
+  claim result.all.size == 1 and result.all[0].name == ""
+
+  Piles { card_count, all: [Pile { cards: List.filled_by(card_count, card => card) }] }
+}
+
+// The index of the one pile that has this card.
+pub fn Piles.pile_of(self, card: Card) -> Size {
+  require card < @card_count
+  claim result < @all.size
+  claim every index, pile in @all { pile.cards.has(card) == (index == result) }
+
+  found = @all.find_where(pile => pile.cards.has(card)) else panic("every card is in a pile")
+  prove every later in found + 1..@all.size { not @all[later].cards.has(card) } by {
+    in_two_piles_counts_twice(@all, card, found, later)
+  }
+
+  found
+}
+
+pub fn Piles.add_pile(edit self) {
+  claim @card_count == old @card_count and @all == old @all + [Pile {}]
+
+  @all.push(Pile {})
+}
+
+pub fn Piles.rename(edit self, pile: Size, name: Str) {
+  require pile < @all.size
+  claim @card_count == old @card_count and @all.size == old @all.size
+
+  @all[pile].name = name
+}
+
+// Moves a card to a pile, where `position` other cards come before it, or all of them if there are
+// fewer.
+pub fn Piles.move(edit self, card: Card, pile: Size, position: Size) {
+  require card < @card_count and pile < @all.size
+  claim @card_count == old @card_count and @all.size == old @all.size
+  claim @all[pile].cards.has(card)
+  claim every index, before in old @all {
+    every other in before.cards { other == card or @all[index].cards.has(other) }
+  }
+
+  from = @pile_of(card)
+  found = @all[from].cards.find(card) else panic("the card is in its pile")
+  _ = @all[from].cards.remove(found)
+  @all[pile].cards.insert(min(position, @all[pile].cards.size), card)
+}
+
+// Removes a pile, and puts its cards at the end of an earlier one.
+pub fn Piles.merge(edit self, kept: Size, removed: Size) {
+  require kept < removed < @all.size
+  claim @card_count == old @card_count and @all.size == old @all.size - 1
+  claim @all[kept].cards == old @all[kept].cards + old @all[removed].cards
+
+  pile = @all.remove(removed)
+  @all[kept].cards.extend(pile.cards)
+}
+
+proof fn in_two_piles_counts_twice(piles: [Pile], card: Card, first: Int, second: Int) {
+  require 0 <= first < second < piles.size
+  claim if piles[first].cards.has(card) and piles[second].cards.has(card) {
+    appearances(piles, card) >= 2
+  }
+
+  sum_without(piles, second, pile => pile.cards.count(other => other == card))
+  sum_without(piles.without(second), first, pile => pile.cards.count(other => other == card))
+}
