@@ -76,6 +76,7 @@ pub fn Piles.merge(edit self, kept: Size, removed: Size) {
   require kept < removed < @all.size
   claim @card_count == old @card_count and @all.size == old @all.size - 1
   claim @all[kept].cards == old @all[kept].cards + old @all[removed].cards
+  claim @all[removed..] == old @all[removed + 1..]
 
   pile = @all.remove(removed)
   @all[kept].cards.extend(pile.cards)

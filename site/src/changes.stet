@@ -1,0 +1,31 @@
+// What someone can do on a board of cards, whether it's a participant's table or the menus. A board
+// begins with some fixed piles, and the rest are columns that can be made, named and removed.
+import ./piles { Card, Piles }
+
+pub type Change =
+  | move(card: Card, pile: Size, position: Size)
+  | start_column(card: Card)
+  | add_column
+  | rename(pile: Size, name: Text)
+  | remove_column(pile: Size)
+
+// A removed column's cards go to the last fixed pile. A change to a card or a pile that isn't there
+// is ignored, since another tab may have just removed it.
+pub fn Change.apply(self, edit piles: Piles, first_column: Size) {
+  require 1 <= first_column <= piles.all.size
+  claim piles.card_count == old piles.card_count and piles.all.size >= first_column
+
+  pile_count = piles.all.size
+  match self {
+    :move(card, pile, position) if card < piles.card_count and pile < pile_count =>
+      piles.move(card, pile, position)
+    :start_column(card) if card < piles.card_count => {
+      piles.add_pile()
+      piles.move(card, pile_count, 0)
+    }
+    :add_column => piles.add_pile()
+    :rename(pile, name) if first_column <= pile < pile_count => piles.rename(pile, name)
+    :remove_column(pile) if first_column <= pile < pile_count => piles.merge(first_column - 1, pile)
+    else => {}
+  }
+}
