@@ -1,0 +1,35 @@
+// Ways for tests to write down sorts, or to generate them.
+import ./piles { Card, Piles }
+import ./sorting { Sort, Turn }
+
+// Reads a sort such as "Fruit:ab cd", whose cards are letters. Any that aren't there are set aside.
+pub fn sort_of(card_count: Size, columns: Str, participant: Str = "Ada") -> Sort {
+  var turn = Turn(participant, card_count, 0)
+  for column in columns.words() {
+    (name, letters) = column.cut(':')
+    pile = turn.piles.all.size
+    turn.change(:add_column)
+    turn.change(:rename(pile, name))
+    for letter in (letters else name).bytes { turn.change(:move(letter - 'a', pile, card_count)) }
+  }
+
+  turn.to_sort()
+}
+
+pub fn sorts_of(card_count: Size, sorts: [Str]) -> List<Sort> {
+  sorts.map(columns => sort_of(card_count, columns))
+}
+
+// The column of each of six cards, where 0 is aside.
+pub type Column = Int where 0 <= it <= 3
+pub type Choices = [Column; 6]
+
+pub fn sort_from(choices: Choices) -> Sort {
+  var turn = Turn("Ada", choices.size, 0)
+  for _ in 0..3 { turn.change(:add_column) }
+  for card, column in choices {
+    if column > 0 { turn.change(:move(card, sorting.deck + column, 0)) }
+  }
+
+  turn.to_sort()
+}
