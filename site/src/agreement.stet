@@ -102,6 +102,21 @@ fn count_pair(people: [List<Size?>], a: Card, b: Card) -> Share {
   }
 }
 
+// The agreement between two sets of cards, which pools the counts of each pair that has a card from
+// both. So a pair that few people placed carries little weight. No card is paired with itself.
+pub fn Tally.between(self, first: [Card], second: [Card]) -> Share {
+  var total = Share {}
+  for a in first {
+    for b in second {
+      if a == b { continue }
+      total.part += @pairs[a][b].part
+      total.whole += @pairs[a][b].whole
+    }
+  }
+
+  total
+}
+
 // Someone who doesn't know a topic can't lower its agreement with another, or raise it.
 pub proof fn setting_aside_changes_nothing(
   share: Share,

@@ -28,6 +28,18 @@ pub fn Piles.stacked(card_count: Size) -> Piles {
   Piles { card_count, all: [Pile { cards: List.filled_by(card_count, card => card) }] }
 }
 
+// A pile for each card.
+pub fn Piles.spread(card_count: Size) -> Piles {
+  claim result.card_count == card_count and result.all.size == card_count
+
+  var piles = Piles { card_count: 0, all: [] }
+  for card in 0..card_count {
+    piles = Piles { card_count: card + 1, all: piles.all + [Pile { cards: [card] }] }
+  }
+
+  piles
+}
+
 // The index of the one pile that has this card.
 pub fn Piles.pile_of(self, card: Card) -> Size {
   require card < @card_count

@@ -33,3 +33,5 @@ pub fn sort_from(choices: Choices) -> Sort {
 
   turn.to_sort()
 }
+
+pub fn letters(cards: [Card]) -> Text { cards.map(card => "{Char(u8('a' + card))}").join("") }

@@ -1,0 +1,57 @@
+import ./samples { Choices, letters, sort_from, sorts_of }
+
+fn tree_of(card_count: Size, sorts: [Str]) -> Tree {
+  Tree(Tally(sorts_of(card_count, sorts), card_count))
+}
+
+// Each join, as in "ab+c 1/4".
+fn joins_in(tree: Tree) -> List<Text> {
+  tree.levels.map(level => {
+    Join { first, second, agreement } = level.join
+    sides = [first, second].map(index => letters(level.clusters.all[index].cards))
+    "{sides.join("+")} {agreement.part}/{agreement.whole}"
+  })
+}
+
+test "clusters join in order of their pooled agreement" {
+  tree = tree_of(4, ["ac bd", "acb d", "ac bd", "a b"])
+  expect joins_in(tree) == ["a+c 3/3", "b+d 2/3", "ac+bd 2/13"]
+  expect letters(tree.leaves()) == "acbd"
+}
+
+test "a tie goes to the join with more counts, and then to the earlier topics" {
+  expect joins_in(tree_of(4, ["ab cd", "cd"]))[..2] == ["c+d 2/2", "a+b 1/1"]
+  expect joins_in(tree_of(3, ["cb a", "ba c"])) == ["a+b 1/2", "ab+c 1/4"]
+  expect joins_in(tree_of(3, ["ca b", "ba c"])) == ["a+b 1/2", "ab+c 1/4"]
+}
+
+test "a cut keeps the joins that just reach it" {
+  tree = tree_of(3, ["ab c", "a b c"])
+  expect tree.cut(50).all.map(pile => letters(pile.cards)) == ["ab", "c"]
+  expect tree.cut(51).all.size == 3
+}
+
+test "with no sorts, nothing is grouped" { expect tree_of(3, []).cut(1).all.size == 3 }
+
+test "the tree doesn't depend on who went first" (people: List<Choices>) {
+  sorts = people.map(sort_from)
+  expect Tree(Tally(sorts, 6)) == Tree(Tally(sorts.reversed(), 6))
+}
+
+test "agreement never rises toward the root" (people: List<Choices>) {
+  levels = Tree(Tally(people.map(sort_from), 6)).levels
+  expect levels.size == 5
+  for index in 1..levels.size {
+    expect not levels[index].join.agreement.exceeds(levels[index - 1].join.agreement)
+  }
+}
+
+test "one person's columns come back as they were" (choices: Choices) {
+  clusters = Tree(Tally([sort_from(choices)], 6)).cut(50)
+  for a in 0..6 {
+    for b in 0..a {
+      were_together = choices[a] != 0 and choices[a] == choices[b]
+      expect (clusters.pile_of(a) == clusters.pile_of(b)) == were_together
+    }
+  }
+}
