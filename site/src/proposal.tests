@@ -1,0 +1,42 @@
+import ./agreement { Tally }
+import ./samples { Choices, letters, sort_from, sorts_of }
+
+fn proposed(card_count: Size, written: [Str], percent: Int = 60) -> List<Text> {
+  sorts = sorts_of(card_count, written)
+  menus = propose(Tree(Tally(sorts, card_count)), percent, sorts)
+  List.filled_by(
+    menus.all.size,
+    menu => "{menu_name(menus, menu)}:{letters(menus.all[menu].cards)}",
+  )
+}
+
+test "agreed groups become menus, and a topic that wanders has no home" {
+  sorts = ["Fruit:abe Tools:cd", "Fruit:ab Shed:cde", "Food:ab Tools:cd Other:e"]
+  expect proposed(5, sorts) == ["No home:e", "Fruit:ab", "Tools:cd"]
+  expect proposed(5, sorts, percent: 30) == ["No home:", "Fruit:abe", "Tools:cd"]
+}
+
+test "with no sorts, every topic is there and has no home" {
+  expect proposed(3, []) == ["No home:abc"]
+}
+
+test "a name's spellings vote together, and a tie is settled by the alphabet" {
+  expect proposed(2, ["Apples:ab", "fruit:ab", "Fruit:ab"])[1] == "Fruit:ab"
+  expect proposed(2, ["Pears:ab", "apples:ab"])[1] == "apples:ab"
+}
+
+test "a column that's just like the menu outvotes one that only overlaps it" {
+  expect proposed(4, ["All:abcd", "Fruit:ab Tools:cd"]) == ["No home:", "Fruit:ab", "Tools:cd"]
+}
+
+test "two menus don't get the same name" {
+  expect proposed(4, ["Stuff:ab stuff:cd"]) == ["No home:", "Stuff:ab", "Menu 2:cd"]
+}
+
+test "menus are the clusters of two or more" (people: List<Choices>, percent: u8) {
+  sorts = people.map(sort_from)
+  tree = Tree(Tally(sorts, 6))
+  clusters = tree.cut(percent).all.map(pile => pile.cards)
+  menus = propose(tree, percent, sorts).all.map(pile => pile.cards)
+  expect menus[first_menu..].sorted() == clusters.filter(cards => cards.size > 1).sorted()
+}
