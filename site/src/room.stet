@@ -1,0 +1,103 @@
+// The one device that the designer and the participants share. The study is private to this file,
+// and the page draws only what `Room.screen` gives out, which is how sorts are kept from
+// participants.
+import json { Json }
+import ./brief { Brief }
+import ./changes { Change }
+import ./sorting { Turn }
+import ./study { Study }
+
+// The room is locked while it has a passcode.
+pub type Room { study: Study, passcode: Text? = none, turn: Turn? = none }
+  claim if @turn is some(turn) {
+    @passcode is not none and turn.piles.card_count == @study.brief.topics.size
+  }
+  // Without the passcode, a room can only be opened by erasing all that there was to see.
+  claim every method except [unlock] {
+    if old @is_locked() and not @is_locked() { @study.sorts.is_empty() and @study.menus is none }
+  }
+
+Room is Json
+
+pub type Screen = desk(Study) | welcome(Brief) | sorting(Brief, Turn)
+
+pub fn Room.new(study: Study) -> Room { Room { study } }
+
+fn Room.is_locked(self) -> Bool { @passcode is not none }
+
+pub fn Room.screen(self) -> Screen {
+  claim (result is :desk(_)) == not @is_locked()
+
+  if not @is_locked() { return :desk(@study) }
+  if @turn is some(turn) { :sorting(@study.brief, turn) } else { :welcome(@study.brief) }
+}
+
+// What a participant is shown would be the same whatever anyone before them had done.
+pub proof fn earlier_sorts_never_show(a: Room, b: Room) {
+  require a.is_locked() and b.is_locked()
+  require a.study.brief == b.study.brief and a.turn == b.turn
+  claim a.screen() == b.screen()
+}
+
+pub fn Room.change_study(edit self, change: fn(edit Study)) {
+  claim if old @is_locked() { self == old self }
+
+  if not @is_locked() { change(edit @study) }
+}
+
+pub fn Room.lock(edit self, passcode: Str) {
+  claim if old @is_locked() { self == old self } else { @passcode == passcode }
+
+  if not @is_locked() { @passcode = passcode }
+}
+
+// It stays locked during a turn, even for the right passcode.
+pub fn Room.unlock(edit self, guess: Str) -> Bool {
+  claim result == (old @passcode == guess and old @turn is none)
+  claim if result { not @is_locked() and @study == old @study } else { self == old self }
+
+  if @passcode != guess or @turn is not none { return false }
+  @passcode = none
+  true
+}
+
+// This is the way out for a designer who has forgotten the passcode.
+pub fn Room.erase_and_unlock(edit self) {
+  if @is_locked() { self = Room(Study(@study.brief)) }
+}
+
+pub fn Room.begin_turn(edit self, participant: Str, seed: Int) {
+  claim @study == old @study
+  claim if old @is_locked() and old @turn is none { @turn is some(turn) and turn.is_untouched() }
+
+  if @is_locked() and @turn is none { @turn = Turn(participant, @study.brief.topics.size, seed) }
+}
+
+pub fn Room.change_turn(edit self, change: Change) {
+  claim @study == old @study
+
+  if edit @turn is some(turn) { turn.change(change) }
+}
+
+pub fn Room.abandon_turn(edit self) {
+  claim @study == old @study and @turn is none
+
+  @turn = none
+}
+
+// A finished turn is saved once, and leaves the table.
+pub fn Room.finish_turn(edit self) -> Bool {
+  claim if result {
+    @turn is none
+      and old @turn is some(turn)
+      and @study.sorts == old @study.sorts + [turn.to_sort()]
+  } else {
+    self == old self
+  }
+
+  turn = @turn else return false
+  if turn.obstacle() is not none { return false }
+  @study.add_sort(turn.to_sort())
+  @turn = none
+  true
+}

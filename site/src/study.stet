@@ -1,0 +1,57 @@
+// All that the designer has: the topics, everyone's sorts, and their own work on the menus.
+import json { Json }
+import ./brief { Brief }
+import ./piles { Piles }
+import ./proposal { first_menu }
+import ./sorting { Sort }
+
+// How much agreement it takes to make a group, in percent.
+pub type Cut = Int where 5 <= it <= 100
+
+pub type Study {
+  pub readonly brief: Brief,
+  pub readonly sorts: List<Sort> = [],
+  pub cut: Cut = 50,
+  // This is none until the designer rearranges the proposal.
+  pub readonly menus: Piles? = none,
+}
+  claim every sort in @sorts { sort.piles.card_count == @brief.topics.size }
+  claim if @menus is some(menus) {
+    menus.card_count == @brief.topics.size and menus.all.size >= first_menu
+  }
+
+pub Study is Json
+
+pub fn Study.new(brief: Brief) -> Study {
+  claim result.brief == brief and result.sorts.is_empty() and result.menus is none
+
+  Study { brief }
+}
+
+// Sorts and menus are only kept if the topics are the same, since they're about those cards.
+pub fn Study.revise(edit self, brief: Brief) {
+  claim @brief == brief
+  claim if brief.topics == old @brief.topics { @sorts == old @sorts } else { @sorts.is_empty() }
+
+  if brief.topics == @brief.topics { @brief = brief } else { self = Study(brief) }
+}
+
+pub fn Study.add_sort(edit self, sort: Sort) {
+  require sort.piles.card_count == @brief.topics.size
+  claim @brief == old @brief and @sorts == old @sorts + [sort]
+
+  @sorts.push(sort)
+}
+
+pub fn Study.remove_sort(edit self, sort: Sort) {
+  if @sorts.find(sort) is some(index) { _ = @sorts.remove(index) }
+}
+
+// With none, the menus go back to following the proposal.
+pub fn Study.set_menus(edit self, menus: Piles?) {
+  if menus is some(piles) and (piles.card_count != @brief.topics.size or piles.all.is_empty()) {
+    return
+  }
+
+  @menus = menus
+}
