@@ -17,7 +17,7 @@ pub type Room { study: Study, passcode: Text? = none, turn: Turn? = none }
     if old @is_locked() and not @is_locked() { @study.sorts.is_empty() and @study.menus is none }
   }
 
-Room is Json
+pub Room is Json
 
 pub type Screen = desk(Study) | welcome(Brief) | sorting(Brief, Turn)
 

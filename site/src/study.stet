@@ -11,7 +11,7 @@ pub type Cut = Int where 5 <= it <= 100
 pub type Study {
   pub readonly brief: Brief,
   pub readonly sorts: List<Sort> = [],
-  pub cut: Cut = 50,
+  pub cut: Cut = 60,
   // This is none until the designer rearranges the proposal.
   pub readonly menus: Piles? = none,
 }
@@ -22,7 +22,7 @@ pub type Study {
 
 pub Study is Json
 
-pub fn Study.new(brief: Brief) -> Study {
+pub fn Study.new(take brief: Brief) -> Study {
   claim result.brief == brief and result.sorts.is_empty() and result.menus is none
 
   Study { brief }

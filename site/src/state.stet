@@ -1,0 +1,13 @@
+// The room, which is saved in the browser and is the same in every tab.
+import storage
+import ./example
+import ./room { Room }
+import ./study { Cut }
+
+live room = storage.slot("room", Room(example.example_study()), area: :unsent)
+
+pub live screen = @room.value.screen()
+
+pub fn set_cut(cut: Cut) {
+  @room.change(it => it.change_study(study => study.cut = cut))
+}

@@ -1,0 +1,81 @@
+// What the study found: the tree, the groups that people agree on, and the topics in doubt.
+import ../agreement { Tally }
+import ../doubts { Doubt }
+import ../piles { Piles }
+import ../proposal { first_menu, menu_name }
+import ../state
+import ../study { Study }
+import ../tree { Tree }
+import ./dendrogram { Dendrogram }
+import ./parts { percent_text, tone }
+
+pub view Groups(study: Study, tally: Tally, tree: Tree, proposed: Piles) {
+  live topics = study.brief.topics
+  live in_doubt = doubts.find_doubts(proposed, tally, study.sorts.size)
+
+  <div class="two-panes">
+    <section class="sheet">
+      <h2>"The tree of clusters"</h2>
+      <p class="muted">
+        "The sooner two branches meet, the more often people put their topics together. Slide the cut to ask for more agreement, or less."
+      </p>
+      <Dendrogram
+        tree={tree}
+        topics={@topics}
+        groups={proposed}
+        cut={study.cut}
+        on.cut={state.set_cut(value)}
+      />
+    </section>
+    <section class="findings">
+      <h2>
+        "{(proposed.all.size - first_menu).with_noun("group", "groups")} that people agree on"
+      </h2>
+      if proposed.all.size == first_menu {
+        <p class="muted">
+          "No two topics reach this much agreement. Try sliding the cut to the right."
+        </p>
+      }
+      <ul>
+        for menu in first_menu..proposed.all.size {
+          cards = proposed.all[menu].cards
+          <li class="group tone-{tone(menu)}">
+            <h3>{menu_name(proposed, menu)}</h3>
+            <p class="agreement">
+              "{percent_text(tally.between(cards, cards).percent())} agreement"
+            </p>
+            <p class="topics">{cards.map(card => @topics[card]).join(" · ")}</p>
+          </li>
+        }
+      </ul>
+      <h2>"{@in_doubt.size.with_noun("topic", "topics")} to think about"</h2>
+      if @in_doubt.is_empty() { <p class="muted">"Every topic has a clear home."</p> }
+      <ul>
+        for doubt in @in_doubt {
+          <DoubtRow doubt={doubt} topic={@topics[doubt.card]} menus={proposed}/>
+        }
+      </ul>
+    </section>
+  </div>
+}
+
+view DoubtRow(doubt: Doubt, topic: Str, menus: Piles) {
+  <li class="doubt">
+    <h3>{topic}</h3>
+    <p class="badge" class.warning={doubt.kind == :no_home}>{doubt.kind.label}</p>
+    <p class="topics">{explain(doubt, menus)}</p>
+  </li>
+}
+
+fn explain(doubt: Doubt, menus: Piles) -> Text {
+  pulls =
+    doubt.pulls.map(it => "{menu_name(menus, it.menu)} ({percent_text(it.agreement.percent())})")
+  drawn = if pulls.is_empty() {
+    "Not drawn to any group."
+  } else {
+    "Drawn to {pulls.join(" and ")}."
+  }
+
+  if doubt.set_aside.part == 0 { return drawn }
+  "{drawn} Set aside by {doubt.set_aside.part} of {doubt.set_aside.whole}."
+}

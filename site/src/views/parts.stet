@@ -1,0 +1,12 @@
+// Small pieces that several screens share.
+import ../agreement { Share }
+import ../proposal { homeless }
+
+const tone_count = 8
+
+// The number in the class that gives a menu its color. Tone 0 is gray.
+pub fn tone(menu: Size) -> Int {
+  if menu == homeless { 0 } else { (menu - 1) % tone_count + 1 }
+}
+
+pub fn percent_text(percent: Int?) -> Text { percent.map(it => "{it}%") else "–" }

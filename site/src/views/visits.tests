@@ -1,0 +1,26 @@
+// Opens the page on a study that's small enough to work out by hand.
+import json
+import test_tabs { BrowserTab, open_tab }
+import ../brief { Brief }
+import ../room { Room }
+import ../samples { sort_of }
+import ../study { Study }
+
+// Its pairs, as together/placed:  ab 3/4  ac 1/4  ad 0/3  ae 1/3  bc 0/4
+//                                 bd 0/3  be 1/3  cd 3/3  ce 1/3  de 1/3
+pub fn shop() -> Study {
+  topics: List<Text> = ["Apples", "Beans", "Chisels", "Drills", "Eggcups"]
+  var study = Study(Brief { title: "Corner shop", topics })
+  study.add_sort(sort_of(5, "Food:abe Tools:cd", participant: "Ada"))
+  study.add_sort(sort_of(5, "Food:ab Hardware:cde", participant: "Bo"))
+  study.add_sort(sort_of(5, "Greens:ab Tools:cd Kitchen:e", participant: "Cy"))
+  study.add_sort(sort_of(5, "Orchard:ac Tins:b", participant: "Di"))
+  study
+}
+
+pub fn open_study(study: Study) -> BrowserTab {
+  tab = open_tab("/")
+  tab.store(:unsent, "room", json.encode(Room(study)))
+  tab.reload()
+  tab
+}
