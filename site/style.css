@@ -7,6 +7,8 @@
   --font-heading: "Iowan Old Style", Charter, "Bitstream Charter", Georgia, serif;
   --gutter: clamp(0.75rem, 3vw, 2rem);
   --table: light-dark(#f7f3ea, #1a1816);
+  --paper: light-dark(#fff, #35312d);
+  --rule: light-dark(#eba59b, #8a4f48);
 }
 
 body { background: var(--table); overflow-wrap: anywhere; }

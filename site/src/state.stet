@@ -11,3 +11,9 @@ pub live screen = @room.value.screen()
 pub fn set_cut(cut: Cut) {
   @room.change(it => it.change_study(study => study.cut = cut))
 }
+
+pub fn lock(passcode: Str) { @room.change(it => it.lock(passcode)) }
+
+pub fn unlock(guess: Str) -> Bool { @room.change(it => it.unlock(guess)) }
+
+pub fn erase_and_unlock() { @room.change(it => it.erase_and_unlock()) }

@@ -6,8 +6,11 @@ import ../proposal
 import ../study { Study }
 import ../tree { Tree }
 import ./groups { Groups }
+import ./passcode { LockDialog }
 
 pub view Desk(study: Study) {
+  var is_handing_over = false
+
   <div class="desk">
     <header>
       <hgroup>
@@ -17,8 +20,14 @@ pub view Desk(study: Study) {
           "{study.brief.topics.size} topics, sorted by {study.sorts.size.with_noun("person", "people")}"
         </p>
       </hgroup>
+      <div class="row">
+        <button class="primary" on.click={@is_handing_over = true}>
+          <Icon name={icons.play}/>"Collect sorts"
+        </button>
+      </div>
     </header>
     <main><Results study={study}/></main>
+    if @is_handing_over { <LockDialog on.close={@is_handing_over = false}/> }
   </div>
 }
 

@@ -24,3 +24,15 @@ pub fn open_study(study: Study) -> BrowserTab {
   tab.reload()
   tab
 }
+
+pub fn hand_over(tab: BrowserTab) {
+  tab.click("Collect sorts")
+  tab.type("Choose a passcode", "otter")
+  tab.click("Lock and hand over")
+}
+
+pub fn unlock(tab: BrowserTab, passcode: Str = "otter") {
+  tab.click("I'm the designer")
+  tab.type("Passcode", passcode)
+  tab.click("Unlock")
+}

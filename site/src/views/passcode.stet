@@ -1,0 +1,75 @@
+// The dialogs that lock the results away, and bring them back.
+import widgets/dialog
+import ../state
+
+pub view LockDialog(on.close) {
+  var passcode = ""
+
+  <dialog.Dialog aria-label="Hand over to participants" on.close={on.close()}>
+    <form class="stack" on.submit={state.lock(@passcode.trim())}>
+      <h2>"Hand over to participants"</h2>
+      <p>
+        "They'll take turns on this device. So that nobody sees an earlier sort, the results stay locked until you come back with a passcode."
+      </p>
+      <label>
+        "Choose a passcode"
+        <input
+          autofocus
+          autocomplete="off"
+          autocapitalize="off"
+          spellcheck="false"
+          value={edit @passcode}
+        />
+      </label>
+      <p class="muted">"Write it down. The only other way back is to erase the sorts."</p>
+      <footer>
+        <button type="button" on.click={on.close()}>"Cancel"</button>
+        <button class="primary" disabled={@passcode.is_blank()}>"Lock and hand over"</button>
+      </footer>
+    </form>
+  </dialog.Dialog>
+}
+
+pub view UnlockDialog(on.close) {
+  var guess = ""
+  var has_missed = false
+
+  fn try_guess() {
+    @has_missed = not state.unlock(@guess.trim())
+    @guess = ""
+  }
+
+  <dialog.Dialog aria-label="Back to the results" on.close={on.close()}>
+    <form class="stack" on.submit={try_guess()}>
+      <h2>"Back to the results"</h2>
+      <label>
+        "Passcode"
+        <input type="password" autofocus autocomplete="one-time-code" value={edit @guess}/>
+      </label>
+      if @has_missed {
+        <p class="row">
+          <span class="danger" role="alert">"That isn't the passcode."</span>
+          <button type="button" class="link" on.click={ask_to_erase()}>"I've lost it"</button>
+        </p>
+      }
+      <footer>
+        <button type="button" on.click={on.close()}>"Cancel"</button>
+        <button class="primary" disabled={@guess.is_blank()}>"Unlock"</button>
+      </footer>
+    </form>
+  </dialog.Dialog>
+}
+
+action ask_to_erase() {
+  skip if running
+
+  detail = "Without the passcode, the study can only be opened empty. Its topics are kept. This can't be undone."
+  if await dialog.confirm(
+    "Erase every sort?",
+    detail: detail,
+    accept: "Erase the sorts",
+    is_destructive: true,
+  ) {
+    state.erase_and_unlock()
+  }
+}

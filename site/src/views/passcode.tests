@@ -1,0 +1,43 @@
+import test_tabs { css, open_tab }
+import ./visits { hand_over, open_study, shop, unlock }
+
+with test_tabs
+
+test "handing over hides the results in every tab, until the passcode is given" {
+  tab = open_study(shop())
+  other = open_tab("/")
+  hand_over(tab)
+  tab.reload()
+  expect not tab.screen().contains("Food") and not other.screen().contains("Food")
+  unlock(tab)
+  expect tab.screen().contains("Food") and other.screen().contains("Food")
+}
+
+test "a blank passcode doesn't lock anything" {
+  tab = open_study(shop())
+  tab.click("Collect sorts")
+  tab.type("Choose a passcode", "  ")
+  tab.press("enter")
+  expect tab.is_disabled("Lock and hand over")
+}
+
+test "a wrong passcode is refused, and nothing is erased without a yes" {
+  tab = open_study(shop())
+  hand_over(tab)
+  unlock(tab, passcode: "beaver")
+  expect tab.is_visible("That isn't the passcode.")
+  tab.click("I've lost it")
+  tab.press("escape")
+  tab.type("Passcode", "otter")
+  tab.click("Unlock")
+  expect tab.texts(css(".summary")) == ["5 topics, sorted by 4 people"]
+}
+
+test "a lost passcode opens the study with no sorts in it" {
+  tab = open_study(shop())
+  hand_over(tab)
+  unlock(tab, passcode: "beaver")
+  tab.click("I've lost it")
+  tab.click("Erase the sorts")
+  expect tab.texts(css(".summary")) == ["5 topics, sorted by 0 people"]
+}

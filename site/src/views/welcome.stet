@@ -1,0 +1,28 @@
+// What the page shows between turns.
+import icons { Icon }
+import ../brief { Brief }
+import ./passcode { UnlockDialog }
+
+pub view Welcome(brief: Brief) {
+  var is_unlocking = false
+
+  <main class="welcome">
+    <div class="fan" aria-hidden="true">
+      <span>"Where"</span><span>"would you"</span><span>"look?"</span>
+    </div>
+    <hgroup>
+      <p>"Help us organize"</p>
+      <h1>{brief.title}</h1>
+    </hgroup>
+    <ol>
+      <li>"You'll get {brief.topics.size} cards. Drag those that belong together into columns."</li>
+      <li>"Name each column in your own words."</li>
+      <li>"Set aside any card that you don't recognize."</li>
+    </ol>
+    <p class="muted">"There are no wrong answers, and other participants won't see yours."</p>
+    <button class="ghost small" on.click={@is_unlocking = true}>
+      <Icon name={icons.lock}/>"I'm the designer"
+    </button>
+    if @is_unlocking { <UnlockDialog on.close={@is_unlocking = false}/> }
+  </main>
+}
