@@ -11,7 +11,7 @@
   --rule: light-dark(#eba59b, #8a4f48);
 }
 
-body { background: var(--table); overflow-wrap: anywhere; }
+html, body { background: var(--table); overflow-wrap: anywhere; }
 h1, h2, h3, p { margin-block: 0; }
 h1 { font-size: clamp(1.5rem, 4vw, 2rem); }
 h2 { font-family: var(--font-heading); font-size: 1.35rem; }

@@ -1,14 +1,20 @@
 import widgets/dialog
+import widgets/toasts
 import ./state
 import ./views/desk { Desk }
+import ./views/turn { Sorting }
 import ./views/welcome { Welcome }
 
+// Nobody's sorting is thrown away without a yes.
 claim before state.erase_and_unlock() { dialog.confirm returned true }
+claim before state.abandon_turn() { dialog.confirm returned true }
 
 view Page() {
   match state.screen {
     :desk(study) => <Desk study={study}/>
-    :welcome(brief) | :sorting(brief, _) => <Welcome brief={brief}/>
+    :welcome(brief) => <Welcome brief={brief}/>
+    :sorting(brief, turn) => <Sorting brief={brief} turn={turn}/>
   }
   <dialog.ConfirmDialog/>
+  <toasts.ToastList/>
 }

@@ -1,5 +1,6 @@
 // The room, which is saved in the browser and is the same in every tab.
 import storage
+import ./changes { Change }
 import ./example
 import ./room { Room }
 import ./study { Cut }
@@ -17,3 +18,14 @@ pub fn lock(passcode: Str) { @room.change(it => it.lock(passcode)) }
 pub fn unlock(guess: Str) -> Bool { @room.change(it => it.unlock(guess)) }
 
 pub fn erase_and_unlock() { @room.change(it => it.erase_and_unlock()) }
+
+pub fn begin_turn(participant: Str) {
+  seed = Random.below(1 << 48)
+  @room.change(it => it.begin_turn(participant, seed))
+}
+
+pub fn change_turn(change: Change) { @room.change(it => it.change_turn(change)) }
+
+pub fn finish_turn() -> Bool { @room.change(it => it.finish_turn()) }
+
+pub fn abandon_turn() { @room.change(it => it.abandon_turn()) }

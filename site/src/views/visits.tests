@@ -1,6 +1,6 @@
 // Opens the page on a study that's small enough to work out by hand.
 import json
-import test_tabs { BrowserTab, open_tab }
+import test_tabs { BrowserTab, css, open_tab, wait }
 import ../brief { Brief }
 import ../room { Room }
 import ../samples { sort_of }
@@ -35,4 +35,14 @@ pub fn unlock(tab: BrowserTab, passcode: Str = "otter") {
   tab.click("I'm the designer")
   tab.type("Passcode", passcode)
   tab.click("Unlock")
+}
+
+// Drags a card to the pile with this index, and lets it settle.
+pub fn drag_card(tab: BrowserTab, topic: Str, pile: Int) {
+  tab.drag(css(".topic", text: topic), css(".pile-{pile}"))
+  wait(500ms)
+}
+
+pub fn cards_in(tab: BrowserTab, pile: Int) -> List<Text> {
+  tab.texts(css(".pile-{pile} .topic")).sorted()
 }

@@ -3,6 +3,8 @@ hgroup, .muted { text-align: center; }
 h1 { font-size: clamp(1.8rem, 6vw, 2.8rem); }
 ol { margin: 0; font-size: 1.05rem; }
 li::marker { color: var(--primary-text); font-weight: 700; }
+form { display: flex; flex-direction: row; gap: 0.5rem; }
+form button { align-self: end; white-space: nowrap; }
 
 .fan { display: flex; margin-bottom: 0.75rem; }
 

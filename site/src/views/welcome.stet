@@ -1,9 +1,11 @@
 // What the page shows between turns.
 import icons { Icon }
 import ../brief { Brief }
+import ../state
 import ./passcode { UnlockDialog }
 
 pub view Welcome(brief: Brief) {
+  var name = ""
   var is_unlocking = false
 
   <main class="welcome">
@@ -19,6 +21,12 @@ pub view Welcome(brief: Brief) {
       <li>"Name each column in your own words."</li>
       <li>"Set aside any card that you don't recognize."</li>
     </ol>
+    <form on.submit={state.begin_turn(@name.trim())}>
+      <label>
+        "Your name or initials" <input autofocus autocomplete="off" value={edit @name}/>
+      </label>
+      <button class="primary" disabled={@name.is_blank()}>"Start sorting"</button>
+    </form>
     <p class="muted">"There are no wrong answers, and other participants won't see yours."</p>
     <button class="ghost small" on.click={@is_unlocking = true}>
       <Icon name={icons.lock}/>"I'm the designer"

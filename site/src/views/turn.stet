@@ -1,0 +1,103 @@
+// A participant's turn at sorting.
+import widgets/dialog
+import widgets/toasts
+import ../brief { Brief }
+import ../sorting { Turn }
+import ../state
+import ./board { Board, Tray }
+
+const trays: List<Tray> = [
+  Tray {
+    pile: sorting.deck,
+    title: "To sort",
+    hint: "That's all of them. Check your names, and finish.",
+  },
+  Tray { pile: sorting.aside, title: "Set aside", hint: "For cards that you don't recognize" },
+]
+
+pub view Sorting(brief: Brief, turn: Turn) {
+  var has_tried_to_finish = false
+  live sorted_count = brief.topics.size - turn.cards_left()
+
+  fn try_to_finish() {
+    @has_tried_to_finish = true
+    match turn.obstacle() {
+      none => finish(turn.cards_left())
+      some(:unnamed(pile)) => board.focus_name(pile)
+      some(:nothing_placed) => {}
+    }
+  }
+
+  <main class="turn">
+    <header>
+      <hgroup>
+        <h1>"Which belong together, {turn.participant}?"</h1>
+        <p>"Drag each card, or tap its handle and then its new place."</p>
+      </hgroup>
+      <div class="row">
+        <label class="progress">
+          <span>"{@sorted_count} of {brief.topics.size} sorted"</span>
+          <progress value={@sorted_count} max={brief.topics.size}></progress>
+        </label>
+        <button class="ghost" on.click={ask_to_quit()}>"Quit"</button>
+        <button class="primary" on.click={try_to_finish()}>"Finish"</button>
+      </div>
+    </header>
+    if @has_tried_to_finish and turn.obstacle() is some(obstacle) {
+      <p class="alert warning" role="alert">
+        match obstacle {
+          :nothing_placed => "Put at least one card in a column before you finish."
+          :unnamed(_) => "Give each of your columns a name before you finish."
+        }
+      </p>
+    }
+    <Board
+      piles={turn.piles}
+      topics={brief.topics}
+      trays={trays}
+      noun="column"
+      on.change={state.change_turn(value)}
+    />
+  </main>
+}
+
+action finish(cards_left: Size) {
+  skip if running
+
+  if cards_left > 0 and not await confirm_leaving(cards_left) { return }
+  if state.finish_turn() {
+    toasts.show("Thank you! Your sort is in. Please pass the device on.", kind: :success)
+  }
+}
+
+fn confirm_leaving(cards_left: Size) -> Bool {
+  await dialog.confirm(
+    "Finish with {cards_left.with_noun("card", "cards")} unsorted?",
+    detail: "What's left will count as set aside.",
+    accept: "Set aside and finish",
+    decline: "Keep sorting",
+  )
+}
+
+action ask_to_quit() {
+  skip if running
+
+  if await dialog.confirm(
+    "Discard this sort?",
+    detail: "It won't count in the study.",
+    accept: "Discard",
+    is_destructive: true,
+  ) {
+    state.abandon_turn()
+  }
+}
+
+live is_sorting = state.screen is :sorting(_, _)
+
+// If another tab ends the turn, a question that's open here mustn't be answered for the next one.
+task drop_stale_questions {
+  restart on @is_sorting
+
+  finish.stop()
+  ask_to_quit.stop()
+}

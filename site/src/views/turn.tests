@@ -1,0 +1,102 @@
+import test_tabs { BrowserTab, css, open_tab, role, wait }
+import ../sorting { aside, deck }
+import ../study { Study }
+import ./visits { cards_in, drag_card, hand_over, open_study, shop, unlock }
+
+with test_tabs
+
+fn start(tab: BrowserTab, name: Str) {
+  tab.type("Your name or initials", name)
+  tab.click("Start sorting")
+}
+
+fn open_turn() -> BrowserTab {
+  tab = open_study(Study(shop().brief))
+  hand_over(tab)
+  start(tab, "Ines")
+  tab
+}
+
+test "a sort is dragged into shape, hidden from the next person, and counted" {
+  tab = open_turn()
+  drag_card(tab, "Apples", 2)
+  expect tab.is_focused("Name of column 1")
+  tab.type("Name of column 1", "Larder")
+  drag_card(tab, "Beans", 2)
+  drag_card(tab, "Chisels", 3)
+  drag_card(tab, "Drills", 3)
+  tab.type("Name of column 2", "Shed")
+  drag_card(tab, "Eggcups", aside)
+  expect tab.is_visible("5 of 5 sorted") and tab.screen().contains("Larder")
+  tab.click("Finish")
+
+  expect not tab.screen().contains("Larder") and tab.value("Your name or initials") == ""
+  start(tab, "Jo")
+  expect tab.count(css(".column")) == 0 and tab.texts(css(".count")) == ["5", "0"]
+  tab.click("Quit")
+  tab.click("Discard")
+
+  unlock(tab)
+  expect tab.texts(css(".summary")) == ["5 topics, sorted by 1 person"]
+  expect tab.texts(css(".group h3")) == ["Larder", "Shed"]
+  expect tab.texts(css(".doubt h3")) == ["Eggcups"]
+}
+
+test "each participant's deck is shuffled afresh" {
+  tab = open_tab("/")
+  hand_over(tab)
+  start(tab, "Ines")
+  first = tab.texts(css(".topic"))
+  tab.click("Quit")
+  tab.click("Discard")
+  start(tab, "Jo")
+  expect first != first.sorted() and first != tab.texts(css(".topic"))
+  expect first.sorted() == cards_in(tab, deck)
+}
+
+test "finishing too soon says what's missing" {
+  tab = open_turn()
+  tab.click("Finish")
+  expect tab.has_text(role(:alert), "at least one card")
+  drag_card(tab, "Apples", 2)
+  tab.click("Finish")
+  expect tab.has_text(role(:alert), "a name") and tab.is_focused("Name of column 1")
+  tab.type("Name of column 1", "Larder")
+  tab.click("Finish")
+  expect tab.is_visible("Finish with 4 cards unsorted?")
+  tab.click("Keep sorting")
+  expect cards_in(tab, 2) == ["Apples"]
+}
+
+test "removing a column returns its cards, and leaves the next one as it was" {
+  tab = open_turn()
+  drag_card(tab, "Apples", 2)
+  drag_card(tab, "Drills", 3)
+  tab.type("Name of column 2", "Shed")
+  tab.double_click("Remove column 1")
+  expect tab.value("Name of column 1") == "Shed" and cards_in(tab, 2) == ["Drills"]
+  expect cards_in(tab, deck) == ["Apples", "Beans", "Chisels", "Eggcups"]
+}
+
+test "a drag that's called off moves nothing" {
+  tab = open_turn()
+  tab.hover(css(".topic", text: "Apples"))
+  tab.pointer_down()
+  tab.point_at(css(".pile-2"), 60.0, 30.0)
+  tab.press("escape")
+  tab.pointer_up()
+  wait(500ms)
+  expect cards_in(tab, deck).size == 5 and tab.count(css(".column")) == 0
+}
+
+test "a turn that's finished in two tabs at once counts once" {
+  tab = open_turn()
+  other = open_tab("/")
+  drag_card(tab, "Apples", 2)
+  tab.type("Name of column 1", "Larder")
+  for each_tab in [tab, other] { each_tab.click("Finish") }
+  tab.click("Set aside and finish")
+  expect not other.is_visible("Set aside and finish")
+  unlock(other)
+  expect tab.texts(css(".summary")) == ["5 topics, sorted by 1 person"]
+}
