@@ -35,6 +35,7 @@ h3 { color: inherit; font-family: var(--font-sans); font-size: 0.95rem; }
 .tone-7 { --hue: 5; }
 .tone-8 { --hue: 275; }
 
+.centered { display: grid; gap: 1.25rem; place-content: center; justify-items: center; min-height: 100dvh; padding: var(--gutter); }
 .two-panes { display: grid; grid-template-columns: minmax(0, 3fr) minmax(0, 2fr); gap: 1.5rem; align-items: start; }
 
 .sheet {

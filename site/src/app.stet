@@ -2,7 +2,7 @@ import widgets/dialog
 import widgets/toasts
 import ./state
 import ./views/desk { Desk }
-import ./views/turn { Sorting }
+import ./views/turn { Paused, Sorting }
 import ./views/welcome { Welcome }
 
 // Nobody's sorting is thrown away without a yes.
@@ -13,6 +13,7 @@ view Page() {
   match state.screen {
     :desk(study) => <Desk study={study}/>
     :welcome(brief) => <Welcome brief={brief}/>
+    :sorting(_, turn) if not state.is_attended => <Paused participant={turn.participant}/>
     :sorting(brief, turn) => <Sorting brief={brief} turn={turn}/>
   }
   <dialog.ConfirmDialog/>

@@ -61,6 +61,18 @@ pub view Sorting(brief: Brief, turn: Turn) {
   </main>
 }
 
+// This covers a turn that has been left alone.
+pub view Paused(participant: Str) {
+  <main class="centered">
+    <h1>"Still there, {participant}?"</h1>
+    <p>"Your cards are covered, so that nobody else sees them. They're just as you left them."</p>
+    <div class="row">
+      <button class="primary" on.click={state.resume_turn()}>"I'm {participant}, carry on"</button>
+      <button on.click={ask_to_quit()}>"I'm someone else"</button>
+    </div>
+  </main>
+}
+
 action finish(cards_left: Size) {
   skip if running
 

@@ -92,6 +92,7 @@ test "a drag that's called off moves nothing" {
 test "a turn that's finished in two tabs at once counts once" {
   tab = open_turn()
   other = open_tab("/")
+  other.click("I'm Ines, carry on")
   drag_card(tab, "Apples", 2)
   tab.type("Name of column 1", "Larder")
   for each_tab in [tab, other] { each_tab.click("Finish") }
@@ -99,4 +100,23 @@ test "a turn that's finished in two tabs at once counts once" {
   expect not other.is_visible("Set aside and finish")
   unlock(other)
   expect tab.texts(css(".summary")) == ["5 topics, sorted by 1 person"]
+}
+
+test "a turn that's left alone is covered, and can be carried on or discarded" {
+  tab = open_turn()
+  tab.click("New column")
+  wait(2m)
+  tab.type("Name of column 1", "Larder")
+  wait(2m)
+  expect tab.screen().contains("Larder")
+  wait(1m)
+  expect not tab.screen().contains("Larder")
+  tab.click("I'm Ines, carry on")
+  expect tab.value("Name of column 1") == "Larder"
+
+  tab.reload()
+  expect not tab.screen().contains("Larder")
+  tab.click("I'm someone else")
+  tab.click("Discard")
+  expect tab.is_visible("Start sorting")
 }

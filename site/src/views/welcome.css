@@ -1,4 +1,3 @@
-.welcome { display: grid; gap: 1.25rem; place-content: center; justify-items: center; min-height: 100dvh; padding: var(--gutter); }
 hgroup, .muted { text-align: center; }
 h1 { font-size: clamp(1.8rem, 6vw, 2.8rem); }
 ol { margin: 0; font-size: 1.05rem; }

@@ -8,7 +8,7 @@ pub view Welcome(brief: Brief) {
   var name = ""
   var is_unlocking = false
 
-  <main class="welcome">
+  <main class="centered">
     <div class="fan" aria-hidden="true">
       <span>"Where"</span><span>"would you"</span><span>"look?"</span>
     </div>
