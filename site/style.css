@@ -39,6 +39,7 @@ h3 { color: inherit; font-family: var(--font-sans); font-size: 0.95rem; }
 .two-panes { display: grid; grid-template-columns: minmax(0, 3fr) minmax(0, 2fr); gap: 1.5rem; align-items: start; }
 
 .sheet {
+  --background: var(--card);
   display: grid;
   grid-template-columns: minmax(0, 1fr);
   gap: 0.6rem;
@@ -47,6 +48,12 @@ h3 { color: inherit; font-family: var(--font-sans); font-size: 0.95rem; }
   border-radius: 12px;
   background: var(--card);
 }
+
+.results { display: grid; grid-template-columns: minmax(0, 1fr); gap: 1.25rem; margin: 0; padding: 0; }
+
+/* A large number, and the words that explain it. */
+.figure { display: flex; gap: 0.85rem; align-items: center; }
+.figure strong { flex: none; color: var(--primary-text); font: 700 2.6rem / 1.1 var(--font-heading); }
 
 @media (width < 60rem) {
   .two-panes { grid-template-columns: minmax(0, 1fr); }

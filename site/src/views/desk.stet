@@ -1,12 +1,9 @@
 // The designer's side of the page.
 import icons { Icon }
-import ../agreement { Tally }
 import ../example
-import ../proposal
 import ../study { Study }
-import ../tree { Tree }
-import ./groups { Groups }
 import ./passcode { LockDialog }
+import ./results { Results }
 
 pub view Desk(study: Study) {
   var is_handing_over = false
@@ -29,14 +26,4 @@ pub view Desk(study: Study) {
     <main><Results study={study}/></main>
     if @is_handing_over { <LockDialog on.close={@is_handing_over = false}/> }
   </div>
-}
-
-view Results(study: Study) {
-  live sorts = study.sorts
-  live card_count = study.brief.topics.size
-  live tally = Tally(@sorts, @card_count)
-  live tree = Tree(@tally)
-  live proposed = proposal.propose(@tree, study.cut, @sorts)
-
-  <Groups study={study} tally={@tally} tree={@tree} proposed={@proposed}/>
 }

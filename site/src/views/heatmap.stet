@@ -1,0 +1,27 @@
+// A staircase with a square for each pair, which is stronger the more people agree on it.
+import ../agreement { Tally }
+import ../piles { Card, Piles }
+import ./parts { tone }
+
+pub view Heatmap(tally: Tally, order: [Card], topics: [Text], groups: Piles, picked: (Card, Card), on.pick: (Card, Card)) {
+  <div class="heatmap" role="img" aria-label="A heat map of the pairs in the table below">
+    for row, b in order key b {
+      <div class="step">
+        for a in order[..row] {
+          share = tally.pairs[a][b]
+          <span
+            class="square"
+            class.strong={share.reaches(60)}
+            class.picked={picked == (a, b) or picked == (b, a)}
+            style.--share="{share.percent() else 0}%"
+            data-tip="{topics[a]} + {topics[b]}: {share.part} of {share.whole}"
+            on.click={on.pick((a, b))}
+          >
+            {share.percent().map(it => "{it}") else "–"}
+          </span>
+        }
+        <span class="name tone-{tone(groups.pile_of(b))}" class.picked={b == picked.0 or b == picked.1}>{topics[b]}</span>
+      </div>
+    }
+  </div>
+}

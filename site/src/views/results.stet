@@ -1,0 +1,37 @@
+// Works out the results once, for the tabs that show them.
+import widgets/tabs
+import widgets/tooltips
+import ../agreement { Tally }
+import ../proposal
+import ../study { Study }
+import ../tree { Tree }
+import ./groups { Groups }
+import ./pairs { Pairs }
+
+table Tab | label: Str {
+  groups  | "Groups"
+  pairs   | "Pairs"
+}
+
+pub view Results(study: Study) {
+  var tab = Tab.groups
+
+  // These two keep the tally and the tree from being made again when only the cut or a menu changes.
+  live sorts = study.sorts
+  live card_count = study.brief.topics.size
+
+  live tally = Tally(@sorts, @card_count)
+  live tree = Tree(@tally)
+  live proposed = proposal.propose(@tree, study.cut, @sorts)
+
+  <tabs.Tabs id="results" aria-label="Results" items={Tab.all} selected={@tab} on.select={@tab = value}>
+    view label(item) { {item.label} }
+  </tabs.Tabs>
+  <tabs.Panel id="results" class="results">
+    match @tab {
+      :groups => <Groups study={study} tally={@tally} tree={@tree} proposed={@proposed}/>
+      :pairs => <Pairs study={study} tally={@tally} order={@tree.leaves()} proposed={@proposed}/>
+    }
+  </tabs.Panel>
+  <tooltips.Tooltips/>
+}
