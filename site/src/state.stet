@@ -1,11 +1,14 @@
 // The room, which is saved in the browser and is the same in every tab.
+import extra/undo { History }
 import storage
 import ./changes { Change }
 import ./example
+import ./piles { Piles }
+import ./proposal { first_menu }
 import ./room { Room }
 import ./study { Cut }
 
-live room = storage.slot("room", Room(example.example_study()), area: :unsent)
+live room = storage.slot("room", Room(example.example_study()), area: :unsent, on.outside_change: forget_history())
 
 pub live screen = @room.value.screen()
 
@@ -46,3 +49,47 @@ pub fn change_turn(change: Change) { @room.change(it => it.change_turn(change)) 
 pub fn finish_turn() -> Bool { @room.change(it => it.finish_turn()) }
 
 pub fn abandon_turn() { @room.change(it => it.abandon_turn()) }
+
+// The designer's earlier menus, where none stands for the proposal.
+pub var history = History<Piles?>.new()
+
+// The menu whose name is being typed, so that the whole name is one step to undo.
+var renaming: Size? = none
+
+live own_menus: Piles? = if @screen is :desk(study) { study.menus } else { none }
+
+// `shown` is the menus that were on the screen, which may be the proposal.
+pub fn change_menus(shown: Piles, change: Change) {
+  renamed = if change is :rename(menu, _) { some(menu) } else { none }
+  if renamed is none or renamed != @renaming { @history.record(@own_menus) }
+
+  var menus = copy shown
+  change.apply(edit menus, first_menu)
+  save_menus(menus)
+  @renaming = renamed
+}
+
+pub fn reset_menus() {
+  @history.record(@own_menus)
+  save_menus(none)
+}
+
+pub fn undo_menus() {
+  var menus = copy @own_menus
+  if @history.undo(edit menus) { save_menus(menus) }
+}
+
+pub fn redo_menus() {
+  var menus = copy @own_menus
+  if @history.redo(edit menus) { save_menus(menus) }
+}
+
+fn save_menus(menus: Piles?) {
+  @room.change(it => it.change_study(study => study.set_menus(menus)))
+  @renaming = none
+}
+
+fn forget_history() {
+  @history.clear()
+  @renaming = none
+}

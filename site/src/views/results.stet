@@ -6,11 +6,13 @@ import ../proposal
 import ../study { Study }
 import ../tree { Tree }
 import ./groups { Groups }
+import ./menu_editor { MenuEditor }
 import ./pairs { Pairs }
 
 table Tab | label: Str {
   groups  | "Groups"
   pairs   | "Pairs"
+  menus | "Menus"
 }
 
 pub view Results(study: Study) {
@@ -23,6 +25,7 @@ pub view Results(study: Study) {
   live tally = Tally(@sorts, @card_count)
   live tree = Tree(@tally)
   live proposed = proposal.propose(@tree, study.cut, @sorts)
+  live menus = study.menus else @proposed
 
   <tabs.Tabs id="results" aria-label="Results" items={Tab.all} selected={@tab} on.select={@tab = value}>
     view label(item) { {item.label} }
@@ -31,6 +34,7 @@ pub view Results(study: Study) {
     match @tab {
       :groups => <Groups study={study} tally={@tally} tree={@tree} proposed={@proposed}/>
       :pairs => <Pairs study={study} tally={@tally} order={@tree.leaves()} proposed={@proposed}/>
+      :menus => <MenuEditor study={study} menus={@menus} proposed={@proposed}/>
     }
   </tabs.Panel>
   <tooltips.Tooltips/>

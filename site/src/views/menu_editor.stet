@@ -1,0 +1,49 @@
+// The proposed menus, which the designer can rearrange while watching how well they fit.
+import icons { Icon }
+import ../piles { Piles }
+import ../proposal { homeless }
+import ../state
+import ../study { Study }
+import ./board { Board, Tray }
+import ./fit_panel { FitPanel }
+
+const trays: List<Tray> = [
+  Tray { pile: homeless, title: "No home", hint: "Every topic has a home." },
+]
+
+pub view MenuEditor(study: Study, menus: Piles, proposed: Piles) {
+  <div class="editor">
+    <header>
+      <hgroup>
+        if study.menus is none {
+          <h2>"Proposed menus"</h2>
+          <p>
+            "These are the groups at {study.cut}% agreement. Drag topics and rename menus to make them yours."
+          </p>
+        } else {
+          <h2>"Your menus"</h2>
+          <p>"These stay as you've arranged them, even as more people sort."</p>
+        }
+      </hgroup>
+      <div class="row">
+        <button class="ghost" disabled={not state.history.can_undo()} on.click={state.undo_menus()}>
+          <Icon name={icons.undo_2}/>"Undo"
+        </button>
+        <button class="ghost" disabled={not state.history.can_redo()} on.click={state.redo_menus()}>
+          <Icon name={icons.redo_2}/>"Redo"
+        </button>
+        <button class="ghost" disabled={study.menus is none} on.click={state.reset_menus()}>
+          "Back to the proposal"
+        </button>
+      </div>
+    </header>
+    <Board
+      piles={menus}
+      topics={study.brief.topics}
+      trays={trays}
+      noun="menu"
+      on.change={state.change_menus(menus, value)}
+    />
+    <FitPanel sorts={study.sorts} menus={menus} proposed={proposed}/>
+  </div>
+}

@@ -1,0 +1,75 @@
+import test_tabs { BrowserTab, css, open_tab, role }
+import ../proposal { homeless }
+import ./visits { cards_in, drag_card, open_study, shop }
+
+with test_tabs
+
+fn open_menus() -> BrowserTab {
+  tab = open_study(shop())
+  tab.click(role(:tab, "Menus"))
+  tab
+}
+
+test "the proposal has each topic once, and is matched against each person" {
+  tab = open_menus()
+  expect [homeless, 1, 2].map(menu => cards_in(tab, menu).join(" "))
+    == ["Eggcups", "Apples Beans", "Chisels Drills"]
+  expect tab.texts(css(".fit"))
+    == ["Ada 2 of 4 pairs 50%", "Bo 2 of 4 pairs 50%", "Cy 2 of 2 pairs 100%", "Di 0 of 2 pairs 0%"]
+  expect tab.texts(css(".figure > *")) == ["50%", "average match"]
+}
+
+test "moving a topic shows who gains and who loses" {
+  set_time_limit(120s)
+  tab = open_menus()
+  drag_card(tab, "Eggcups", 1)
+  expect tab.texts(css(".fit")) == [
+    "Ada 4 of 4 pairs +50 100%",
+    "Bo 2 of 6 pairs −17 33%",
+    "Cy 2 of 4 pairs −50 50%",
+    "Di 0 of 2 pairs 0%",
+  ]
+  expect tab.texts(css(".figure > *")) == ["46%", "average match −4"]
+  expect tab.count(css(`.fit:nth-child(2) .bar[style*="33%"] + .tick[style*="50%"]`)) == 1
+}
+
+test "a topic can be moved with the keys" {
+  set_time_limit(120s)
+  tab = open_menus()
+  tab.press_in("Move Eggcups", "space")
+  for key in ["right", "right", "space"] { tab.press(key) }
+  expect cards_in(tab, 2) == ["Chisels", "Drills", "Eggcups"]
+}
+
+test "a typed name is one step to undo, and so is going back to the proposal" {
+  tab = open_menus()
+  tab.type("Name of menu 1", "Larder")
+  tab.click("Back to the proposal")
+  expect tab.value("Name of menu 1") == "Food"
+  tab.click("Undo")
+  expect tab.value("Name of menu 1") == "Larder"
+  tab.click("Undo")
+  expect tab.is_visible("Proposed menus") and tab.is_disabled("Undo")
+  tab.click("Redo")
+  expect tab.value("Name of menu 1") == "Larder"
+}
+
+test "the designer's menus outlast a new cut and a reload" {
+  tab = open_menus()
+  tab.click("Remove menu 1")
+  tab.click(role(:tab, "Groups"))
+  tab.type("Cut", "30")
+  tab.reload()
+  tab.click(role(:tab, "Menus"))
+  expect tab.is_visible("Your menus") and cards_in(tab, homeless) == ["Apples", "Beans", "Eggcups"]
+}
+
+test "Undo can't erase another tab's work" {
+  tab = open_menus()
+  tab.type("Name of menu 1", "Larder")
+  other = open_tab("/")
+  other.click(role(:tab, "Menus"))
+  other.type("Name of menu 2", "Shed")
+  expect tab.value("Name of menu 2") == "Shed" and other.value("Name of menu 1") == "Larder"
+  expect tab.is_disabled("Undo")
+}
