@@ -7,6 +7,7 @@ import ./views/welcome { Welcome }
 
 // Nobody's sorting is thrown away without a yes.
 claim before state.erase_and_unlock() { dialog.confirm returned true }
+claim before state.remove_sort(_) { dialog.confirm returned true }
 claim before state.abandon_turn() { dialog.confirm returned true }
 
 view Page() {

@@ -6,6 +6,7 @@ import ./example
 import ./piles { Piles }
 import ./proposal { first_menu }
 import ./room { Room }
+import ./sorting { Sort }
 import ./study { Cut }
 
 live room = storage.slot("room", Room(example.example_study()), area: :unsent, on.outside_change: forget_history())
@@ -31,6 +32,8 @@ pub fn resume_turn() { @is_attended = true }
 pub fn set_cut(cut: Cut) {
   @room.change(it => it.change_study(study => study.cut = cut))
 }
+
+pub fn remove_sort(sort: Sort) { @room.change(it => it.change_study(study => study.remove_sort(sort))) }
 
 pub fn lock(passcode: Str) { @room.change(it => it.lock(passcode)) }
 

@@ -8,11 +8,13 @@ import ../tree { Tree }
 import ./groups { Groups }
 import ./menu_editor { MenuEditor }
 import ./pairs { Pairs }
+import ./people { People }
 
 table Tab | label: Str {
   groups  | "Groups"
   pairs   | "Pairs"
   menus | "Menus"
+  people | "People"
 }
 
 pub view Results(study: Study) {
@@ -35,6 +37,7 @@ pub view Results(study: Study) {
       :groups => <Groups study={study} tally={@tally} tree={@tree} proposed={@proposed}/>
       :pairs => <Pairs study={study} tally={@tally} order={@tree.leaves()} proposed={@proposed}/>
       :menus => <MenuEditor study={study} menus={@menus} proposed={@proposed}/>
+      :people => <People study={study} menus={@menus}/>
     }
   </tabs.Panel>
   <tooltips.Tooltips/>

@@ -1,0 +1,85 @@
+// Each participant's sort, with its cards in the colors of the menus that they ended up in.
+import avatar { Avatar }
+import icons { Icon }
+import widgets/dialog
+import ../fit { Fit }
+import ../piles { Card, Piles }
+import ../proposal { menu_name }
+import ../sorting { Sort }
+import ../state
+import ../study { Study }
+import ./parts { percent_text, tone }
+
+pub view People(study: Study, menus: Piles) {
+  <hgroup>
+    <h2>"Everyone's sorts"</h2>
+    <p>
+      "Each card has the color of its menu, so a row of mixed colors is where that person disagrees."
+    </p>
+  </hgroup>
+  <div class="tiles legend">
+    for menu in 0..menus.all.size {
+      <span class="tile tone-{tone(menu)}">{menu_name(menus, menu)}</span>
+    }
+  </div>
+  <div class="people">
+    for index, sort in study.sorts key index {
+      <Person sort={sort} topics={study.brief.topics} menus={menus}/>
+    }
+  </div>
+}
+
+view Person(sort: Sort, topics: [Text], menus: Piles) {
+  live fit = Fit(menus, sort)
+
+  <article class="sheet">
+    <header>
+      <Avatar name={sort.participant}/>
+      <div>
+        <h3>"{sort.participant} · {percent_text(@fit.share().percent())} match"</h3>
+        <small class="muted">
+          "The menus keep {@fit.kept} of their pairs, split {@fit.split} and add {@fit.added}."
+        </small>
+      </div>
+      <button
+        class="ghost icon"
+        aria-label="Remove {sort.participant}'s sort"
+        on.click={ask_to_remove(sort)}
+      >
+        <Icon name={icons.trash_2}/>
+      </button>
+    </header>
+    <dl>
+      for index, column in sort.columns() key index {
+        <dt>{column.name}</dt>
+        <Tiles cards={column.cards} topics={topics} menus={menus}/>
+      }
+      if not sort.set_aside().is_empty() {
+        <dt class="aside">"Set aside"</dt>
+        <Tiles cards={sort.set_aside().sorted()} topics={topics} menus={menus}/>
+      }
+    </dl>
+  </article>
+}
+
+view Tiles(cards: [Card], topics: [Text], menus: Piles) {
+  <dd class="tiles">
+    for card in cards {
+      menu = menus.pile_of(card)
+      <span class="tile tone-{tone(menu)}" data-tip="{menu_name(menus, menu)}">{topics[card]}</span>
+    }
+  </dd>
+}
+
+action ask_to_remove(sort: Sort) {
+  skip if running
+
+  if await dialog.confirm(
+    "Remove {sort.participant}'s sort?",
+    detail: "This can't be undone.",
+    accept: "Remove",
+    is_destructive: true,
+  ) {
+    state.remove_sort(sort)
+  }
+}

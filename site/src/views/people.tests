@@ -1,0 +1,32 @@
+import test_tabs { css, role }
+import ./visits { open_study, shop }
+
+with test_tabs
+
+test "a person's sort is shown in the colors of the designer's menus" {
+  tab = open_study(shop())
+  tab.click(role(:tab, "People"))
+  expect tab.texts(css("article:last-child :is(dt, .tile)")).join(" ")
+    == "Orchard Apples Chisels Tins Beans Set aside Drills Eggcups"
+  expect tab.texts(css("article:last-child .tone-1")) == ["Apples", "Beans"]
+  expect tab.texts(css(".legend .tone-1")) == ["Food"]
+
+  tab.click(role(:tab, "Menus"))
+  tab.click("Remove menu 1")
+  tab.click(role(:tab, "People"))
+  expect tab.texts(css("article:first-child .tone-0")) == ["Apples", "Beans", "Eggcups"]
+  expect tab.texts(css("article:first-child :is(h3, small)"))
+    == ["Ada · 25% match", "The menus keep 1 of their pairs, split 3 and add 0."]
+}
+
+test "a removed sort no longer counts" {
+  tab = open_study(shop())
+  tab.click(role(:tab, "People"))
+  tab.click("Remove Ada's sort")
+  tab.press("escape")
+  tab.click("Remove Di's sort")
+  tab.click("Remove")
+  expect tab.texts(css("article h3")) == ["Ada · 50% match", "Bo · 50% match", "Cy · 100% match"]
+  tab.click(role(:tab, "Groups"))
+  expect tab.texts(css(".group .agreement")) == ["100% agreement", "100% agreement"]
+}
