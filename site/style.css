@@ -51,6 +51,15 @@ h3 { color: inherit; font-family: var(--font-sans); font-size: 0.95rem; }
 
 .results { display: grid; grid-template-columns: minmax(0, 1fr); gap: 1.25rem; margin: 0; padding: 0; }
 
+.index-card {
+  padding: 2.2rem 0.5rem 1.4rem;
+  border-radius: 6px;
+  background: linear-gradient(var(--rule), var(--rule)) 0 1rem / 100% 1.5px no-repeat var(--paper);
+  box-shadow: 0 2px 8px #0003;
+  font: 1.15rem var(--font-heading);
+  text-align: center;
+}
+
 /* A large number, and the words that explain it. */
 .figure { display: flex; gap: 0.85rem; align-items: center; }
 .figure strong { flex: none; color: var(--primary-text); font: 700 2.6rem / 1.1 var(--font-heading); }

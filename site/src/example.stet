@@ -41,8 +41,7 @@ pub fn example_study() -> Study {
 
 const example_sorts: List<Sort> = example_study().sorts
 
-// Whether any of the made-up people are in this study.
-pub fn has_made_up_sorts(study: Study) -> Bool { study.sorts.any(sort => example_sorts.has(sort)) }
+pub fn is_made_up(sort: Sort) -> Bool { example_sorts.has(sort) }
 
 fn read_sort(paragraph: Str) -> Sort {
   lines = paragraph.lines()

@@ -1,13 +1,14 @@
 // The room, which is saved in the browser and is the same in every tab.
 import extra/undo { History }
 import storage
+import ./brief { Brief }
 import ./changes { Change }
 import ./example
 import ./piles { Piles }
 import ./proposal { first_menu }
 import ./room { Room }
 import ./sorting { Sort }
-import ./study { Cut }
+import ./study { Cut, Study }
 
 live room = storage.slot("room", Room(example.example_study()), area: :unsent, on.outside_change: forget_history())
 
@@ -34,6 +35,13 @@ pub fn set_cut(cut: Cut) {
 }
 
 pub fn remove_sort(sort: Sort) { @room.change(it => it.change_study(study => study.remove_sort(sort))) }
+
+pub fn revise(brief: Brief) { @room.change(it => it.change_study(study => study.revise(brief))) }
+
+pub fn replace_study(other: Study) {
+  @room.change(it => it.change_study(study => study = copy other))
+  forget_history()
+}
 
 pub fn lock(passcode: Str) { @room.change(it => it.lock(passcode)) }
 

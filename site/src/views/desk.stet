@@ -1,12 +1,16 @@
 // The designer's side of the page.
 import icons { Icon }
+import widgets/menus { Menu, MenuItem }
 import ../example
+import ../state
 import ../study { Study }
 import ./passcode { LockDialog }
 import ./results { Results }
+import ./setup { Purpose, SetupDialog, may_replace }
 
 pub view Desk(study: Study) {
   var is_handing_over = false
+  var setting_up: Purpose? = none
 
   <div class="desk">
     <header>
@@ -18,12 +22,39 @@ pub view Desk(study: Study) {
         </p>
       </hgroup>
       <div class="row">
-        <button class="primary" on.click={@is_handing_over = true}>
-          <Icon name={icons.play}/>"Collect sorts"
-        </button>
+        <Menu class="ghost">
+          view label() { "More" <Icon name={icons.chevron_down}/> }
+          <MenuItem on.click={@setting_up = :revise}>"Edit the title and topics"</MenuItem>
+          <MenuItem on.click={open_example(study)}>"Open the example"</MenuItem>
+        </Menu>
+        <button on.click={@setting_up = :create}>"New study"</button>
+        <button class="primary" on.click={@is_handing_over = true}><Icon name={icons.play}/>"Collect sorts"</button>
       </div>
     </header>
-    <main><Results study={study}/></main>
+    if study.sorts.any(example.is_made_up) {
+      <p class="example">
+        <strong>"Learn how visitors would group your site's topics. "</strong>
+        "This example has made-up people. Press Collect sorts to take a turn, or New study to use your own topics."
+      </p>
+    }
+    <main>
+      if study.sorts.is_empty() { <Unsorted topics={study.brief.topics}/> } else { <Results study={study}/> }
+    </main>
     if @is_handing_over { <LockDialog on.close={@is_handing_over = false}/> }
+    if @setting_up is some(purpose) { <SetupDialog study={study} purpose={purpose} on.close={@setting_up = none}/> }
   </div>
+}
+
+view Unsorted(topics: [Text]) {
+  <section class="unsorted">
+    <h2>"The cards are ready"</h2>
+    <p class="muted">"Press Collect sorts, and pass this device around. The results will be here after the first turn."</p>
+    <ul>for index, topic in topics key index { <li class="index-card">{topic}</li> }</ul>
+  </section>
+}
+
+action open_example(current: Study) {
+  skip if running
+
+  if await may_replace(current) { state.replace_study(example.example_study()) }
 }

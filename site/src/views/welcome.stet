@@ -10,7 +10,7 @@ pub view Welcome(brief: Brief) {
 
   <main class="centered">
     <div class="fan" aria-hidden="true">
-      <span>"Where"</span><span>"would you"</span><span>"look?"</span>
+      <span class="index-card">"Where"</span><span class="index-card">"would you"</span><span class="index-card">"look?"</span>
     </div>
     <hgroup>
       <p>"Help us organize"</p>

@@ -1,0 +1,92 @@
+// The form for a study's title and topics.
+import unicode
+import widgets/dialog
+import ../brief { Brief, TopicList, Topics, fewest_topics, most_topics, read_topics }
+import ../example
+import ../state
+import ../study { Study }
+
+pub table Purpose | heading: Str     | accept: Str {
+  create          | "New study"      | "Create the study"
+  revise          | "Edit the study" | "Save"
+}
+
+pub view SetupDialog(study: Study, purpose: Purpose, on.close) {
+  live first_lines = if purpose == :revise { study.brief.topics.join("\n") } else { "" }
+  var title: Text = if purpose == :revise { study.brief.title } else { "" }
+  var lines = @first_lines
+  live list = read_topics(@lines)
+  live drafted = draft(@title, @list.topics)
+
+  action save() {
+    skip if running
+
+    new_brief = @drafted else return
+    keeps_sorts = purpose == :revise and new_brief.topics == study.brief.topics
+    if not keeps_sorts and not await may_replace(study) { return }
+    if keeps_sorts { state.revise(new_brief) } else { state.replace_study(Study(new_brief)) }
+    await on.close()
+  }
+
+  action close() {
+    skip if running
+
+    is_untouched = @lines == @first_lines
+    if is_untouched
+        or await dialog.confirm(
+          "Discard what you've typed?",
+          accept: "Discard",
+          decline: "Keep editing",
+        ) {
+      await on.close()
+    }
+  }
+
+  <dialog.Dialog aria-label={purpose.heading} on.close={close()}>
+    <form class="stack" on.submit={save()}>
+      <h2>{purpose.heading}</h2>
+      <label>
+        "What are you organizing?"
+        <input autofocus placeholder="Our library's website" value={edit @title}/>
+      </label>
+      <label>
+        "Topics, one on each line"
+        <textarea
+          rows="10"
+          placeholder="Renew a book\nOpening hours\nStory time"
+          value={edit @lines}
+        ></textarea>
+      </label>
+      <p class="muted advice" role="status">{advice(@list)}</p>
+      <footer>
+        <button type="button" on.click={close()}>"Cancel"</button>
+        <button class="primary" disabled={@drafted is none}>{purpose.accept}</button>
+      </footer>
+    </form>
+  </dialog.Dialog>
+}
+
+fn draft(title: Str, topics: List<Text>) -> Brief? {
+  if unicode.trim(title).is_empty() { return none }
+  Brief { title: unicode.trim(title), topics: try Topics.of(topics) }
+}
+
+fn advice(list: TopicList) -> Text {
+  var text = "{list.topics.size.with_noun("card", "cards")}."
+  if list.topics.size < fewest_topics { text += " It takes at least {fewest_topics}." }
+  if list.topics.size > most_topics { text += " The most is {most_topics}." }
+  if not list.repeats.is_empty() { text += " Repeats are left out: {list.repeats.join(", ")}." }
+  text
+}
+
+// Asks first if that would lose any real person's sort.
+pub fn may_replace(study: Study) -> Bool {
+  if study.sorts.all(example.is_made_up) { return true }
+  await dialog.confirm(
+    "Erase the sorts that you've collected?",
+    detail: "This browser keeps one study at a time, and a sort only fits the topics that it was made with.",
+    accept: "Erase the sorts",
+    decline: "Keep them",
+    is_destructive: true,
+  )
+}

@@ -1,0 +1,74 @@
+import test_tabs { BrowserTab, css, open_tab, role }
+import ./visits { open_study, shop }
+
+with test_tabs
+
+const title_field = "What are you organizing?"
+const topics_field = "Topics, one on each line"
+
+fn start_editing(tab: BrowserTab) {
+  tab.click("More")
+  tab.click("Edit the title and topics")
+}
+
+test "a new study replaces the example, without blank or repeated topics" {
+  tab = open_tab("/")
+  expect tab.is_visible(css(".example"))
+  tab.click("New study")
+  tab.type(title_field, "Library")
+  tab.type(topics_field, "Loans\n\n loans\nHours")
+  expect tab.texts(css(".advice")) == ["2 cards. It takes at least 3. Repeats are left out: loans."]
+  expect tab.is_disabled("Create the study")
+  tab.type(topics_field, "Loans\n\n loans\nHours\nRooms")
+  tab.click("Create the study")
+  expect tab.texts(css(".unsorted li")) == ["Loans", "Hours", "Rooms"]
+  expect not tab.is_visible(css(".example")) and not tab.is_visible(role(:dialog))
+}
+
+test "a new title keeps the sorts" {
+  tab = open_study(shop())
+  start_editing(tab)
+  tab.type(title_field, "Big shop")
+  tab.click("Save")
+  expect tab.texts(css("h1, .summary")) == ["Big shop", "5 topics, sorted by 4 people"]
+}
+
+test "new topics erase the sorts, but only after a yes" {
+  tab = open_study(shop())
+  start_editing(tab)
+  tab.type(topics_field, "A\nB\nC")
+  tab.click("Save")
+  tab.click("Keep them")
+  expect tab.texts(css(".summary")) == ["5 topics, sorted by 4 people"]
+  tab.click("Save")
+  tab.click("Erase the sorts")
+  expect tab.texts(css(".summary")) == ["3 topics, sorted by 0 people"]
+}
+
+test "Escape doesn't throw away a half-typed list" {
+  tab = open_study(shop())
+  tab.click("New study")
+  tab.type(topics_field, "Loans")
+  tab.press("escape")
+  tab.click("Keep editing")
+  expect tab.value(topics_field) == "Loans"
+  tab.click("Cancel")
+  tab.click("Discard")
+  expect not tab.is_visible(role(:dialog))
+}
+
+test "Undo doesn't reach back into the study before" {
+  tab = open_study(shop())
+  tab.click(role(:tab, "Menus"))
+  tab.click("Remove menu 1")
+  tab.click("More")
+  tab.click("Open the example")
+  tab.click("Erase the sorts")
+  expect tab.is_disabled("Undo") and tab.count(css(".topic")) == 23
+}
+
+test "too many topics are refused" {
+  topics = List.filled_by(121, number => "Topic {number}")
+  expect advice(TopicList { topics }) == "121 cards. The most is 120."
+  expect draft("Library", topics) is none and draft("Library", topics[1..]) is not none
+}
