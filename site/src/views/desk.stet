@@ -1,5 +1,6 @@
 // The designer's side of the page.
 import icons { Icon }
+import uploads { FileButton }
 import widgets/menus { Menu, MenuItem }
 import ../example
 import ../state
@@ -7,6 +8,7 @@ import ../study { Study }
 import ./passcode { LockDialog }
 import ./results { Results }
 import ./setup { Purpose, SetupDialog, may_replace }
+import ./transfers
 
 pub view Desk(study: Study) {
   var is_handing_over = false
@@ -25,8 +27,11 @@ pub view Desk(study: Study) {
         <Menu class="ghost">
           view label() { "More" <Icon name={icons.chevron_down}/> }
           <MenuItem on.click={@setting_up = :revise}>"Edit the title and topics"</MenuItem>
+          <MenuItem on.click={transfers.download_study(study)}>"Download the study"</MenuItem>
+          <MenuItem on.click={transfers.download_pairs(study)}>"Download the pairs as CSV"</MenuItem>
           <MenuItem on.click={open_example(study)}>"Open the example"</MenuItem>
         </Menu>
+        <FileButton class="ghost" accept=".json" multiple={false} on.files={for file in value { transfers.open_file(file, study) }}>"Open"</FileButton>
         <button on.click={@setting_up = :create}>"New study"</button>
         <button class="primary" on.click={@is_handing_over = true}><Icon name={icons.play}/>"Collect sorts"</button>
       </div>

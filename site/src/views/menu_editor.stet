@@ -6,6 +6,7 @@ import ../state
 import ../study { Study }
 import ./board { Board, Tray }
 import ./fit_panel { FitPanel }
+import ./transfers
 
 const trays: List<Tray> = [
   Tray { pile: homeless, title: "No home", hint: "Every topic has a home." },
@@ -35,6 +36,7 @@ pub view MenuEditor(study: Study, menus: Piles, proposed: Piles) {
         <button class="ghost" disabled={study.menus is none} on.click={state.reset_menus()}>
           "Back to the proposal"
         </button>
+        <button on.click={transfers.copy_menus(menus, study.brief.topics)}>"Copy as text"</button>
       </div>
     </header>
     <Board

@@ -1,0 +1,48 @@
+import csv
+import test_tabs { BrowserTab, css, open_tab, role }
+import ./visits { open_study, shop }
+
+with test_tabs
+
+fn download(tab: BrowserTab, item: Str) -> Text {
+  tab.click("More")
+  tab.click(item)
+  tab.downloads()[0].text()
+}
+
+fn choose_file(tab: BrowserTab, text: Str) {
+  tab.add_file("study.json", "application/json", text.bytes)
+  tab.type(css("input[type=file]"), "study.json")
+}
+
+test "a downloaded study opens in another browser" {
+  saved = download(open_study(shop()), "Download the study")
+  other = open_tab("/", browser: "laptop")
+  choose_file(other, saved)
+  expect other.texts(css("h1, .summary")) == ["Corner shop", "5 topics, sorted by 4 people"]
+  choose_file(other, saved)
+  expect other.is_visible("Erase the sorts that you've collected?")
+}
+
+test "a damaged file is refused, and changes nothing" {
+  good = json.encode(shop())
+  tab = open_tab("/")
+  choose_file(tab, each("", good.replace(`,"Eggcups"`, ""), good.replace("[0,1,4]", "[0,1,1]")))
+  expect tab.is_visible("That file isn't a study from this page, or it's damaged.")
+  expect tab.texts(css("h1")) == ["Harbor Zoo website"]
+}
+
+test "the CSV has a row of counts for each pair" {
+  rows = csv.rows(download(open_study(shop()), "Download the pairs as CSV"), ',')
+  expect rows.size == 11
+  expect rows[1] == ["Apples", "Beans", "3", "4"] and rows[10] == ["Drills", "Eggcups", "1", "3"]
+}
+
+test "the menus are copied as they're shown, with every topic" {
+  tab = open_study(shop())
+  tab.click(role(:tab, "Menus"))
+  tab.type("Name of menu 2", " ")
+  tab.click("Copy as text")
+  expect tab.copied()
+    == "Food\n- Apples\n- Beans\n\nMenu 2\n- Chisels\n- Drills\n\nNo home\n- Eggcups\n"
+}
