@@ -13,6 +13,7 @@ import ./study { Cut, Study }
 live room = storage.slot("room", Room(example.example_study()), area: :unsent, on.outside_change: forget_history())
 
 pub live screen = @room.value.screen()
+pub live is_unreadable = @room.is_unreadable
 
 // Whether the person whose turn it is can be taken to be at the screen. After a reload or a long
 // pause, it may be the next person, who mustn't be shown an unfinished sort.
@@ -36,7 +37,10 @@ pub fn set_cut(cut: Cut) {
 
 pub fn remove_sort(sort: Sort) { @room.change(it => it.change_study(study => study.remove_sort(sort))) }
 
-pub fn revise(brief: Brief) { @room.change(it => it.change_study(study => study.revise(brief))) }
+pub fn revise(brief: Brief) {
+  @room.change(it => it.change_study(study => study.revise(brief)))
+  forget_history()
+}
 
 pub fn replace_study(other: Study) {
   @room.change(it => it.change_study(study => study = copy other))
@@ -47,7 +51,11 @@ pub fn lock(passcode: Str) { @room.change(it => it.lock(passcode)) }
 
 pub fn unlock(guess: Str) -> Bool { @room.change(it => it.unlock(guess)) }
 
-pub fn erase_and_unlock() { @room.change(it => it.erase_and_unlock()) }
+// The history goes too, since earlier menus would show what the erased sorts said.
+pub fn erase_and_unlock() {
+  @room.change(it => it.erase_and_unlock())
+  forget_history()
+}
 
 pub fn begin_turn(participant: Str) {
   seed = Random.below(1 << 48)

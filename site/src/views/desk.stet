@@ -36,6 +36,7 @@ pub view Desk(study: Study) {
         <button class="primary" on.click={@is_handing_over = true}><Icon name={icons.play}/>"Collect sorts"</button>
       </div>
     </header>
+    if state.is_unreadable { <p class="alert warning" role="alert">"The study that was saved in this browser couldn't be read."</p> }
     if study.sorts.any(example.is_made_up) {
       <p class="example">
         <strong>"Learn how visitors would group your site's topics. "</strong>

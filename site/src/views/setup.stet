@@ -22,9 +22,14 @@ pub view SetupDialog(study: Study, purpose: Purpose, on.close) {
     skip if running
 
     new_brief = @drafted else return
-    keeps_sorts = purpose == :revise and new_brief.topics == study.brief.topics
-    if not keeps_sorts and not await may_replace(study) { return }
-    if keeps_sorts { state.revise(new_brief) } else { state.replace_study(Study(new_brief)) }
+    if purpose == :create {
+      if not await may_replace(study) { return }
+      state.replace_study(Study(new_brief))
+    } else {
+      if new_brief.topics != study.brief.topics and not await may_erase_sorts(study) { return }
+      state.revise(new_brief)
+    }
+
     await on.close()
   }
 
@@ -57,7 +62,7 @@ pub view SetupDialog(study: Study, purpose: Purpose, on.close) {
           value={edit @lines}
         ></textarea>
       </label>
-      <p class="muted advice" role="status">{advice(@list)}</p>
+      <p class="muted advice" role="status">{advice(@title, @list)}</p>
       <footer>
         <button type="button" on.click={close()}>"Cancel"</button>
         <button class="primary" disabled={@drafted is none}>{purpose.accept}</button>
@@ -71,20 +76,35 @@ fn draft(title: Str, topics: List<Text>) -> Brief? {
   Brief { title: unicode.trim(title), topics: try Topics.of(topics) }
 }
 
-fn advice(list: TopicList) -> Text {
+fn advice(title: Str, list: TopicList) -> Text {
   var text = "{list.topics.size.with_noun("card", "cards")}."
   if list.topics.size < fewest_topics { text += " It takes at least {fewest_topics}." }
   if list.topics.size > most_topics { text += " The most is {most_topics}." }
   if not list.repeats.is_empty() { text += " Repeats are left out: {list.repeats.join(", ")}." }
+  if list.topics.size >= fewest_topics and unicode.trim(title).is_empty() {
+    text += " Say what you're organizing, too."
+  }
+
   text
 }
 
-// Asks first if that would lose any real person's sort.
+// These two ask first, unless all that would be lost is the example.
 pub fn may_replace(study: Study) -> Bool {
+  if not study.sorts.is_empty() and study.sorts.all(example.is_made_up) { return true }
+  await dialog.confirm(
+    "Replace “{study.brief.title}”?",
+    detail: "This browser keeps one study at a time, so its topics and sorts will be erased. To keep a copy, download it from the More menu first.",
+    accept: "Replace it",
+    decline: "Keep it",
+    is_destructive: true,
+  )
+}
+
+fn may_erase_sorts(study: Study) -> Bool {
   if study.sorts.all(example.is_made_up) { return true }
   await dialog.confirm(
     "Erase the sorts that you've collected?",
-    detail: "This browser keeps one study at a time, and a sort only fits the topics that it was made with.",
+    detail: "They were made with the old cards, so they can't count toward the new ones.",
     accept: "Erase the sorts",
     decline: "Keep them",
     is_destructive: true,

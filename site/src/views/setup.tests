@@ -1,4 +1,5 @@
 import test_tabs { BrowserTab, css, open_tab, role }
+import ../study { Study }
 import ./visits { open_study, shop }
 
 with test_tabs
@@ -63,12 +64,31 @@ test "Undo doesn't reach back into the study before" {
   tab.click("Remove menu 1")
   tab.click("More")
   tab.click("Open the example")
-  tab.click("Erase the sorts")
+  tab.click("Replace it")
   expect tab.is_disabled("Undo") and tab.count(css(".topic")) == 23
 }
 
 test "too many topics are refused" {
   topics = List.filled_by(121, number => "Topic {number}")
-  expect advice(TopicList { topics }) == "121 cards. The most is 120."
+  expect advice("Library", TopicList { topics }) == "121 cards. The most is 120."
   expect draft("Library", topics) is none and draft("Library", topics[1..]) is not none
+}
+
+test "a missing title is pointed out once there are enough topics" {
+  expect advice(" ", read_topics("A\nB\nC")) == "3 cards. Say what you're organizing, too."
+}
+
+test "topics that nobody has sorted yet aren't replaced without a yes" {
+  tab = open_study(Study(shop().brief))
+  tab.click("More")
+  tab.click("Open the example")
+  tab.click("Keep it")
+  expect tab.texts(css("h1")) == ["Corner shop"]
+}
+
+test "a saved study that can't be read is reported" {
+  tab = open_tab("/")
+  tab.store(:unsent, "room", "damaged")
+  tab.reload()
+  expect tab.is_visible("The study that was saved in this browser couldn't be read.")
 }

@@ -21,7 +21,7 @@ test "a downloaded study opens in another browser" {
   choose_file(other, saved)
   expect other.texts(css("h1, .summary")) == ["Corner shop", "5 topics, sorted by 4 people"]
   choose_file(other, saved)
-  expect other.is_visible("Erase the sorts that you've collected?")
+  expect other.is_visible("Replace “Corner shop”?")
 }
 
 test "a damaged file is refused, and changes nothing" {
