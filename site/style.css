@@ -6,7 +6,7 @@
   --font-size: 15px;
   --font-heading: "Iowan Old Style", Charter, "Bitstream Charter", Georgia, serif;
   --gutter: clamp(0.75rem, 3vw, 2rem);
-  --table: light-dark(#f7f3ea, #1a1816);
+  --table: light-dark(#f7f3ea, #12110f);
   --paper: light-dark(#fff, #35312d);
   --rule: light-dark(#eba59b, #8a4f48);
 }

@@ -9,3 +9,8 @@ main { display: grid; grid-template-columns: minmax(0, 1fr); gap: 1rem; }
 .unsorted li { width: 10rem; margin: 0; rotate: -1.5deg; }
 .unsorted li:nth-child(2n) { rotate: 1deg; }
 .unsorted li:nth-child(3n) { rotate: 2deg; }
+
+@media (width < 30rem) {
+  header .row { flex: 1 1 100%; justify-content: space-between; }
+  header .primary { order: -1; width: 100%; }
+}

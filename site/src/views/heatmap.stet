@@ -1,4 +1,5 @@
-// A staircase with a square for each pair, which is stronger the more people agree on it.
+// A staircase with a square for each pair, which is stronger the more people agree on it. It's
+// for the pointer, and the table of pairs does the same job for the keys and for screen readers.
 import ../agreement { Tally }
 import ../piles { Card, Piles }
 import ./parts { tone }
@@ -11,6 +12,7 @@ pub view Heatmap(tally: Tally, order: [Card], topics: [Text], groups: Piles, pic
           share = tally.pairs[a][b]
           <span
             class="square"
+            role="presentation"
             class.strong={share.reaches(60)}
             class.picked={picked == (a, b) or picked == (b, a)}
             style.--share="{share.percent() else 0}%"

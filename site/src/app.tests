@@ -1,0 +1,82 @@
+import json
+import test_tabs { css, open_blank_tab, open_tab, role, wait }
+import ./brief { Brief, most_topics }
+import ./room { Room }
+import ./sorting { Turn, first_column }
+import ./study { Study }
+import ./views/visits { cards_in, hand_over, open_study, shop }
+
+with test_tabs
+
+const tab_names = ["Pairs", "Menus", "People", "Groups"]
+
+test "every screen fits a phone, where a card can be placed with two taps" {
+  set_time_limit(120s)
+  tab = open_blank_tab()
+  tab.add_touch_screen()
+  tab.resize(360, 740)
+  tab.visit("/")
+  for name in tab_names {
+    tab.click(role(:tab, name))
+    expect not tab.overflows_horizontally(css("html"))
+  }
+
+  hand_over(tab)
+  expect not tab.overflows_horizontally(css("html"))
+  tab.type("Your name or initials", "Ines")
+  tab.click("Start sorting")
+  topic = tab.texts(css(".topic"))[0]
+  tab.tap("Move {topic}")
+  tab.tap(css(".pile-2"))
+  wait(500ms)
+  expect cards_in(tab, 2) == [topic] and not tab.overflows_horizontally(css("html"))
+}
+
+test "each tab follows a smaller study that's opened in another window" {
+  tab = open_tab("/")
+  tab.click(role(:tab, tab_names[each(0..4)]))
+  expect tab.screen().contains("Zoo map")
+  tab.store(:unsent, "room", json.encode(Room(shop())))
+  expect tab.screen().contains("Eggcups") and not tab.screen().contains("Zoo map")
+}
+
+// Fifty people sort the cards into ten columns, and each misplaces a different few.
+fn largest_study() -> Study {
+  topics = List.filled_by(most_topics, number => "Topic {number}")
+  var study = Study(Brief { title: "Large", topics })
+  for person in 0..50 {
+    var turn = Turn("Person {person}", most_topics, person)
+    for _ in 0..10 { turn.change(:add_column) }
+    for card in 0..most_topics {
+      column = (card + Int((card + person) % 11 == 0)) % 10
+      turn.change(:move(card, first_column + column, 0))
+    }
+
+    study.add_sort(turn.to_sort())
+  }
+
+  study
+}
+
+test "the largest study is drawn in full" {
+  set_time_limit(120s)
+  tab = open_study(largest_study())
+  expect tab.count(css(".group")) == 10 and tab.count(css(".branch")) == 119
+  tab.click(role(:tab, "Pairs"))
+  expect tab.count(css(".square")) == 120 * 119 / 2
+  tab.click(role(:tab, "Menus"))
+  tab.type("Name of menu 1", "Renamed it")
+  expect tab.count(css(".topic")) == 120 and tab.count(css(".fit")) == 50
+}
+
+test "random use breaks nothing, for the designer or a participant" {
+  set_time_limit(120s)
+  tab = open_study(shop())
+  if each(false, true) {
+    hand_over(tab)
+    tab.type("Your name or initials", "Ines")
+    tab.click("Start sorting")
+  }
+
+  tab.run_random_steps(60)
+}
