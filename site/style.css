@@ -35,8 +35,21 @@ h3 { color: inherit; font-family: var(--font-sans); font-size: 0.95rem; }
 .tone-7 { --hue: 5; }
 .tone-8 { --hue: 275; }
 
-.centered { display: grid; gap: 1.25rem; place-content: center; justify-items: center; min-height: 100dvh; padding: var(--gutter); }
-.two-panes { display: grid; grid-template-columns: minmax(0, 3fr) minmax(0, 2fr); gap: 1.5rem; align-items: start; }
+.centered {
+  display: grid;
+  gap: 1.25rem;
+  place-content: center;
+  justify-items: center;
+  min-height: 100dvh;
+  padding: var(--gutter);
+}
+
+.two-panes {
+  display: grid;
+  grid-template-columns: minmax(0, 3fr) minmax(0, 2fr);
+  gap: 1.5rem;
+  align-items: start;
+}
 
 .sheet {
   --background: var(--card);
@@ -49,7 +62,13 @@ h3 { color: inherit; font-family: var(--font-sans); font-size: 0.95rem; }
   background: var(--card);
 }
 
-.results { display: grid; grid-template-columns: minmax(0, 1fr); gap: 1.25rem; margin: 0; padding: 0; }
+.results {
+  display: grid;
+  grid-template-columns: minmax(0, 1fr);
+  gap: 1.25rem;
+  margin: 0;
+  padding: 0;
+}
 
 .index-card {
   padding: 2.2rem 0.5rem 1.4rem;
@@ -62,7 +81,12 @@ h3 { color: inherit; font-family: var(--font-sans); font-size: 0.95rem; }
 
 /* A large number, and the words that explain it. */
 .figure { display: flex; gap: 0.85rem; align-items: center; }
-.figure strong { flex: none; color: var(--primary-text); font: 700 2.6rem / 1.1 var(--font-heading); }
+
+.figure strong {
+  flex: none;
+  color: var(--primary-text);
+  font: 700 2.6rem / 1.1 var(--font-heading);
+}
 
 @media (width < 60rem) {
   .two-panes { grid-template-columns: minmax(0, 1fr); }

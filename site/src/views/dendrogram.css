@@ -5,15 +5,48 @@
   position: relative;
 }
 
-label { display: block; align-self: center; padding-inline-end: 1rem; text-align: end; font-weight: 400; }
+label {
+  display: block;
+  align-self: center;
+  padding-inline-end: 1rem;
+  text-align: end;
+  font-weight: 400;
+}
 
 /* The slider stops at 5%, and its thumb has to sit on the dashed line. */
 input { max-width: none; width: calc(95% + 1rem); margin: 0.5rem -0.5rem; }
 
-.leaves { grid-area: 2 / 1 / 3 / 4; margin: 0; padding: 0; list-style: none; border-radius: 8px; overflow: hidden; }
-.leaves li { position: relative; margin: 0; height: 1.6rem; line-height: 1.6rem; background: var(--wash); color: var(--ink); transition: background 0.2s; }
+.leaves {
+  grid-area: 2 / 1 / 3 / 4;
+  margin: 0;
+  padding: 0;
+  list-style: none;
+  border-radius: 8px;
+  overflow: hidden;
+}
+
+.leaves li {
+  position: relative;
+  margin: 0;
+  height: 1.6rem;
+  line-height: 1.6rem;
+  background: var(--wash);
+  color: var(--ink);
+  transition: background 0.2s;
+}
+
 .leaves li.tone-0 { background: none; font-style: italic; }
-.leaves li::after { content: ""; position: absolute; top: calc(50% - 3.5px); left: calc(var(--labels) - 3.5px); width: 7px; height: 7px; border-radius: 50%; background: var(--mark); }
+
+.leaves li::after {
+  content: "";
+  position: absolute;
+  top: calc(50% - 3.5px);
+  left: calc(var(--labels) - 3.5px);
+  width: 7px;
+  height: 7px;
+  border-radius: 50%;
+  background: var(--mark);
+}
 
 .leaves span {
   display: block;
@@ -26,12 +59,27 @@ input { max-width: none; width: calc(95% + 1rem); margin: 0.5rem -0.5rem; }
 }
 
 svg { grid-area: 2 / 2 / 3 / 3; position: absolute; width: 100%; height: 100%; overflow: visible; }
-.branch, .cut { fill: none; vector-effect: non-scaling-stroke; stroke-linejoin: round; stroke-linecap: round; }
+
+.branch, .cut {
+  fill: none;
+  vector-effect: non-scaling-stroke;
+  stroke-linejoin: round;
+  stroke-linecap: round;
+}
+
 .branch { stroke: var(--mark); stroke-width: 2.5; transition: stroke 0.2s; }
 .branch.tone-0 { stroke-width: 1.25; }
 .branch:hover { stroke-width: 4; }
 .cut { stroke: var(--foreground); stroke-width: 1.5; stroke-dasharray: 3 5; }
-.axis { grid-area: 3 / 2; display: flex; justify-content: space-between; padding-top: 0.4rem; font-size: 0.8rem; color: var(--muted-foreground); }
+
+.axis {
+  grid-area: 3 / 2;
+  display: flex;
+  justify-content: space-between;
+  padding-top: 0.4rem;
+  font-size: 0.8rem;
+  color: var(--muted-foreground);
+}
 
 @media (width < 42rem) {
   .leaves, label { font-size: 0.8rem; }

@@ -12,8 +12,20 @@
   cursor: pointer;
 }
 
-.square.strong { background: color-mix(in srgb, var(--primary) calc(55% + var(--share) * 0.45), var(--muted)); color: var(--primary-foreground); }
+.square.strong {
+  background: color-mix(in srgb, var(--primary) calc(55% + var(--share) * 0.45), var(--muted));
+  color: var(--primary-foreground);
+}
+
 .square:hover, .square.picked { z-index: 1; outline: 2px solid var(--foreground); }
 
-.name { padding-inline: 0.45rem; border-radius: 3px; background: var(--wash); color: var(--ink); font-size: 0.85rem; white-space: nowrap; }
+.name {
+  padding-inline: 0.45rem;
+  border-radius: 3px;
+  background: var(--wash);
+  color: var(--ink);
+  font-size: 0.85rem;
+  white-space: nowrap;
+}
+
 .name.picked { background: var(--ink); color: var(--wash); }

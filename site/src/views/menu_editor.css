@@ -1,5 +1,19 @@
-.editor { --trays-width: 13rem; display: grid; grid-template-columns: minmax(0, 1fr) 19rem; gap: 1rem 1.25rem; align-items: start; }
-header { grid-column: 1 / -1; display: flex; flex-wrap: wrap; gap: 0.5rem; align-items: end; justify-content: space-between; }
+.editor {
+  --trays-width: 13rem;
+  display: grid;
+  grid-template-columns: minmax(0, 1fr) 19rem;
+  gap: 1rem 1.25rem;
+  align-items: start;
+}
+
+header {
+  grid-column: 1 / -1;
+  display: flex;
+  flex-wrap: wrap;
+  gap: 0.5rem;
+  align-items: end;
+  justify-content: space-between;
+}
 
 @media (width < 60rem) {
   .editor { grid-template-columns: minmax(0, 1fr); }
