@@ -11,7 +11,14 @@ pub fn pair_rows(tally: Tally, topics: [Text]) -> List<PairRow> {
   for a in 0..topics.size {
     for b in a + 1..topics.size {
       share = tally.pairs[a][b]
-      rows.push(PairRow { a, b, topics: "{topics[a]} + {topics[b]}", together: share.part, placed: share.whole, percent: share.percent() })
+      rows.push(PairRow {
+        a,
+        b,
+        topics: "{topics[a]} + {topics[b]}",
+        together: share.part,
+        placed: share.whole,
+        percent: share.percent(),
+      })
     }
   }
 

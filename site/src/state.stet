@@ -1,6 +1,6 @@
 // The room, which is saved in the browser and is the same in every tab.
-import extra/undo { History }
 import storage
+import extra/undo { History }
 import ./brief { Brief }
 import ./changes { Change }
 import ./example
@@ -10,7 +10,12 @@ import ./room { Room }
 import ./sorting { Sort }
 import ./study { Cut, Study }
 
-live room = storage.slot("room", Room(example.example_study()), area: :unsent, on.outside_change: forget_history())
+live room = storage.slot(
+  "room",
+  Room(example.example_study()),
+  area: :unsent,
+  on.outside_change: forget_history(),
+)
 
 pub live screen = @room.value.screen()
 pub live is_unreadable = @room.is_unreadable
@@ -35,7 +40,9 @@ pub fn set_cut(cut: Cut) {
   @room.change(it => it.change_study(study => study.cut = cut))
 }
 
-pub fn remove_sort(sort: Sort) { @room.change(it => it.change_study(study => study.remove_sort(sort))) }
+pub fn remove_sort(sort: Sort) {
+  @room.change(it => it.change_study(study => study.remove_sort(sort)))
+}
 
 pub fn revise(brief: Brief) {
   @room.change(it => it.change_study(study => study.revise(brief)))

@@ -24,7 +24,9 @@ pub view Dendrogram(tree: Tree, topics: [Text], groups: Piles, cut: Cut, on.cut:
     />
     <ol class="leaves">
       for card in tree.leaves() {
-        <li class="tone-{tone(groups.pile_of(card))}"><span data-tip="{topics[card]}">{topics[card]}</span></li>
+        <li class="tone-{tone(groups.pile_of(card))}">
+          <span data-tip="{topics[card]}">{topics[card]}</span>
+        </li>
       }
     </ol>
     <svg

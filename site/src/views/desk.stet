@@ -28,15 +28,30 @@ pub view Desk(study: Study) {
           view label() { "More" <Icon name={icons.chevron_down}/> }
           <MenuItem on.click={@setting_up = :revise}>"Edit the title and topics"</MenuItem>
           <MenuItem on.click={transfers.download_study(study)}>"Download the study"</MenuItem>
-          <MenuItem on.click={transfers.download_pairs(study)}>"Download the pairs as CSV"</MenuItem>
+          <MenuItem on.click={transfers.download_pairs(study)}>
+            "Download the pairs as CSV"
+          </MenuItem>
           <MenuItem on.click={open_example(study)}>"Open the example"</MenuItem>
         </Menu>
-        <FileButton class="ghost" accept=".json" multiple={false} on.files={for file in value { transfers.open_file(file, study) }}>"Open"</FileButton>
+        <FileButton
+          class="ghost"
+          accept=".json"
+          multiple={false}
+          on.files={for file in value { transfers.open_file(file, study) }}
+        >
+          "Open"
+        </FileButton>
         <button on.click={@setting_up = :create}>"New study"</button>
-        <button class="primary" on.click={@is_handing_over = true}><Icon name={icons.play}/>"Collect sorts"</button>
+        <button class="primary" on.click={@is_handing_over = true}>
+          <Icon name={icons.play}/>"Collect sorts"
+        </button>
       </div>
     </header>
-    if state.is_unreadable { <p class="alert warning" role="alert">"The study that was saved in this browser couldn't be read."</p> }
+    if state.is_unreadable {
+      <p class="alert warning" role="alert">
+        "The study that was saved in this browser couldn't be read."
+      </p>
+    }
     if study.sorts.any(example.is_made_up) {
       <p class="example">
         <strong>"Learn how visitors would group your site's topics. "</strong>
@@ -44,18 +59,28 @@ pub view Desk(study: Study) {
       </p>
     }
     <main>
-      if study.sorts.is_empty() { <Unsorted topics={study.brief.topics}/> } else { <Results study={study}/> }
+      if study.sorts.is_empty() {
+        <Unsorted topics={study.brief.topics}/>
+      } else {
+        <Results study={study}/>
+      }
     </main>
     if @is_handing_over { <LockDialog on.close={@is_handing_over = false}/> }
-    if @setting_up is some(purpose) { <SetupDialog study={study} purpose={purpose} on.close={@setting_up = none}/> }
+    if @setting_up is some(purpose) {
+      <SetupDialog study={study} purpose={purpose} on.close={@setting_up = none}/>
+    }
   </div>
 }
 
 view Unsorted(topics: [Text]) {
   <section class="unsorted">
     <h2>"The cards are ready"</h2>
-    <p class="muted">"Press Collect sorts, and pass this device around. The results will be here after the first turn."</p>
-    <ul>for index, topic in topics key index { <li class="index-card">{topic}</li> }</ul>
+    <p class="muted">
+      "Press Collect sorts, and pass this device around. The results will be here after the first turn."
+    </p>
+    <ul>
+      for index, topic in topics key index { <li class="index-card">{topic}</li> }
+    </ul>
   </section>
 }
 

@@ -17,7 +17,11 @@ pub view FitPanel(sorts: [Sort], menus: Piles, proposed: Piles) {
     </p>
     <ul>
       for index, sort in sorts key index {
-        <FitRow name={sort.participant} share={@fits[index].share()} proposed={@proposed_fits[index].share().percent()}/>
+        <FitRow
+          name={sort.participant}
+          share={@fits[index].share()}
+          proposed={@proposed_fits[index].share().percent()}
+        />
       }
     </ul>
     <p class="muted note">
@@ -28,8 +32,13 @@ pub view FitPanel(sorts: [Sort], menus: Piles, proposed: Piles) {
 
 view FitRow(name: Str, share: Share, proposed: Int?) {
   <li class="fit">
-    <span>"{name} " <small class="muted">"{share.part} of {share.whole.with_noun("pair", "pairs")} "</small></span>
-    <span><Gain now={share.percent()} before={proposed}/> <b>" {percent_text(share.percent())}"</b></span>
+    <span>
+      "{name} "
+      <small class="muted">"{share.part} of {share.whole.with_noun("pair", "pairs")} "</small>
+    </span>
+    <span>
+      <Gain now={share.percent()} before={proposed}/> <b>" {percent_text(share.percent())}"</b>
+    </span>
     <div class="track" aria-hidden="true">
       <div class="bar" style.width="{share.percent() else 0}%"></div>
       if proposed is some(percent) { <div class="tick" style.left="{percent}%"></div> }
@@ -39,6 +48,7 @@ view FitRow(name: Str, share: Share, proposed: Int?) {
 
 view Gain(now: Int?, before: Int?) {
   points = (now else return) - (before else return)
+
   if points > 0 { <span class="gain success">"+{points}"</span> }
   if points < 0 { <span class="gain danger">"−{-points}"</span> }
 }

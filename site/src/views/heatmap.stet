@@ -4,7 +4,14 @@ import ../agreement { Tally }
 import ../piles { Card, Piles }
 import ./parts { tone }
 
-pub view Heatmap(tally: Tally, order: [Card], topics: [Text], groups: Piles, picked: (Card, Card), on.pick: (Card, Card)) {
+pub view Heatmap(
+  tally: Tally,
+  order: [Card],
+  topics: [Text],
+  groups: Piles,
+  picked: (Card, Card),
+  on.pick: (Card, Card),
+) {
   <div class="heatmap" role="img" aria-label="A heat map of the pairs in the table below">
     for row, b in order key b {
       <div class="step">
@@ -22,7 +29,12 @@ pub view Heatmap(tally: Tally, order: [Card], topics: [Text], groups: Piles, pic
             {share.percent().map(it => "{it}") else "–"}
           </span>
         }
-        <span class="name tone-{tone(groups.pile_of(b))}" class.picked={b == picked.0 or b == picked.1}>{topics[b]}</span>
+        <span
+          class="name tone-{tone(groups.pile_of(b))}"
+          class.picked={b == picked.0 or b == picked.1}
+        >
+          {topics[b]}
+        </span>
       </div>
     }
   </div>

@@ -13,14 +13,15 @@ import ./people { People }
 table Tab | label: Str {
   groups  | "Groups"
   pairs   | "Pairs"
-  menus | "Menus"
-  people | "People"
+  menus   | "Menus"
+  people  | "People"
 }
 
 pub view Results(study: Study) {
   var tab = Tab.groups
 
-  // These two keep the tally and the tree from being made again when only the cut or a menu changes.
+  // These two keep the tally and the tree from being made again when only the cut or a menu
+  // changes.
   live sorts = study.sorts
   live card_count = study.brief.topics.size
 
@@ -29,7 +30,13 @@ pub view Results(study: Study) {
   live proposed = proposal.propose(@tree, study.cut, @sorts)
   live menus = study.menus else @proposed
 
-  <tabs.Tabs id="results" aria-label="Results" items={Tab.all} selected={@tab} on.select={@tab = value}>
+  <tabs.Tabs
+    id="results"
+    aria-label="Results"
+    items={Tab.all}
+    selected={@tab}
+    on.select={@tab = value}
+  >
     view label(item) { {item.label} }
   </tabs.Tabs>
   <tabs.Panel id="results" class="results">

@@ -10,7 +10,9 @@ pub view Welcome(brief: Brief) {
 
   <main class="centered">
     <div class="fan" aria-hidden="true">
-      <span class="index-card">"Where"</span><span class="index-card">"would you"</span><span class="index-card">"look?"</span>
+      <span class="index-card">"Where"</span>
+      <span class="index-card">"would you"</span>
+      <span class="index-card">"look?"</span>
     </div>
     <hgroup>
       <p>"Help us organize"</p>
