@@ -5,7 +5,7 @@ import ./views/desk { Desk }
 import ./views/turn { Paused, Sorting }
 import ./views/welcome { Welcome }
 
-// Nobody's sorting is thrown away without a yes.
+// These can't be undone, so each needs a yes first.
 claim before state.erase_and_unlock() { dialog.confirm returned true }
 claim before state.remove_sort(_) { dialog.confirm returned true }
 claim before state.abandon_turn() { dialog.confirm returned true }

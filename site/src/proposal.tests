@@ -40,3 +40,10 @@ test "menus are the clusters of two or more" (people: List<Choices>, percent: u8
   menus = propose(tree, percent, sorts).all.map(pile => pile.cards)
   expect menus[first_menu..].sorted() == clusters.filter(cards => cards.size > 1).sorted()
 }
+
+test "ties come out the same, whatever the order of the people, their columns and their cards" {
+  first = each("Fruit:ab Tools:cd", "Tools:dc Fruit:ba")
+  second = each("Red:ac Green:bd", "Green:db Red:ca")
+  expect proposed(4, each([first, second], [second, first]), percent: 50)
+    == ["No home:", "Fruit:ab", "Tools:cd"]
+}

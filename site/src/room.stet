@@ -16,6 +16,10 @@ pub type Room { study: Study, passcode: Text? = none, turn: Turn? = none }
   claim every method except [unlock] {
     if old @is_locked() and not @is_locked() { @study.sorts.is_empty() and @study.menus is none }
   }
+  // Nor can a participant swap the passcode for one that they know.
+  claim every method {
+    if old @is_locked() and @is_locked() { @passcode == old @passcode }
+  }
 
 pub Room is Json
 

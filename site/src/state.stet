@@ -20,6 +20,14 @@ live room = storage.slot(
 pub live screen = @room.value.screen()
 pub live is_unreadable = @room.is_unreadable
 
+// A tab that was asleep may have missed the handover, and would go on showing the results.
+task catch_up {
+  loop {
+    await Window.wait_for(["visibilitychange"])
+    @room.read_again()
+  }
+}
+
 // Whether the person whose turn it is can be taken to be at the screen. After a reload or a long
 // pause, it may be the next person, who mustn't be shown an unfinished sort.
 pub var is_attended = false

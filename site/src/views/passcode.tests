@@ -1,4 +1,6 @@
+import json
 import test_tabs { css, open_tab }
+import ../room { Room }
 import ./visits { hand_over, open_study, shop, unlock }
 
 with test_tabs
@@ -40,4 +42,14 @@ test "a lost passcode opens the study with no sorts in it" {
   tab.click("I've lost it")
   tab.click("Erase the sorts")
   expect tab.texts(css(".summary")) == ["5 topics, sorted by 0 people"]
+}
+
+test "a tab that slept through the handover is locked when it's shown again" {
+  tab = open_study(shop())
+  var room = Room(shop())
+  room.lock("otter")
+  tab.hide()
+  tab.store(:unsent, "room", json.encode(room), is_heard: false)
+  tab.show()
+  expect tab.is_visible("Start sorting")
 }
