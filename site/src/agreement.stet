@@ -141,6 +141,7 @@ pub proof fn order_changes_nothing(
   claim is_exact(share, reordered, a, b)
 }
 
+// Counting by `columns_by_card` gives the same numbers as counting by the sorts themselves.
 proof fn counts_match(people: [List<Size?>], sorts: [Sort], a: Card, b: Card) {
   require people.size == sorts.size
   require every index, sort in sorts { describes(people[index], sort) }

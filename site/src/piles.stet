@@ -99,7 +99,4 @@ proof fn in_two_piles_counts_twice(piles: [Pile], card: Card, first: Int, second
   claim if piles[first].cards.has(card) and piles[second].cards.has(card) {
     appearances(piles, card) >= 2
   }
-
-  sum_without(piles, second, pile => pile.cards.count(other => other == card))
-  sum_without(piles.without(second), first, pile => pile.cards.count(other => other == card))
 }
