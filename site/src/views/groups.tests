@@ -45,3 +45,10 @@ test "a first visit shows the example" {
   expect tab.texts(css(".group h3")).sorted()
     == ["Animals", "Learning", "Plan your visit", "Support us", "Tickets"]
 }
+
+test "a group's topics and branches have its color, and a branch gives its counts" {
+  tab = open_study(shop())
+  expect tab.texts(css(".group.tone-2 h3")) == ["Tools"]
+  expect tab.texts(css(".leaves .tone-2")) == ["Chisels", "Drills"]
+  expect tab.name_of(css(".branch.tone-1")) == "75%: together 3 times out of 4"
+}

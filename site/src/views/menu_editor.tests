@@ -73,3 +73,11 @@ test "Undo can't erase another tab's work" {
   expect tab.value("Name of menu 2") == "Shed" and other.value("Name of menu 1") == "Larder"
   expect tab.is_disabled("Undo")
 }
+
+test "a menu's topics can be put in order" {
+  set_time_limit(120s)
+  tab = open_menus()
+  tab.press_in("Move Apples", "space")
+  for key in ["down", "space"] { tab.press(key) }
+  expect tab.texts(css(".pile-1 .topic")) == ["Beans", "Apples"]
+}

@@ -54,3 +54,19 @@ test "a pair that nobody placed has no percent" {
   expect tab.texts(css(".figure > *")) == ["–", "Nobody placed both cards."]
   expect tab.texts(css(".square.picked")) == ["–"]
 }
+
+test "a square is shaded by its percent" {
+  tab = open_study(shop())
+  tab.click(role(:tab, "Pairs"))
+  expect tab.texts(css(`.square[style*="25%"]`)) == ["25"]
+  expect tab.texts(css(".square.strong")) == ["75", "100"]
+}
+
+test "someone who isn't counted is shown with the card that they set aside" {
+  tab = open_study(shop())
+  tab.click(role(:tab, "Pairs"))
+  tab.click(css(`[data-tip="Eggcups + Chisels: 1 of 3"]`))
+  expect tab.texts(css(".deed small"))[3] == "Set aside Eggcups"
+  tab.click("Drills + Eggcups")
+  expect tab.texts(css(".deed small"))[3] == "Set both aside"
+}

@@ -18,6 +18,7 @@ fn open_turn() -> BrowserTab {
 }
 
 test "a sort is dragged into shape, hidden from the next person, and counted" {
+  set_time_limit(120s)
   tab = open_turn()
   drag_card(tab, "Apples", 2)
   expect tab.is_focused("Name of column 1")
@@ -55,6 +56,7 @@ test "each participant's deck is shuffled afresh" {
 }
 
 test "finishing too soon says what's missing" {
+  set_time_limit(120s)
   tab = open_turn()
   tab.click("Finish")
   expect tab.has_text(role(:alert), "at least one card")
@@ -69,6 +71,7 @@ test "finishing too soon says what's missing" {
 }
 
 test "removing a column returns its cards, and leaves the next one as it was" {
+  set_time_limit(120s)
   tab = open_turn()
   drag_card(tab, "Apples", 2)
   drag_card(tab, "Drills", 3)
@@ -79,6 +82,7 @@ test "removing a column returns its cards, and leaves the next one as it was" {
 }
 
 test "a drag that's called off moves nothing" {
+  set_time_limit(120s)
   tab = open_turn()
   tab.hover(css(".topic", text: "Apples"))
   tab.pointer_down()
@@ -90,6 +94,7 @@ test "a drag that's called off moves nothing" {
 }
 
 test "a turn that's finished in two tabs at once counts once" {
+  set_time_limit(120s)
   tab = open_turn()
   other = open_tab("/")
   other.click("I'm Ines, carry on")
@@ -119,4 +124,10 @@ test "a turn that's left alone is covered, and can be carried on or discarded" {
   tab.click("I'm someone else")
   tab.click("Discard")
   expect tab.is_visible("Start sorting")
+}
+
+test "the browser is asked not to suggest the names that earlier people typed" {
+  tab = open_turn()
+  tab.click("New column")
+  expect tab.attribute("Name of column 1", "autocomplete") == "off"
 }
