@@ -15,6 +15,7 @@ header {
 }
 
 h1 { font-size: clamp(1.3rem, 4vw, 1.7rem); }
+.centered { text-align: center; }
 
 .progress {
   width: 9rem;

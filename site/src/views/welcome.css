@@ -6,6 +6,6 @@ form { display: flex; flex-direction: row; gap: 0.5rem; }
 form button { align-self: end; white-space: nowrap; }
 
 .fan { display: flex; margin-bottom: 0.75rem; }
-.fan span { width: min(8.5rem, 29vw); font-size: 1.35rem; }
+.fan span { width: min(8.5rem, 29vw); font-size: min(1.35rem, 4.6vw); }
 .fan span:first-child { transform: translate(0.5rem, 0.7rem) rotate(-9deg); }
 .fan span:last-child { transform: translate(-0.5rem, 0.7rem) rotate(9deg); }
