@@ -49,10 +49,13 @@ pub fn Room.change_study(edit self, change: fn(edit Study)) {
   if not @is_locked() { change(edit @study) }
 }
 
-pub fn Room.lock(edit self, passcode: Str) {
+pub fn Room.lock(edit self, passcode: Str) -> ignorable Bool {
+  claim result == not old @is_locked()
   claim if old @is_locked() { self == old self } else { @passcode == passcode }
 
-  if not @is_locked() { @passcode = passcode }
+  if @is_locked() { return false }
+  @passcode = passcode
+  true
 }
 
 // It stays locked during a turn, even for the right passcode.
@@ -70,11 +73,14 @@ pub fn Room.erase_and_unlock(edit self) {
   if @is_locked() { self = Room(Study(@study.brief)) }
 }
 
-pub fn Room.begin_turn(edit self, participant: Str, seed: Int) {
+pub fn Room.begin_turn(edit self, participant: Str, seed: Int) -> Bool {
   claim @study == old @study
-  claim if old @is_locked() and old @turn is none { @turn is some(turn) and turn.is_untouched() }
+  claim result == (old @is_locked() and old @turn is none)
+  claim if result { @turn is some(turn) and turn.is_untouched() } else { self == old self }
 
-  if @is_locked() and @turn is none { @turn = Turn(participant, @study.brief.topics.size, seed) }
+  if not @is_locked() or @turn is not none { return false }
+  @turn = Turn(participant, @study.brief.topics.size, seed)
+  true
 }
 
 pub fn Room.change_turn(edit self, change: Change) {
@@ -83,10 +89,11 @@ pub fn Room.change_turn(edit self, change: Change) {
   if edit @turn is some(turn) { turn.change(change) }
 }
 
-pub fn Room.abandon_turn(edit self) {
+pub fn Room.abandon_turn(edit self) -> Bool {
+  claim result == (old @turn is not none)
   claim @study == old @study and @turn is none
 
-  @turn = none
+  @turn.take() is not none
 }
 
 // A finished turn is saved once, and leaves the table.

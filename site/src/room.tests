@@ -3,7 +3,7 @@ const shop = Brief { title: "Shop", topics: ["Apples", "Beans", "Chisels"] }
 fn room_after_one_turn() -> Room {
   var room = Room(Study(shop))
   room.lock("1234")
-  room.begin_turn("Ada", 1)
+  expect room.begin_turn("Ada", 1)
   room.change_turn(:start_column(0))
   room.change_turn(:rename(2, "Fruit"))
   expect room.finish_turn()
@@ -18,7 +18,7 @@ test "a finished turn is saved once, and the next person is welcomed" {
 
 test "a turn with an unnamed column isn't finished" {
   var room = room_after_one_turn()
-  room.begin_turn("Bo", 2)
+  expect room.begin_turn("Bo", 2)
   room.change_turn(:start_column(0))
   expect not room.finish_turn() and room.screen() is :sorting(_, _)
 }
@@ -38,6 +38,6 @@ test "a forgotten passcode costs the sorts, but not the topics" {
 
 test "a room reads back as it was saved, in the middle of a turn" {
   var room = room_after_one_turn()
-  room.begin_turn("Bo", 2)
+  expect room.begin_turn("Bo", 2)
   expect json.try_decode<Room>(json.encode(room)) == room
 }

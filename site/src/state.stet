@@ -1,4 +1,5 @@
 // The room, which is saved in the browser and is the same in every tab.
+import json
 import storage
 import extra/undo { History }
 import ./brief { Brief }
@@ -10,8 +11,10 @@ import ./room { Room }
 import ./sorting { Sort }
 import ./study { Cut, Study }
 
+const room_key = "room"
+
 live room = storage.slot(
-  "room",
+  room_key,
   Room(example.example_study()),
   area: :unsent,
   on.outside_change: forget_history(),
@@ -25,7 +28,30 @@ task catch_up {
   loop {
     await Window.wait_for(["visibilitychange"])
     @room.read_again()
+    give_way_to_other_tabs()
   }
+}
+
+// After a failed save, the slot keeps its own value and stops hearing other tabs. It would miss a
+// handover, and later save over the lock and any new sorts. So what another tab has saved wins.
+live other_tabs = storage.watch(room_key, on.outside_change: give_way_to_other_tabs())
+var stored_at_failure: Text? = none
+
+fn give_way_to_other_tabs() {
+  if not @room.has_failed { return }
+  stored = Storage.get(:unsent, room_key) else return
+  if stored == @stored_at_failure { return }
+  @room.set(json.try_decode<Room>(stored) else return)
+  @stored_at_failure = stored
+  forget_history()
+}
+
+// Every change to the room goes through here.
+fn change_room<R: Owned>(change: pure fn(edit Room) -> R) -> R {
+  give_way_to_other_tabs()
+  answer = @room.change(change)
+  if @room.has_failed { @stored_at_failure = Storage.get(:unsent, room_key) }
+  answer
 }
 
 // Whether the person whose turn it is can be taken to be at the screen. After a reload or a long
@@ -44,45 +70,59 @@ task notice_absence {
 
 pub fn resume_turn() { @is_attended = true }
 
-pub fn set_cut(cut: Cut) {
-  @room.change(it => it.change_study(study => study.cut = cut))
-}
+pub fn set_cut(cut: Cut) { change_room(it => it.change_study(study => study.cut = cut)) }
 
 pub fn remove_sort(sort: Sort) {
-  @room.change(it => it.change_study(study => study.remove_sort(sort)))
+  change_room(it => it.change_study(study => study.remove_sort(sort)))
 }
 
 pub fn revise(brief: Brief) {
-  @room.change(it => it.change_study(study => study.revise(brief)))
+  change_room(it => it.change_study(study => study.revise(brief)))
   forget_history()
 }
 
 pub fn replace_study(other: Study) {
-  @room.change(it => it.change_study(study => study = copy other))
+  change_room(it => it.change_study(study => study = copy other))
   forget_history()
 }
 
-pub fn lock(passcode: Str) { @room.change(it => it.lock(passcode)) }
+// How a step ended. The room refuses one that makes no sense, as when another tab got there first.
+pub type Outcome = saved | unsaved | refused
 
-pub fn unlock(guess: Str) -> Bool { @room.change(it => it.unlock(guess)) }
+// Takes a step after which the device changes hands. The slot would go on showing one that it
+// couldn't save, until a reload showed the next person what was there before. So that's taken back.
+fn change_hands(step: pure fn(edit Room) -> Bool) -> Outcome {
+  (before, is_taken) = change_room(it => (copy it, step(edit it)))
+  if not is_taken { return :refused }
+  if not @room.has_failed { return :saved }
+  @room.set(before)
+  :unsaved
+}
+
+pub fn lock(passcode: Str) -> Outcome { change_hands(it => it.lock(passcode)) }
+
+// This works even if it can't be saved, so that the designer can download the study. A reload then
+// only locks it again.
+pub fn unlock(guess: Str) -> Bool { change_room(it => it.unlock(guess)) }
 
 // The history goes too, since earlier menus would show what the erased sorts said.
 pub fn erase_and_unlock() {
-  @room.change(it => it.erase_and_unlock())
+  change_room(it => it.erase_and_unlock())
   forget_history()
 }
 
-pub fn begin_turn(participant: Str) {
+pub fn begin_turn(participant: Str) -> Outcome {
   seed = Random.below(1 << 48)
-  @room.change(it => it.begin_turn(participant, seed))
-  @is_attended = true
+  outcome = change_hands(it => it.begin_turn(participant, seed))
+  @is_attended = outcome == :saved
+  outcome
 }
 
-pub fn change_turn(change: Change) { @room.change(it => it.change_turn(change)) }
+pub fn change_turn(change: Change) { change_room(it => it.change_turn(change)) }
 
-pub fn finish_turn() -> Bool { @room.change(it => it.finish_turn()) }
+pub fn finish_turn() -> Outcome { change_hands(it => it.finish_turn()) }
 
-pub fn abandon_turn() { @room.change(it => it.abandon_turn()) }
+pub fn abandon_turn() -> Outcome { change_hands(it => it.abandon_turn()) }
 
 // The designer's earlier menus, where none stands for the proposal.
 pub var history = History<Piles?>.new()
@@ -119,7 +159,7 @@ pub fn redo_menus() {
 }
 
 fn save_menus(menus: Piles?) {
-  @room.change(it => it.change_study(study => study.set_menus(menus)))
+  change_room(it => it.change_study(study => study.set_menus(menus)))
   @renaming = none
 }
 

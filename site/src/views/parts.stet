@@ -1,4 +1,5 @@
 // Small pieces that several screens share.
+import widgets/toasts
 import ../agreement { Share }
 import ../proposal { homeless }
 
@@ -10,3 +11,12 @@ pub fn tone(menu: Size) -> Int {
 }
 
 pub fn percent_text(percent: Int?) -> Text { percent.map(it => "{it}%") else "–" }
+
+// Tells someone that their step was taken back, and what that means for them.
+pub fn report_unsaved(consequence: Str) {
+  toasts.show(
+    "{consequence} This browser's storage is full or turned off.",
+    kind: :error,
+    duration: 10s,
+  )
+}

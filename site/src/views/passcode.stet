@@ -1,12 +1,19 @@
 // The dialogs that lock the results away, and bring them back.
 import widgets/dialog
 import ../state
+import ./parts { report_unsaved }
 
 pub view LockDialog(on.close) {
   var passcode = ""
 
+  fn try_to_lock() {
+    if state.lock(@passcode.trim()) == :unsaved {
+      report_unsaved("The results aren't locked, so don't hand the device over.")
+    }
+  }
+
   <dialog.Dialog aria-label="Hand over to participants" on.close={on.close()}>
-    <form class="stack" on.submit={state.lock(@passcode.trim())}>
+    <form class="stack" on.submit={try_to_lock()}>
       <h2>"Hand over to participants"</h2>
       <p>
         "They'll take turns on this device. So that nobody sees an earlier sort, the results stay locked until you come back with a passcode."

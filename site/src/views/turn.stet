@@ -5,6 +5,7 @@ import ../brief { Brief }
 import ../sorting { Turn }
 import ../state
 import ./board { Board, Tray }
+import ./parts { report_unsaved }
 
 const trays: List<Tray> = [
   Tray {
@@ -77,9 +78,15 @@ action finish(cards_left: Size) {
   skip if running
 
   if cards_left > 0 and not await confirm_leaving(cards_left) { return }
-  if state.finish_turn() {
-    toasts.show("Thank you! Your sort is in. Please pass the device on.", kind: :success)
+  match state.finish_turn() {
+    :saved => say_thanks()
+    :unsaved => report_unsaved("Your sort isn't in yet, so keep the device and tell the designer.")
+    :refused => {}
   }
+}
+
+fn say_thanks() {
+  toasts.show("Thank you! Your sort is in. Please pass the device on.", kind: :success)
 }
 
 fn confirm_leaving(cards_left: Size) -> Bool {
@@ -100,7 +107,9 @@ action ask_to_quit() {
     accept: "Discard",
     is_destructive: true,
   ) {
-    state.abandon_turn()
+    if state.abandon_turn() == :unsaved {
+      report_unsaved("The sort wasn't discarded, so please tell the designer.")
+    }
   }
 }
 

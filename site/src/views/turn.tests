@@ -1,14 +1,9 @@
 import test_tabs { BrowserTab, css, open_tab, role, wait }
 import ../sorting { aside, deck }
 import ../study { Study }
-import ./visits { cards_in, drag_card, hand_over, open_study, shop, unlock }
+import ./visits { cards_in, drag_card, hand_over, open_study, shop, start, unlock }
 
 with test_tabs
-
-fn start(tab: BrowserTab, name: Str) {
-  tab.type("Your name or initials", name)
-  tab.click("Start sorting")
-}
 
 fn open_turn() -> BrowserTab {
   tab = open_study(Study(shop().brief))

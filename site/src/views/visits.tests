@@ -18,9 +18,11 @@ pub fn shop() -> Study {
   study
 }
 
-pub fn open_study(study: Study) -> BrowserTab {
+pub fn open_study(study: Study) -> BrowserTab { open_room(Room(study)) }
+
+pub fn open_room(room: Room) -> BrowserTab {
   tab = open_tab("/")
-  tab.store(:unsent, "room", json.encode(Room(study)))
+  tab.store(:unsent, "room", json.encode(room))
   tab.reload()
   tab
 }
@@ -29,6 +31,11 @@ pub fn hand_over(tab: BrowserTab) {
   tab.click("Collect sorts")
   tab.type("Choose a passcode", "otter")
   tab.click("Lock and hand over")
+}
+
+pub fn start(tab: BrowserTab, name: Str) {
+  tab.type("Your name or initials", name)
+  tab.click("Start sorting")
 }
 
 pub fn unlock(tab: BrowserTab, passcode: Str = "otter") {

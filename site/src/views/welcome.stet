@@ -2,11 +2,18 @@
 import icons { Icon }
 import ../brief { Brief }
 import ../state
+import ./parts { report_unsaved }
 import ./passcode { UnlockDialog }
 
 pub view Welcome(brief: Brief) {
   var name = ""
   var is_unlocking = false
+
+  fn try_to_start() {
+    if state.begin_turn(@name.trim()) == :unsaved {
+      report_unsaved("Your turn can't start, so please tell the designer.")
+    }
+  }
 
   <main class="centered">
     <div class="fan" aria-hidden="true">
@@ -23,7 +30,7 @@ pub view Welcome(brief: Brief) {
       <li>"Name each column in your own words."</li>
       <li>"Set aside any card that you don't recognize."</li>
     </ol>
-    <form on.submit={state.begin_turn(@name.trim())}>
+    <form on.submit={try_to_start()}>
       <label>
         "Your name or initials" <input autofocus autocomplete="off" value={edit @name}/>
       </label>

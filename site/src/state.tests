@@ -1,0 +1,124 @@
+import json
+import test_tabs { BrowserTab, css, open_tab }
+import ./views/visits { hand_over, open_room, open_study, shop, start }
+
+with test_tabs
+
+const thanks = "Thank you! Your sort is in. Please pass the device on."
+
+fn locked_shop() -> Room {
+  var locked = Room(shop())
+  locked.lock("otter")
+  locked
+}
+
+// Ines has put every card in one column, and only has to press Finish.
+fn almost_finished() -> Room {
+  var locked = locked_shop()
+  expect locked.begin_turn("Ines", 1)
+  locked.change_turn(:add_column)
+  locked.change_turn(:rename(2, "Larder"))
+  for card in 0..5 { locked.change_turn(:move(card, 2, 0)) }
+  locked
+}
+
+test "a lock that can't be saved welcomes nobody, and can be tried again" {
+  tab = open_study(shop())
+  tab.set_storage_full(true)
+  always(() => not tab.is_visible("Start sorting"), () => hand_over(tab))
+  expect tab.screen().contains("The results aren't locked")
+
+  tab.set_storage_full(false)
+  tab.click("Lock and hand over")
+  tab.reload()
+  expect tab.is_visible("Start sorting")
+}
+
+test "a lock that was refused isn't saved along with a later change" {
+  tab = open_study(shop())
+  tab.set_storage_full(true)
+  hand_over(tab)
+  tab.click("Cancel")
+  tab.set_storage_full(false)
+  tab.type("Cut", "30")
+  tab.reload()
+  expect tab.value("Cut") == "30"
+}
+
+test "a turn that can't be saved doesn't start, but the designer can still get in" {
+  tab = open_room(locked_shop())
+  tab.set_storage_full(true)
+  start(tab, "Ines")
+  expect tab.screen().contains("Your turn can't start") and tab.count(css(".topic")) == 0
+
+  visits.unlock(tab)
+  expect tab.texts(css(".summary")) == ["5 topics, sorted by 4 people"]
+  tab.reload()
+  expect tab.is_visible("Start sorting")
+}
+
+test "a sort that can't be saved stays on the table, and counts once when it can be" {
+  tab = open_room(almost_finished())
+  tab.click("I'm Ines, carry on")
+  tab.set_storage_full(true)
+  tab.type("Name of column 1", "Pantry")
+  tab.click("Finish")
+  expect tab.screen().contains("Your sort isn't in yet") and not tab.is_visible(thanks)
+  expect tab.value("Name of column 1") == "Pantry"
+
+  tab.set_storage_full(false)
+  tab.click("Finish")
+  expect tab.is_visible(thanks)
+  tab.reload()
+  visits.unlock(tab)
+  tab.click("People")
+  expect tab.count(css("article")) == 5 and tab.texts(css("article:last-child dt")) == ["Pantry"]
+}
+
+test "a sort that would come back after a reload isn't shown as discarded" {
+  tab = open_room(almost_finished())
+  tab.set_storage_full(true)
+  tab.click("I'm someone else")
+  tab.click("Discard")
+  expect tab.screen().contains("The sort wasn't discarded") and tab.is_visible("Still there, Ines?")
+
+  tab.set_storage_full(false)
+  tab.click("I'm someone else")
+  tab.click("Discard")
+  tab.reload()
+  expect tab.is_visible("Start sorting")
+}
+
+test "a tab that has an unsaved change still follows a handover in another" {
+  tab = open_study(shop())
+  tab.set_storage_full(true)
+  tab.type("Cut", "30")
+  tab.set_storage_full(false)
+  is_asleep = each(false, true)
+  if is_asleep { tab.hide() }
+  tab.store(:unsent, "room", json.encode(locked_shop()), is_heard: not is_asleep)
+  if is_asleep { tab.show() }
+  expect tab.is_visible("Start sorting")
+}
+
+test "an unsaved change lasts until another tab saves, and never replaces that" {
+  tab = open_study(shop())
+  tab.set_storage_full(true)
+  tab.type("Cut", "30")
+  tab.hide()
+  tab.show()
+  expect tab.value("Cut") == "30"
+
+  tab.set_storage_full(false)
+  tab.store(:unsent, "room", json.encode(locked_shop()), is_heard: false)
+  tab.type("Cut", "40")
+  tab.reload()
+  expect tab.is_visible("Start sorting")
+}
+
+test "starting in a tab that missed someone else's turn doesn't uncover it" {
+  tab = open_room(locked_shop())
+  tab.store(:unsent, "room", json.encode(almost_finished()), is_heard: false)
+  start(tab, "Jo")
+  expect tab.is_visible("Still there, Ines?")
+}
