@@ -21,6 +21,7 @@ live room = storage.slot(
 )
 
 pub live screen = @room.value.screen()
+live is_locked = @screen is not :desk(_)
 pub live is_unreadable = @room.is_unreadable
 
 // A tab that was asleep may have missed the handover, and would go on showing the results.
@@ -53,6 +54,10 @@ fn change_room<R: Owned>(change: pure fn(edit Room) -> R) -> R {
   if @room.has_failed { @stored_at_failure = Storage.get(:unsent, room_key) }
   answer
 }
+
+// Runs work that asks the designer something. A question may name a participant, so the work is
+// stopped, which withdraws it, if another tab hands the device over.
+pub fn until_handover(work: fn()) { await race(() => await work(), () => await until @is_locked) }
 
 // Whether the person whose turn it is can be taken to be at the screen. After a reload or a long
 // pause, it may be the next person, who mustn't be shown an unfinished sort.

@@ -87,5 +87,7 @@ view Unsorted(topics: [Text]) {
 action open_example(current: Study) {
   skip if running
 
-  if await may_replace(current) { state.replace_study(example.example_study()) }
+  await state.until_handover(() => {
+    if await may_replace(current) { state.replace_study(example.example_study()) }
+  })
 }

@@ -74,6 +74,10 @@ view Tiles(cards: [Card], topics: [Text], menus: Piles) {
 action ask_to_remove(sort: Sort) {
   skip if running
 
+  await state.until_handover(() => await remove_if_sure(sort))
+}
+
+fn remove_if_sure(sort: Sort) {
   if await dialog.confirm(
     "Remove {sort.participant}'s sort?",
     detail: "This can't be undone.",

@@ -47,6 +47,16 @@ pub view SetupDialog(study: Study, purpose: Purpose, on.close) {
     }
   }
 
+  // If another tab hands the device over, this form goes, and so do its questions.
+  task withdraw_questions {
+    on_exit(() => {
+      save.stop()
+      close.stop()
+    })
+
+    await until false
+  }
+
   <dialog.Dialog aria-label={purpose.heading} on.close={close()}>
     <form class="stack" on.submit={save()}>
       <h2>{purpose.heading}</h2>

@@ -25,7 +25,9 @@ pub action open_file(file: File, current: Study) {
     kind: :error,
   )
 
-  if await may_replace(current) { state.replace_study(opened) }
+  await state.until_handover(() => {
+    if await may_replace(current) { state.replace_study(opened) }
+  })
 }
 
 pub action copy_menus(menus: Piles, topics: List<Text>) {

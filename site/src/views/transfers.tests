@@ -1,6 +1,6 @@
 import csv
 import test_tabs { BrowserTab, css, open_tab, role }
-import ./visits { open_study, shop }
+import ./visits { choose_file, open_study, shop }
 
 with test_tabs
 
@@ -8,11 +8,6 @@ fn download(tab: BrowserTab, item: Str) -> Text {
   tab.click("More")
   tab.click(item)
   tab.downloads()[0].text()
-}
-
-fn choose_file(tab: BrowserTab, text: Str) {
-  tab.add_file("study.json", "application/json", text.bytes)
-  tab.type(css("input[type=file]"), "study.json")
 }
 
 test "a downloaded study opens in another browser" {

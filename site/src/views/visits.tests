@@ -27,6 +27,11 @@ pub fn open_room(room: Room) -> BrowserTab {
   tab
 }
 
+pub fn choose_file(tab: BrowserTab, text: Str) {
+  tab.add_file("study.json", "application/json", text.bytes)
+  tab.type(css("input[type=file]"), "study.json")
+}
+
 pub fn hand_over(tab: BrowserTab) {
   tab.click("Collect sorts")
   tab.type("Choose a passcode", "otter")

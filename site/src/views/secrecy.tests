@@ -1,0 +1,102 @@
+// Participants never see an earlier person's sort. These tests don't look for particular words.
+// They take the same steps after different pasts, and expect just the same screens.
+import json
+import test_tabs { BrowserTab, css, open_tab, role, wait }
+import ../study { Study }
+import ./visits { choose_file, hand_over, open_study, shop, start, unlock }
+
+with test_tabs
+
+// What's shown, and how many elements there are, including any that are hidden.
+fn look_at(tab: BrowserTab) -> (Text, Text, Int) {
+  (tab.title(), tab.screen(), tab.count(css("body *")))
+}
+
+// Visits each screen that a participant can reach. Each one's lines are sorted, since the deck is
+// shuffled.
+fn tour(tab: BrowserTab) -> List<(Text, List<Text>, Int)> {
+  var seen: List<(Text, Text, Int)> = [look_at(tab)]
+  unlock(tab, passcode: "beaver")
+  seen.push(look_at(tab))
+  tab.click("I've lost it")
+  seen.push(look_at(tab))
+  tab.press("escape")
+  tab.click("Cancel")
+  start(tab, "Jo")
+  tab.click("New column")
+  tab.click("Finish")
+  seen.push(look_at(tab))
+  wait(3m)
+  tab.click("I'm someone else")
+  seen.push(look_at(tab))
+  tab.close()
+  seen.map(
+    ((title, screen, count)) => (title, screen.lines().map(line => "{line}").sorted(), count)
+  )
+}
+
+fn tour_as_the_first() -> List<(Text, List<Text>, Int)> {
+  tab = open_study(Study(shop().brief))
+  hand_over(tab)
+  tour(tab)
+}
+
+test "earlier sorts, and the designer's work on them, change nothing that a participant sees" {
+  expected = tour_as_the_first()
+  tab = open_study(shop())
+  tab.type("Cut", "30")
+  tab.click(role(:tab, "Pairs"))
+  tab.click("Apples + Beans")
+  tab.click(role(:tab, "Menus"))
+  tab.type("Name of menu 1", "Larder")
+  tab.click("Remove menu 2")
+  tab.click("Undo")
+  hand_over(tab)
+  if each(false, true) { tab.reload() }
+  expect tour(tab) == expected
+}
+
+type Question = remove_sort | open_example | open_file | create_study | discard_topics
+
+fn bring_up(tab: BrowserTab, question: Question) {
+  match question {
+    :remove_sort => for label in ["People", "Remove Ada's sort"] { tab.click(label) }
+    :open_example => for label in ["More", "Open the example"] { tab.click(label) }
+    :open_file => choose_file(tab, json.encode(shop()))
+    :create_study | :discard_topics => {
+      tab.click("New study")
+      tab.type("What are you organizing?", "Library")
+      tab.type("Topics, one on each line", "A\nB\nC")
+      tab.click(if question == :create_study { "Create the study" } else { "Cancel" })
+    }
+  }
+}
+
+test "nor does a question that the designer left open in another tab" {
+  expected = tour_as_the_first()
+  tab = open_study(shop())
+  bring_up(tab, Question.all[each(0..Question.all.size)])
+  expect tab.is_visible(css("[role=alertdialog]"))
+  hand_over(open_tab("/"))
+  expect tour(tab) == expected
+}
+
+test "nor does the turn just before, whether it was finished or discarded" {
+  set_time_limit(120s)
+  expected = tour_as_the_first()
+  tab = open_study(Study(shop().brief))
+  hand_over(tab)
+  start(tab, "Ines")
+  tab.click("New column")
+  tab.type("Name of column 1", "Larder")
+  tab.press_in("Move Apples", "space")
+  for key in ["right", "space"] { tab.press(key) }
+  for label in each(["Finish", "Set aside and finish"], ["Quit", "Discard"]) { tab.click(label) }
+
+  // The thanks stay for a moment.
+  if tab.is_visible("Thank you! Your sort is in. Please pass the device on.") {
+    tab.click("Dismiss")
+  }
+
+  expect tour(tab) == expected
+}
