@@ -1,4 +1,5 @@
-// The room, which is saved in the browser and is the same in every tab.
+// The room, which is saved in the browser and is the same in every tab. A participant's screen can
+// read whatever is `pub` here, so none of that may depend on the sorts while the room is locked.
 import json
 import storage
 import extra/undo { History }
@@ -129,8 +130,13 @@ pub fn finish_turn() -> Outcome { change_hands(it => it.finish_turn()) }
 
 pub fn abandon_turn() -> Outcome { change_hands(it => it.abandon_turn()) }
 
-// The designer's earlier menus, where none stands for the proposal.
-pub var history = History<Piles?>.new()
+// The designer's earlier menus, where none stands for the proposal. They show what the sorts said,
+// so they're private, and a participant's screen can't even tell whether there are any.
+var history = History<Piles?>.new()
+pub live can_undo = not @is_locked and @history.can_undo()
+pub live can_redo = not @is_locked and @history.can_redo()
+
+tested claim @screen is :desk(_) or not (@can_undo or @can_redo)
 
 // The menu whose name is being typed, so that the whole name is one step to undo.
 var renaming: Size? = none

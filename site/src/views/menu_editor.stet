@@ -27,10 +27,10 @@ pub view MenuEditor(study: Study, menus: Piles, proposed: Piles) {
         }
       </hgroup>
       <div class="row">
-        <button class="ghost" disabled={not state.history.can_undo()} on.click={state.undo_menus()}>
+        <button class="ghost" disabled={not state.can_undo} on.click={state.undo_menus()}>
           <Icon name={icons.undo_2}/>"Undo"
         </button>
-        <button class="ghost" disabled={not state.history.can_redo()} on.click={state.redo_menus()}>
+        <button class="ghost" disabled={not state.can_redo} on.click={state.redo_menus()}>
           <Icon name={icons.redo_2}/>"Redo"
         </button>
         <button class="ghost" disabled={study.menus is none} on.click={state.reset_menus()}>

@@ -1,6 +1,6 @@
 import test_tabs { BrowserTab, css, open_tab, role }
 import ../proposal { homeless }
-import ./visits { cards_in, drag_card, open_study, shop }
+import ./visits { cards_in, drag_card, hand_over, open_study, shop, unlock }
 
 with test_tabs
 
@@ -80,4 +80,17 @@ test "a menu's topics can be put in order" {
   tab.press_in("Move Apples", "space")
   for key in ["down", "space"] { tab.press(key) }
   expect tab.texts(css(".pile-1 .topic")) == ["Beans", "Apples"]
+}
+
+test "Undo and Redo are there again after a handover" {
+  tab = open_menus()
+  tab.type("Name of menu 1", "Larder")
+  tab.click("Remove menu 2")
+  tab.click("Undo")
+  hand_over(tab)
+  unlock(tab)
+  tab.click(role(:tab, "Menus"))
+  expect tab.is_enabled("Redo")
+  tab.click("Undo")
+  expect tab.value("Name of menu 1") == "Food"
 }
