@@ -1,5 +1,6 @@
 // Turns the tree of clusters into a set of menus.
 import unicode
+import ./brief { Topics, wording }
 import ./naming
 import ./piles { Card, Piles, appearances }
 import ./sorting { Sort }
@@ -23,6 +24,18 @@ pub fn propose(tree: Tree, percent: Int, sorts: [Sort]) -> Piles {
   }
 
   menus
+}
+
+// A topic's words appear once too, in these menus or any others, since no other card reads the
+// same.
+pub proof fn no_topic_reads_twice(topics: Topics, menus: Piles, card: Card) {
+  require menus.card_count == topics.size and card < topics.size
+  claim appearances(menus.all, card) == 1 and wording(topics[card]) != ""
+  claim every menu in menus.all {
+    every other in menu.cards {
+      other == card or wording(topics[other]) != wording(topics[card])
+    }
+  }
 }
 
 fn add_menu(edit menus: Piles, cards: [Card], sorts: [Sort]) {

@@ -21,7 +21,7 @@ pub type Room { study: Study, passcode: Text? = none, turn: Turn? = none }
     if old @is_locked() and @is_locked() { @passcode == old @passcode }
   }
 
-pub Room is Json
+pub Room is Json { is_saved = true }
 
 pub type Screen = desk(Study) | welcome(Brief) | sorting(Brief, Turn)
 

@@ -1,7 +1,9 @@
-const shop = Brief { title: "Shop", topics: ["Apples", "Beans", "Chisels"] }
+fn shop() -> Brief {
+  Brief { title: "Shop", topics: ["Apples", "Beans", "Chisels"] }
+}
 
 fn room_after_one_turn() -> Room {
-  var room = Room(Study(shop))
+  var room = Room(Study(shop()))
   room.lock("1234")
   expect room.begin_turn("Ada", 1)
   room.change_turn(:start_column(0))
@@ -13,7 +15,7 @@ fn room_after_one_turn() -> Room {
 test "a finished turn is saved once, and the next person is welcomed" {
   var room = room_after_one_turn()
   expect not room.finish_turn()
-  expect room.study.sorts.size == 1 and room.screen() == :welcome(shop)
+  expect room.study.sorts.size == 1 and room.screen() == :welcome(shop())
 }
 
 test "a turn with an unnamed column isn't finished" {
@@ -33,7 +35,7 @@ test "a participant can't get in by guessing, or by locking it again" {
 test "a forgotten passcode costs the sorts, but not the topics" {
   var room = room_after_one_turn()
   room.erase_and_unlock()
-  expect room.screen() == :desk(Study(shop))
+  expect room.screen() == :desk(Study(shop()))
 }
 
 test "a room reads back as it was saved, in the middle of a turn" {

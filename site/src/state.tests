@@ -122,3 +122,18 @@ test "starting in a tab that missed someone else's turn doesn't uncover it" {
   start(tab, "Jo")
   expect tab.is_visible("Still there, Ines?")
 }
+
+test "a study that the first release saved keeps its sorts, and is numbered if its topics repeat" {
+  (topics, menu) = each((`["A","B","C"]`, "A · B"), (`["A","A",""]`, "1. A · 2. A"))
+  sort = `{"participant":"Ada","piles":{"card_count":3,"all":[{"cards":[2]},{"name":"X","cards":[0,1]}]}}`
+  tab = open_tab("/")
+  tab.store(
+    :unsent,
+    "room",
+    `{"study":{"brief":{"title":"Old","topics":` + topics + `},"sorts":[` + sort + "]}}",
+  )
+  expect tab.texts(css(".group .topics")) == [menu]
+  tab.type("Cut", "30")
+  tab.reload()
+  expect tab.texts(css(".group .topics")) == [menu]
+}

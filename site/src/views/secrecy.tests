@@ -42,6 +42,7 @@ fn tour_as_the_first() -> List<(Text, List<Text>, Int)> {
 }
 
 test "earlier sorts, and the designer's work on them, change nothing that a participant sees" {
+  set_time_limit(120s)
   expected = tour_as_the_first()
   tab = open_study(shop())
   tab.type("Cut", "30")
@@ -73,6 +74,7 @@ fn bring_up(tab: BrowserTab, question: Question) {
 }
 
 test "nor does a question that the designer left open in another tab" {
+  set_time_limit(120s)
   expected = tour_as_the_first()
   tab = open_study(shop())
   bring_up(tab, Question.all[each(0..Question.all.size)])

@@ -27,6 +27,13 @@ test "a damaged file is refused, and changes nothing" {
   expect tab.texts(css("h1")) == ["Harbor Zoo website"]
 }
 
+test "a file is refused if a topic is blank, or repeats another" {
+  tab = open_tab("/")
+  choose_file(tab, json.encode(shop()).replace("Beans", each("Apples", " APPLES", "", "  ")))
+  expect tab.is_visible("That file isn't a study from this page, or it's damaged.")
+  expect tab.texts(css("h1")) == ["Harbor Zoo website"]
+}
+
 test "the CSV has a row of counts for each pair" {
   rows = csv.rows(download(open_study(shop()), "Download the pairs as CSV"), ',')
   expect rows.size == 11
