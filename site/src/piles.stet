@@ -63,6 +63,10 @@ pub fn Piles.add_pile(edit self) {
 pub fn Piles.rename(edit self, pile: Size, name: Str) {
   require pile < @all.size
   claim @card_count == old @card_count and @all.size == old @all.size
+  claim every index, before in old @all {
+    @all[index].cards == before.cards
+      and @all[index].name == if index == pile { name } else { before.name }
+  }
 
   @all[pile].name = name
 }
@@ -77,17 +81,33 @@ pub fn Piles.move(edit self, card: Card, pile: Size, position: Size) {
     every other in before.cards { other == card or @all[index].cards.has(other) }
   }
 
+  claim @all[pile].cards[min(position, @all[pile].cards.size - 1)] == card
+  claim every index, before in old @all { is_same_but_for(card, before, @all[index]) }
+
   from = @pile_of(card)
   found = @all[from].cards.find(card) else panic("the card is in its pile")
+  proof others_stay(@all[from].cards, found, card)
   _ = @all[from].cards.remove(found)
-  @all[pile].cards.insert(min(position, @all[pile].cards.size), card)
+
+  place = min(position, @all[pile].cards.size)
+  proof others_stay(@all[pile].cards, place, card)
+  @all[pile].cards.insert(place, card)
 }
+
+// Whether two piles have the same name, and the same other cards in the same order.
+pub spec fn is_same_but_for(card: Card, before: Pile, after: Pile) -> Bool {
+  after.name == before.name and others(after.cards, card) == others(before.cards, card)
+}
+
+pub spec fn others(cards: [Card], card: Card) -> [Card] { cards.filter(other => other != card) }
 
 // Removes a pile, and puts its cards at the end of an earlier one.
 pub fn Piles.merge(edit self, kept: Size, removed: Size) {
   require kept < removed < @all.size
   claim @card_count == old @card_count and @all.size == old @all.size - 1
   claim @all[kept].cards == old @all[kept].cards + old @all[removed].cards
+  claim @all[kept].name == old @all[kept].name
+  claim every index in 0..removed { index == kept or @all[index] == old @all[index] }
   claim @all[removed..] == old @all[removed + 1..]
 
   pile = @all.remove(removed)
@@ -98,5 +118,14 @@ proof fn in_two_piles_counts_twice(piles: [Pile], card: Card, first: Int, second
   require 0 <= first < second < piles.size
   claim if piles[first].cards.has(card) and piles[second].cards.has(card) {
     appearances(piles, card) >= 2
+  }
+}
+
+// Putting a card in at `place`, or taking it out from there, leaves the others in their order.
+proof fn others_stay(cards: [Card], place: Size, card: Card) {
+  require place <= cards.size
+  claim others(cards[..place] + [card] + cards[place..], card) == others(cards, card)
+  claim if place < cards.size and cards[place] == card {
+    others(cards.without(place), card) == others(cards, card)
   }
 }

@@ -4,7 +4,7 @@
 import json { Json }
 import ./brief { Brief }
 import ./changes { Change }
-import ./sorting { Turn }
+import ./sorting { Turn, first_column }
 import ./study { Study }
 
 // The room is locked while it has a passcode.
@@ -20,6 +20,8 @@ pub type Room { study: Study, passcode: Text? = none, turn: Turn? = none }
   claim every method {
     if old @is_locked() and @is_locked() { @passcode == old @passcode }
   }
+  // No other method touches the study, including any that's added later.
+  claim every method except [change_study, finish_turn, erase_and_unlock] { @study == old @study }
 
 pub Room is Json { is_saved = true }
 
@@ -31,6 +33,7 @@ fn Room.is_locked(self) -> Bool { @passcode is not none }
 
 pub fn Room.screen(self) -> Screen {
   claim (result is :desk(_)) == not @is_locked()
+  claim if result is :desk(study) { study == @study }
 
   if not @is_locked() { return :desk(@study) }
   if @turn is some(turn) { :sorting(@study.brief, turn) } else { :welcome(@study.brief) }
@@ -50,6 +53,7 @@ pub fn Room.change_study(edit self, change: fn(edit Study)) {
 }
 
 pub fn Room.lock(edit self, passcode: Str) -> ignorable Bool {
+  claim @study == old @study
   claim result == not old @is_locked()
   claim if old @is_locked() { self == old self } else { @passcode == passcode }
 
@@ -85,6 +89,13 @@ pub fn Room.begin_turn(edit self, participant: Str, seed: Int) -> Bool {
 
 pub fn Room.change_turn(edit self, change: Change) {
   claim @study == old @study
+  claim if old @turn is some(before) {
+    @turn is some(after)
+      and after.participant == before.participant
+      and change.turns(before.piles, after.piles, first_column)
+  } else {
+    @turn is none
+  }
 
   if edit @turn is some(turn) { turn.change(change) }
 }
@@ -98,6 +109,7 @@ pub fn Room.abandon_turn(edit self) -> Bool {
 
 // A finished turn is saved once, and leaves the table.
 pub fn Room.finish_turn(edit self) -> Bool {
+  claim result == (old @turn is some(turn) and turn.obstacle() is none)
   claim if result {
     @turn is none
       and old @turn is some(turn)

@@ -27,6 +27,7 @@ pub type Obstacle = nothing_placed | unnamed(pile: Size)
 // A turn begins with no columns, and with every card in the deck, in an order that `seed` decides.
 pub fn Turn.new(participant: Str, card_count: Size, seed: Int) -> Turn {
   claim result.piles.card_count == card_count and result.is_untouched()
+  claim result.participant == participant
 
   var order = List.filled_by(card_count, card => card), rng = random.new(seed)
   rng.shuffle(edit order)
@@ -44,7 +45,8 @@ pub spec fn Turn.is_untouched(self) -> Bool {
 }
 
 pub fn Turn.change(edit self, change: Change) {
-  claim @piles.card_count == old @piles.card_count
+  claim @piles.card_count == old @piles.card_count and @participant == old @participant
+  claim change.turns(old @piles, @piles, first_column)
 
   change.apply(edit @piles, first_column)
 }
@@ -52,6 +54,12 @@ pub fn Turn.change(edit self, change: Change) {
 pub fn Turn.cards_left(self) -> Size { @piles.all[deck].cards.size }
 
 pub fn Turn.obstacle(self) -> Obstacle? {
+  claim (result is none)
+    == ((any column in @piles.all[first_column..] { column.cards.size > 0 })
+      and every column in @piles.all[first_column..] {
+        column.cards.size == 0 or unicode.trim(column.name) != ""
+      })
+
   columns = @piles.all[first_column..]
   if columns.all(column => column.cards.is_empty()) { return :nothing_placed }
   unnamed = try columns.find_where(needs_name)
@@ -64,7 +72,7 @@ fn needs_name(column: Pile) -> Bool {
 
 // Any cards that are still in the deck count as set aside.
 pub fn Turn.to_sort(self) -> Sort {
-  claim result.piles.card_count == @piles.card_count
+  claim result.piles.card_count == @piles.card_count and result.participant == @participant
   claim result.piles.all[1..] == @piles.all[first_column..]
 
   var piles = copy @piles

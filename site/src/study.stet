@@ -19,6 +19,9 @@ pub type Study {
   claim if @menus is some(menus) {
     menus.card_count == @brief.topics.size and menus.all.size >= first_menu
   }
+  // No other method touches the sorts, including any that's added later.
+  claim every method except [revise, add_sort, remove_sort] { @sorts == old @sorts }
+  claim every method except [revise] { @brief == old @brief }
 
 pub Study is Json
 
@@ -44,11 +47,25 @@ pub fn Study.add_sort(edit self, sort: Sort) {
 }
 
 pub fn Study.remove_sort(edit self, sort: Sort) {
+  // Just one goes, even if two people of the same name sorted alike.
+  claim if (old @sorts).has(sort) {
+    any index, removed in old @sorts { removed == sort and @sorts == (old @sorts).without(index) }
+  } else {
+    @sorts == old @sorts
+  }
+
   if @sorts.find(sort) is some(index) { _ = @sorts.remove(index) }
 }
 
 // With none, the menus go back to following the proposal.
 pub fn Study.set_menus(edit self, menus: Piles?) {
+  claim @sorts == old @sorts
+  claim if menus is some(piles) {
+    if piles.card_count == @brief.topics.size { @menus == menus }
+  } else {
+    @menus is none
+  }
+
   if menus is some(piles) and (piles.card_count != @brief.topics.size or piles.all.is_empty()) {
     return
   }
