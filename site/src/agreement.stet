@@ -21,11 +21,11 @@ pub fn Share.exceeds(self, other: Share) -> Bool {
   @part * max(other.whole, 1) > other.part * max(@whole, 1)
 }
 
-spec fn placed(sort: Sort, card: Card) -> Bool {
+pub spec fn placed(sort: Sort, card: Card) -> Bool {
   any column in 1..sort.piles.all.size { sort.piles.all[column].cards.has(card) }
 }
 
-spec fn put_together(sort: Sort, a: Card, b: Card) -> Bool {
+pub spec fn put_together(sort: Sort, a: Card, b: Card) -> Bool {
   any column in 1..sort.piles.all.size {
     sort.piles.all[column].cards.has(a) and sort.piles.all[column].cards.has(b)
   }
@@ -105,6 +105,8 @@ fn count_pair(people: [List<Size?>], a: Card, b: Card) -> Share {
 // The agreement between two sets of cards, which pools the counts of each pair that has a card from
 // both. So a pair that few people placed carries little weight. No card is paired with itself.
 pub fn Tally.between(self, first: [Card], second: [Card]) -> Share {
+  claim if @knows(first) and @knows(second) { @is_pooled(result, first, second) }
+
   var total = Share {}
   for a in first {
     for b in second {
@@ -115,6 +117,17 @@ pub fn Tally.between(self, first: [Card], second: [Card]) -> Share {
   }
 
   total
+}
+
+pub spec fn Tally.knows(self, cards: [Card]) -> Bool {
+  every card in cards { card < @pairs.size }
+}
+
+pub spec fn Tally.is_pooled(self, share: Share, first: [Card], second: [Card]) -> Bool {
+  @knows(first)
+    and @knows(second)
+    and share.part == first.sum(a => second.sum(b => if a == b { 0 } else { @pairs[a][b].part }))
+    and share.whole == first.sum(a => second.sum(b => if a == b { 0 } else { @pairs[a][b].whole }))
 }
 
 // Someone who doesn't know a topic can't lower its agreement with another, or raise it.

@@ -7,9 +7,21 @@ pub data PairRow { a: Card, b: Card, topics: Text, together: Int, placed: Int, p
 pub PairRow is fields.Fields
 
 pub fn pair_rows(tally: Tally, topics: [Text]) -> List<PairRow> {
+  require tally.pairs.size == topics.size
+  claim 2 * result.size == topics.size * (topics.size - 1)
+  claim every row in result {
+    row.a < row.b < topics.size
+      and row.together == tally.pairs[row.a][row.b].part
+      and row.placed == tally.pairs[row.a][row.b].whole
+  }
+
   var rows = List<PairRow>()
   for a in 0..topics.size {
+    invariant 2 * rows.size == a * (2 * topics.size - a - 1)
+
     for b in a + 1..topics.size {
+      invariant 2 * (rows.size - (b - a - 1)) == a * (2 * topics.size - a - 1)
+
       share = tally.pairs[a][b]
       rows.push(PairRow {
         a,
