@@ -31,6 +31,7 @@ pub fn Piles.stacked(card_count: Size) -> Piles {
 // A pile for each card.
 pub fn Piles.spread(card_count: Size) -> Piles {
   claim result.card_count == card_count and result.all.size == card_count
+  claim every card, pile in result.all { pile.cards == [card] }
 
   var piles = Piles { card_count: 0, all: [] }
   for card in 0..card_count {

@@ -55,3 +55,34 @@ test "one person's columns come back as they were" (choices: Choices) {
     }
   }
 }
+
+// Clusters the people's choices as README.md says to, with none of the real code. The counts are so
+// small that equal fractions give equal floats, and no others do.
+fn plain_cut(people: [Choices], percent: Int) -> List<List<Int>> {
+  var groups: List<List<Int>> = [[0], [1], [2], [3], [4], [5]]
+  loop {
+    var options = List<(F64, Int, List<Int>, List<Int>)>()
+    for first in groups {
+      for second in groups.filter(group => group[0] > first[0]) {
+        votes = people
+          .flat_map(choices => first.flat_map(a => second.map(b => (choices[a], choices[b]))))
+          .filter(((a, b)) => a != 0 and b != 0)
+        together = votes.count(((a, b)) => a == b)
+        if together > 0 and 100 * together >= percent * votes.size {
+          options.push((-F64(together) / F64(votes.size), -votes.size, first, second))
+        }
+      }
+    }
+
+    (_, _, first, second) = options.min() else return groups.sorted()
+    groups.retain(group => group != first and group != second)
+    groups.push((first + second).sorted())
+  }
+}
+
+test "a cut has the groups that a plain version finds" (people: List<Choices>, notch: u8) {
+  percent = 5 + Int(notch) % 20 * 5
+  clusters = Tree(Tally(people.map(sort_from), 6)).cut(percent).all
+  expect clusters.map(pile => pile.cards.map(card => Int(card)).sorted())
+    == plain_cut(people, percent)
+}
