@@ -44,10 +44,33 @@ pub fn Piles.spread(card_count: Size) -> Piles {
 // The index of the one pile that has this card.
 pub fn Piles.pile_of(self, card: Card) -> Size {
   require card < @card_count
-  claim result < @all.size
+  claim result < @all.size and result == @place(card)
   claim every index, pile in @all { pile.cards.has(card) == (index == result) }
 
   found = @all.find_where(pile => pile.cards.has(card)) else panic("every card is in a pile")
+  prove every later in found + 1..@all.size { not @all[later].cards.has(card) } by {
+    in_two_piles_counts_twice(@all, card, found, later)
+  }
+
+  found
+}
+
+// The same, for claims.
+pub spec fn Piles.place(self, card: Card) -> Size {
+  opaque
+
+  require card < @card_count
+  claim result < @all.size
+  claim every index, pile in @all { pile.cards.has(card) == (index == result) }
+
+  proof sum_le(
+    @all,
+    pile => pile.cards.count(other => other == card),
+    pile => if pile.cards.has(card) { pile.cards.size } else { 0 },
+  )
+  prove appearances(@all, card) == 1
+
+  found = @all.find_where(pile => pile.cards.has(card)) else 0
   prove every later in found + 1..@all.size { not @all[later].cards.has(card) } by {
     in_two_piles_counts_twice(@all, card, found, later)
   }
@@ -78,6 +101,10 @@ pub fn Piles.move(edit self, card: Card, pile: Size, position: Size) {
   require card < @card_count and pile < @all.size
   claim @card_count == old @card_count and @all.size == old @all.size
   claim @all[pile].cards.has(card)
+  claim every other in 0..@card_count {
+    @place(other) == if other == card { pile } else { (old self).place(other) }
+  }
+
   claim every index, before in old @all {
     every other in before.cards { other == card or @all[index].cards.has(other) }
   }

@@ -15,15 +15,40 @@ pub const first_menu = 1
 pub fn propose(tree: Tree, percent: Int, sorts: [Sort]) -> Piles {
   claim result.card_count == tree.root.card_count and result.all.size >= first_menu
   claim every card in 0..tree.root.card_count { appearances(result.all, card) == 1 }
+  claim follow(result, tree.cut(percent))
 
   clusters = tree.cut(percent)
   var menus = Piles.stacked(clusters.card_count)
-  for card in tree.leaves() {
+  leaves = tree.leaves()
+  for index, card in leaves {
+    invariant menus.card_count == clusters.card_count and menus.all.size >= first_menu
+    invariant are_whole_clusters(menus, clusters)
+    invariant every other in 0..clusters.card_count {
+      cluster = clusters.all[clusters.place(other)].cards
+      (menus.place(other) != homeless) == (cluster.size > 1 and leaves[..index].has(cluster[0]))
+    }
+
     cards = clusters.all[clusters.pile_of(card)].cards
     if cards.size > 1 and card == cards[0] { add_menu(edit menus, cards, sorts) }
   }
 
   menus
+}
+
+// A topic has no home just if it's alone in its cluster.
+pub spec fn follow(menus: Piles, clusters: Piles) -> Bool {
+  are_whole_clusters(menus, clusters) and every card in 0..clusters.card_count {
+    (menus.place(card) == homeless) == (clusters.all[clusters.place(card)].cards.size == 1)
+  }
+}
+
+// A topic that has a home shares it with the rest of its cluster, and with nothing else.
+spec fn are_whole_clusters(menus: Piles, clusters: Piles) -> Bool {
+  menus.card_count == clusters.card_count and every a in 0..menus.card_count {
+    menus.place(a) == homeless or every b in 0..menus.card_count {
+      (menus.place(a) == menus.place(b)) == (clusters.place(a) == clusters.place(b))
+    }
+  }
 }
 
 // A topic's words appear once too, in these menus or any others, since no other card reads the
@@ -40,13 +65,24 @@ pub proof fn no_topic_reads_twice(topics: Topics, menus: Piles, card: Card) {
 
 fn add_menu(edit menus: Piles, cards: [Card], sorts: [Sort]) {
   claim menus.card_count == old menus.card_count and menus.all.size == old menus.all.size + 1
+  claim every card in 0..menus.card_count {
+    menus.place(card) == if cards.has(card) { old menus.all.size } else { (old menus).place(card) }
+  }
 
   menu = menus.all.size
   taken = menus.all.map(pile => unicode.name_key(pile.name))
   name = naming.names_for(cards, sorts).first_where(it => not taken.has(unicode.name_key(it)))
   menus.add_pile()
   menus.rename(menu, name else "Menu {menu}")
-  for position, card in cards { menus.move(card, menu, position) }
+  for position, card in cards {
+    invariant menus.card_count == old menus.card_count and menus.all.size == menu + 1
+    invariant every other in 0..menus.card_count {
+      menus.place(other)
+        == if cards[..position].has(other) { menu } else { (old menus).place(other) }
+    }
+
+    menus.move(card, menu, position)
+  }
 }
 
 // What to call a menu, even if the designer hasn't named it.

@@ -166,7 +166,11 @@ proof fn order_is_transitive(a: Join, b: Join, c: Join) {
 }
 
 // The cards in an order in which every cluster's are side by side.
-pub fn Tree.leaves(self) -> List<Card> { @root.all.flat_map(pile => pile.cards) }
+pub fn Tree.leaves(self) -> List<Card> {
+  claim every card in 0..@root.card_count { result.has(card) }
+
+  @root.all.flat_map(pile => pile.cards)
+}
 
 // The clusters that are left if joining stops where the agreement falls below `percent`.
 pub fn Tree.cut(self, percent: Int) -> Piles {
