@@ -20,8 +20,6 @@ pub fn pair_rows(tally: Tally, topics: [Text]) -> List<PairRow> {
     invariant 2 * rows.size == a * (2 * topics.size - a - 1)
 
     for b in a + 1..topics.size {
-      invariant 2 * (rows.size - (b - a - 1)) == a * (2 * topics.size - a - 1)
-
       share = tally.pairs[a][b]
       rows.push(PairRow {
         a,

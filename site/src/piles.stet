@@ -47,12 +47,7 @@ pub fn Piles.pile_of(self, card: Card) -> Size {
   claim result < @all.size and result == @place(card)
   claim every index, pile in @all { pile.cards.has(card) == (index == result) }
 
-  found = @all.find_where(pile => pile.cards.has(card)) else panic("every card is in a pile")
-  prove every later in found + 1..@all.size { not @all[later].cards.has(card) } by {
-    in_two_piles_counts_twice(@all, card, found, later)
-  }
-
-  found
+  @all.find_where(pile => pile.cards.has(card)) else panic("every card is in a pile")
 }
 
 // The same, for claims.

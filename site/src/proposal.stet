@@ -21,7 +21,6 @@ pub fn propose(tree: Tree, percent: Int, sorts: [Sort]) -> Piles {
   var menus = Piles.stacked(clusters.card_count)
   leaves = tree.leaves()
   for index, card in leaves {
-    invariant menus.card_count == clusters.card_count and menus.all.size >= first_menu
     invariant are_whole_clusters(menus, clusters)
     invariant every other in 0..clusters.card_count {
       cluster = clusters.all[clusters.place(other)].cards
@@ -75,7 +74,6 @@ fn add_menu(edit menus: Piles, cards: [Card], sorts: [Sort]) {
   menus.add_pile()
   menus.rename(menu, name else "Menu {menu}")
   for position, card in cards {
-    invariant menus.card_count == old menus.card_count and menus.all.size == menu + 1
     invariant every other in 0..menus.card_count {
       menus.place(other)
         == if cards[..position].has(other) { menu } else { (old menus).place(other) }

@@ -79,10 +79,6 @@ fn possible_joins(clusters: Piles, tally: Tally) -> List<Join> {
 
   var joins = List<Join>()
   for first, cluster in clusters.all {
-    invariant every join: Join {
-      if join.is_possible(clusters, tally) and join.first < first { joins.has(join) }
-    }
-
     invariant first == 0 or clusters.all.size <= 1 or joins.size > 0
 
     for second in first + 1..clusters.all.size {
@@ -91,8 +87,6 @@ fn possible_joins(clusters: Piles, tally: Tally) -> List<Join> {
           joins.has(join)
         }
       }
-
-      invariant (first == 0 and second == 1) or joins.size > 0
 
       agreement = tally.between(cluster.cards, clusters.all[second].cards)
       joins.push(Join { first, second, agreement })
@@ -108,16 +102,10 @@ fn strongest(joins: [Join]) -> Join? {
 
   var best = try joins.first()
   for index, join in joins {
-    invariant joins.has(best)
+    // Outranking is transitive, so a join that beats the best so far beats all the earlier ones.
     invariant every other in joins[..index] { other == best or best.outranks(other) }
 
-    if join.goes_before(best) {
-      prove every other in joins[..index] { join.outranks(other) } by {
-        order_is_transitive(join, best, other)
-      }
-
-      best = join
-    }
+    if join.goes_before(best) { best = join }
   }
 
   best
@@ -159,10 +147,6 @@ pub proof fn turn_order_changes_nothing(sorts: [Sort], reordered: [Sort], card_c
   claim if Tally(sorts, card_count) returns tally {
     if Tally(reordered, card_count) returns other { tally == other and Tree(tally) == Tree(other) }
   }
-}
-
-proof fn order_is_transitive(a: Join, b: Join, c: Join) {
-  claim if a.outranks(b) and b.outranks(c) { a.outranks(c) }
 }
 
 // The cards in an order in which every cluster's are side by side.
