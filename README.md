@@ -25,24 +25,32 @@ The page opens on an example, whose people are made up.
 
 ## The rules that it keeps
 
-The rules are in site/src, and the screens in site/src/views. No proof covers what a screen draws. Page tests read back the figures, lists and drawings of a study that was worked out by hand.
+The rules are in site/src, and the screens in site/src/views. No proof covers what a screen draws or downloads, or that it passes the right values to a rule. Page tests read back the figures, lists and drawings of a study that was worked out by hand. A proof is about calls that return, so that nothing panics is only tested, by random use and on the largest study.
 
-**Participants never see an earlier person's sort** (room.stet).
-- Proved: while the study is locked, what the screens are given depends only on the title, the topics and the current turn. A turn starts with every card in the deck and no columns, and is cleared when it ends. The lock opens only for the passcode, or by erasing every sort.
-- Tested: other tabs lock too. An unfinished sort is covered after a reload, or after three minutes with no change.
+**Participants never see an earlier person's sort** (room.stet, state.stet).
+- Proved: while the study is locked, what `Room.screen` gives the screens depends only on the title, the topics and the current turn. A turn starts with every card in the deck and no columns, and is cleared when it ends. The lock opens only for the passcode, or by erasing every sort.
+- Checked by the compiler: only state.stet can read the browser's storage, or the designer's history of menus.
+- Tested: that state.stet gives nothing else away. A participant's screens have the same text whatever was sorted before, whatever the designer did, and whichever question was left open. Other tabs lock too. An unfinished sort is covered after a reload, or after three minutes with no change.
+- Checked at run time, and tested: locking, and starting, finishing or discarding a turn, are taken back if they can't be saved, and the page says so. It's proved that nobody is thanked unless that check has reported a save.
 - The page can't tell who is at the screen, so it believes whoever says that a covered sort is theirs. Nothing is encrypted, so the browser's developer tools show the sorts. They show the passcode too, which can rescue a designer who has lost it.
 
-**A pair's agreement counts only people who placed both cards, and its counts are exact** (agreement.stet).
-- Proved: a pair's two counts are just the number of people who put both cards in one column, and the number who placed both. Someone who sets either card aside changes neither, and nor does the order of the turns. A percent is within half a point of its fraction.
-- Tested: adding those counts up for clusters, and each participant's match.
+**A sort is kept as it was made** (piles.stet, changes.stet, study.stet, room.stet).
+- Proved: moving a card, or adding, naming or removing a column, leaves the other cards and columns as they were. A turn can be finished just when it has a card placed and a name on each column that it uses, and that adds its columns to the study once. Locking, unlocking, other people's turns and changes to the menus keep every sort. Removing a sort removes just that one.
+- Tested: that a drag or a key asks for the right change, and that a study reads back as it was saved.
 
-**Every topic appears once in the proposed menus** (piles.stet, proposal.stet).
-- Proved: in the proposal, and after any rearranging, each topic is in exactly one place, where "No home" counts as one. A saved study is checked for this as it's read.
-- Tested: that it's the right place.
+**A pair's agreement counts only people who placed both cards, and its counts are exact** (agreement.stet, fit.stet).
+- Proved: a pair's two counts are just the number of people who put both cards in one column, and the number who placed both. Someone who sets either card aside changes neither, and nor does the order of the turns. A percent is within half a point of its fraction.
+- Proved: a group's agreement adds up just the counts of its pairs. A participant's match counts just the pairs that are described below, and the average is within half a point of the mean of their percents.
+- Tested: which topics are called torn or unfamiliar.
+
+**Every topic appears once in the proposed menus** (brief.stet, piles.stet, proposal.stet).
+- Proved: in the proposal, and after any rearranging, each topic is in exactly one place, where "No home" counts as one. No topic is blank, and no two have the same wording. Two topics share a proposed menu just when they share a cluster at the cut, and a topic has no home just when it's alone there.
+- Checked at run time: a file or a saved study is refused if it loses or repeats a card. So is a file with a blank or repeated topic.
+- Tested: that a wording ignores case, spacing and how an accent was typed. It doesn't catch letters that only look alike, or invisible ones. The menus' names and order, and that none is proposed empty, are only tested too.
 
 **Ties are settled the same way each time** (tree.stet, naming.stet). The highest agreement joins first, compared as an exact fraction. A tie goes to the join that has more counts behind it, and then to the topics that are listed earlier.
-- Proved: any list of possible joins has just one winner, whatever its order, and that's the one chosen. This assumes that multiplying two counts doesn't overflow.
-- Tested: that the winner is the one described here, that the whole tree is the same whoever went first, and that tied names go by the alphabet.
+- Proved: each card starts alone, and at every level the join that's made is the one winner, by that rule, among all the pairs of its clusters. It changes no other cluster, and joining goes on until one is left. A cut stops at the first join that's below its percent. The whole tree is the same whoever went first.
+- Tested: that a plain version finds the same groups, that agreement never rises toward the root, and that tied names go by the alphabet.
 
 ## Where the brief was silent
 
@@ -52,6 +60,8 @@ The rules are in site/src, and the screens in site/src/views. No proof covers wh
 - A participant's **match** is the pairs that both they and the menus put together, out of those that either does. Cards that they set aside don't count, and topics with no home aren't together.
 - To finish, a participant has to place a card and name each column that they've used. Cards left in the deck count as set aside.
 - Changing the topics erases the sorts, after asking, since people sorted the old cards.
+- Sorts can't be collected while the browser's storage is full or turned off. The designer can still unlock and download the study between turns. A change that wasn't saved stays in its tab, until a reload or another tab's save.
+- If the first release saved a study with blank or repeated topics, its topics are numbered, as in "1. A" and "2. A", so that its sorts aren't lost.
 
 ## Stet's parts
 

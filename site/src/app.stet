@@ -10,7 +10,7 @@ claim before state.erase_and_unlock() { dialog.confirm returned true }
 claim before state.remove_sort(_) { dialog.confirm returned true }
 claim before state.abandon_turn() { dialog.confirm returned true }
 
-// Nobody is told that their sort is in unless it has been saved.
+// Nobody is told that their sort is in unless its save was reported to have worked.
 claim before turn.say_thanks() { state.finish_turn returned :saved }
 
 view Page() {
