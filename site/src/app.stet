@@ -1,9 +1,12 @@
 import widgets/dialog
 import widgets/toasts
+import ./calendar { Calendar, DeviceCalendar }
 import ./state
 import ./views/desk { Desk }
 import ./views/turn { Paused, Sorting }
 import ./views/welcome { Welcome }
+
+with Calendar = DeviceCalendar {}
 
 // These can't be undone, so each needs a yes first.
 claim before state.erase_and_unlock() { dialog.confirm returned true }

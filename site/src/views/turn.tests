@@ -1,4 +1,5 @@
 import test_tabs { BrowserTab, css, open_tab, role, wait }
+import ../calendar { Calendar }
 import ../sorting { aside, deck }
 import ../study { Study }
 import ./visits { cards_in, drag_card, hand_over, open_study, shop, start, unlock }
@@ -119,6 +120,22 @@ test "a turn that's left alone is covered, and can be carried on or discarded" {
   tab.click("I'm someone else")
   tab.click("Discard")
   expect tab.is_visible("Start sorting")
+}
+
+// A sleeping device's timers stand still, so to the page it's only the date that jumps.
+type FakeCalendar { jump: Duration = 0s }
+
+FakeCalendar is Calendar {
+  fn now(self) -> Moment { Clock.now() + @jump }
+}
+
+test "a turn is covered if the device was asleep during the pause" with Calendar = FakeCalendar {} {
+  tab = open_turn()
+  is_hidden = each(true, false)
+  if is_hidden { tab.hide() }
+  Calendar.jump = 1h
+  if is_hidden { tab.show() } else { wait(1s) }
+  expect tab.is_visible("Still there, Ines?")
 }
 
 test "the browser is asked not to suggest the names that earlier people typed" {
