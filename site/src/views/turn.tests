@@ -138,6 +138,20 @@ test "a turn is covered if the device was asleep during the pause" with Calendar
   expect tab.is_visible("Still there, Ines?")
 }
 
+test "three minutes cover a turn, by the date or by the time awake"
+    with Calendar = FakeCalendar {} {
+  set_time_limit(120s)
+  jump = each(-60, -1, 0, 1, 2, 3, 60)
+  tab = open_turn()
+  tab.set_frame_rate(1)
+  Calendar.jump = 1m * jump
+  for awake in 0..=3 {
+    wait(2s)  // The fake's date only moves when a wait ends, so the page needs a moment to see it.
+    expect tab.is_visible("Still there, Ines?") == (awake + max(jump, 0) >= 3)
+    wait(1m)
+  }
+}
+
 test "the browser is asked not to suggest the names that earlier people typed" {
   tab = open_turn()
   tab.click("New column")
