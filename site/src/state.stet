@@ -4,6 +4,7 @@ import json
 import storage
 import extra/undo { History }
 import ./brief { Brief }
+import ./calendar { Calendar }
 import ./changes { Change }
 import ./example
 import ./piles { Piles }
@@ -70,8 +71,20 @@ task notice_absence {
   run while @is_attended
   restart on @screen
 
-  if @screen is :sorting(_, _) { await sleep(longest_pause) }
+  if @screen is :sorting(_, _) {
+    // A timer stands still while the device sleeps, and the date can be set back, so either counts.
+    deadline = Calendar.now() + longest_pause
+    await race(() => await sleep(longest_pause), () => await wait_for_date(deadline))
+  }
+
   @is_attended = false
+}
+
+// Unlike `clock.sleep_until`, this also looks at the date as soon as the page is shown again.
+fn wait_for_date(deadline: Moment) {
+  while Calendar.now() < deadline {
+    await race(() => await sleep(1s), () => await Window.wait_for(["visibilitychange"]))
+  }
 }
 
 pub fn resume_turn() { @is_attended = true }
