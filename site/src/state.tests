@@ -12,10 +12,10 @@ fn locked_shop() -> Room {
   locked
 }
 
-// Ines has put every card in one column, and only has to press Finish.
-fn almost_finished() -> Room {
+// The participant has put every card in one column, and only has to press Finish.
+fn almost_finished(participant: Str = "Ines") -> Room {
   var locked = locked_shop()
-  expect locked.begin_turn("Ines", 1)
+  expect locked.begin_turn(participant, 1)
   locked.change_turn(:add_column)
   locked.change_turn(:rename(2, "Larder"))
   for card in 0..5 { locked.change_turn(:move(card, 2, 0)) }
@@ -121,6 +121,22 @@ test "starting in a tab that missed someone else's turn doesn't uncover it" {
   tab.store(:unsent, "room", json.encode(almost_finished()), is_heard: false)
   start(tab, "Jo")
   expect tab.is_visible("Still there, Ines?")
+}
+
+test "a tab that slept from one turn into the next doesn't uncover it" {
+  tab = open_room(almost_finished())
+  tab.click("I'm Ines, carry on")
+  tab.hide()
+  tab.store(:unsent, "room", json.encode(almost_finished(participant: "Jo")), is_heard: false)
+  tab.show()
+  expect tab.is_visible("Still there, Jo?")
+}
+
+test "a tab that still shows the example doesn't replace a real study unasked" {
+  tab = open_tab("/")
+  tab.store(:unsent, "room", json.encode(Room(shop())), is_heard: false)
+  for label in ["More", "Open the example"] { tab.click(label) }
+  expect tab.texts(css("h1")) == ["Corner shop"]
 }
 
 test "a study that the first release saved keeps its sorts, and is numbered if its topics repeat" {
