@@ -139,6 +139,45 @@ test "a tab that still shows the example doesn't replace a real study unasked" {
   expect tab.texts(css("h1")) == ["Corner shop"]
 }
 
+// Each of these is a room, and presses of which the last changes it.
+fn ways_to_change() -> List<(Room, List<Text>)> {
+  [
+    (Room(example.example_study()), ["More", "Open the example"]),
+    (Room(shop()), ["Menus", "Remove menu 1"]),
+    (Room(shop()), ["People", "Remove Ada's sort", "Remove"]),
+    (almost_finished(), ["I'm Ines, carry on", "Remove column 1"]),
+    (almost_finished(), ["I'm Ines, carry on", "Finish"]),
+    (almost_finished(), ["I'm someone else", "Discard"]),
+  ]
+}
+
+// What another tab saves as it finishes Ines's turn, is unlocked, or goes on to a second Ines.
+fn later_rooms() -> List<Room> {
+  var finished = almost_finished()
+  expect finished.finish_turn()
+  var unlocked = finished, namesake = finished
+  expect unlocked.unlock("otter") and namesake.begin_turn("Ines", 2)
+  namesake.change_turn(:start_column(0))
+  namesake.change_turn(:rename(2, "Fruit"))
+  [finished, unlocked, namesake]
+}
+
+test "a step only changes the room that was shown, and another tab's turn arrives covered" {
+  set_time_limit(120s)
+  (ways, rooms) = (ways_to_change(), later_rooms())
+  (shown, presses) = ways[each(0..ways.size)]
+  later = json.encode(rooms[each(0..rooms.size)])
+
+  tab = open_room(shown)
+  for index, label in presses {
+    if index == presses.size - 1 { tab.store(:unsent, "room", later, is_heard: false) }
+    tab.click(label)
+  }
+
+  expect tab.stored(:unsent, "room") == later
+  expect tab.texts(css("h1, .summary")) == open_tab("/").texts(css("h1, .summary"))
+}
+
 test "a study that the first release saved keeps its sorts, and is numbered if its topics repeat" {
   (topics, menu) = each((`["A","B","C"]`, "A · B"), (`["A","A",""]`, "1. A · 2. A"))
   sort = `{"participant":"Ada","piles":{"card_count":3,"all":[{"cards":[2]},{"name":"X","cards":[0,1]}]}}`
