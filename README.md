@@ -30,7 +30,7 @@ The rules are in site/src, and the screens in site/src/views. No proof covers wh
 **Participants never see an earlier person's sort** (room.stet, state.stet).
 - Proved: while the study is locked, what `Room.screen` gives the screens depends only on the title, the topics and the current turn. A turn starts with every card in the deck and no columns, and is cleared when it ends. The lock opens only for the passcode, or by erasing every sort.
 - Checked by the compiler: only state.stet can read the browser's storage, or the designer's history of menus.
-- Tested: that state.stet gives nothing else away. A participant's screens have the same text whatever was sorted before, whatever the designer did, and whichever question was left open. Other tabs lock too. An unfinished sort is covered after a reload, or after three minutes with no change, even if the device slept through them.
+- Tested: that state.stet gives nothing else away. A participant's screens have the same text whatever was sorted before, whatever the designer did, and whichever question was left open. Other tabs lock too. An unfinished sort is covered after a reload, after a change in another tab, or after three minutes with no change, even if the device slept through them.
 - Checked at run time, and tested: locking, and starting, finishing or discarding a turn, are taken back if they can't be saved, and the page says so. It's proved that nobody is thanked unless that check has reported a save.
 - The page can't tell who is at the screen, so it believes whoever says that a covered sort is theirs. Nothing is encrypted, so the browser's developer tools show the sorts. They show the passcode too, which can rescue a designer who has lost it.
 
@@ -61,6 +61,7 @@ The rules are in site/src, and the screens in site/src/views. No proof covers wh
 - To finish, a participant has to place a card and name each column that they've used. Cards left in the deck count as set aside.
 - Changing the topics erases the sorts, after asking, since people sorted the old cards.
 - Sorts can't be collected while the browser's storage is full or turned off. The designer can still unlock and download the study between turns. A change that wasn't saved stays in its tab, until a reload or another tab's save.
+- A step is dropped if another tab has changed the study and this one hadn't shown that yet. The tab catches up instead.
 - If the first release saved a study with blank or repeated topics, its topics are numbered, as in "1. A" and "2. A", so that its sorts aren't lost.
 
 ## Stet's parts

@@ -19,19 +19,29 @@ live room = storage.slot(
   room_key,
   Room(example.example_study()),
   area: :unsent,
-  on.outside_change: forget_history(),
+  on.outside_change: follow_other_tab(),
 )
 
 pub live screen = @room.value.screen()
 live is_locked = @screen is not :desk(_)
 pub live is_unreadable = @room.is_unreadable
 
+// What this tab knew was about the room before. A turn in this one may be someone else's.
+fn follow_other_tab() {
+  @is_attended = false
+  forget_history()
+}
+
+fn catch_up() {
+  @room.read_again()
+  give_way_to_other_tabs()
+}
+
 // A tab that was asleep may have missed the handover, and would go on showing the results.
-task catch_up {
+task catch_up_when_shown {
   loop {
     await Window.wait_for(["visibilitychange"])
-    @room.read_again()
-    give_way_to_other_tabs()
+    catch_up()
   }
 }
 
@@ -46,12 +56,16 @@ fn give_way_to_other_tabs() {
   if stored == @stored_at_failure { return }
   @room.set(json.try_decode<Room>(stored) else return)
   @stored_at_failure = stored
-  forget_history()
+  follow_other_tab()
 }
 
-// Every change to the room goes through here.
-fn change_room<R: Owned>(change: pure fn(edit Room) -> R) -> R {
-  give_way_to_other_tabs()
+// Every change to the room goes through here. It was chosen by someone looking at this tab, so it
+// isn't made, and the result is none, if another tab has saved a different room since.
+fn change_room<R: Owned>(change: pure fn(edit Room) -> R) -> ignorable R? {
+  shown = copy @room.value
+  catch_up()
+  if @room.value != shown { return none }
+
   answer = @room.change(change)
   if @room.has_failed { @stored_at_failure = Storage.get(:unsent, room_key) }
   answer
@@ -111,7 +125,7 @@ pub type Outcome = saved | unsaved | refused
 // Takes a step after which the device changes hands. The slot would go on showing one that it
 // couldn't save, until a reload showed the next person what was there before. So that's taken back.
 fn change_hands(step: pure fn(edit Room) -> Bool) -> Outcome {
-  (before, is_taken) = change_room(it => (copy it, step(edit it)))
+  (before, is_taken) = change_room(it => (copy it, step(edit it))) else return :refused
   if not is_taken { return :refused }
   if not @room.has_failed { return :saved }
   @room.set(before)
@@ -122,7 +136,10 @@ pub fn lock(passcode: Str) -> Outcome { change_hands(it => it.lock(passcode)) }
 
 // This works even if it can't be saved, so that the designer can download the study. A reload then
 // only locks it again.
-pub fn unlock(guess: Str) -> Bool { change_room(it => it.unlock(guess)) }
+pub fn unlock(guess: Str) -> Bool {
+  catch_up()  // The right passcode is right whatever this tab has missed.
+  change_room(it => it.unlock(guess)) else false
+}
 
 // The history goes too, since earlier menus would show what the erased sorts said.
 pub fn erase_and_unlock() {

@@ -93,9 +93,9 @@ test "a turn that's finished in two tabs at once counts once" {
   set_time_limit(120s)
   tab = open_turn()
   other = open_tab("/")
-  other.click("I'm Ines, carry on")
   drag_card(tab, "Apples", 2)
   tab.type("Name of column 1", "Larder")
+  other.click("I'm Ines, carry on")
   for each_tab in [tab, other] { each_tab.click("Finish") }
   tab.click("Set aside and finish")
   expect not other.is_visible("Set aside and finish")
