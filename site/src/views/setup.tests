@@ -1,3 +1,4 @@
+import json
 import test_tabs { BrowserTab, css, open_tab, role }
 import ../study { Study }
 import ./visits { open_study, shop }
@@ -91,4 +92,15 @@ test "a saved study that can't be read is reported" {
   tab.store(:unsent, "room", "damaged")
   tab.reload()
   expect tab.is_visible("The study that was saved in this browser couldn't be read.")
+}
+
+test "a yes to replacing one study can't erase another" {
+  tab = open_study(Study(shop().brief))
+  for label in ["More", "Open the example"] { tab.click(label) }
+  expect tab.is_visible("Replace “Corner shop”?")
+
+  other = open_tab("/")
+  visits.choose_file(other, json.encode(shop()).replace("Corner shop", "Market"))
+  other.click("Replace it")
+  expect tab.texts(css("h1")) == ["Market"] and not tab.is_visible("Replace “Corner shop”?")
 }

@@ -122,6 +122,20 @@ test "a turn that's left alone is covered, and can be carried on or discarded" {
   expect tab.is_visible("Start sorting")
 }
 
+test "the cover hides how far someone had got, and can't finish for them" {
+  set_time_limit(120s)
+  tab = open_turn()
+  tab.click("New column")
+  tab.type("Name of column 1", "Larder")
+  tab.press_in("Move Apples", "space")
+  for key in ["right", "space"] { tab.press(key) }
+  tab.click("Finish")
+  expect tab.is_visible("Finish with 4 cards unsorted?")
+  wait(3m)
+  expect tab.is_visible("Still there, Ines?")
+    and not tab.is_visible("Finish with 4 cards unsorted?")
+}
+
 // A sleeping device's timers stand still, so to the page it's only the date that jumps.
 type FakeCalendar { jump: Duration = 0s }
 
