@@ -7,7 +7,7 @@ limits site
   // The saved room has everyone's sorts, so no screen may read it for itself.
   only site/src/state may use Storage
 
-  // A question has to go when what it's about does, and `state.confirm` sees to that.
+  // A question has to go when what it's about does, and `state.ask` sees to that.
   only site/src/state may use dialog.confirm
 
 ui site/

@@ -3,6 +3,7 @@
 import json
 import storage
 import extra/undo { History }
+import widgets/dialog
 import ./brief { Brief }
 import ./calendar { Calendar }
 import ./changes { Change }
@@ -71,9 +72,34 @@ fn change_room<R: Owned>(change: pure fn(edit Room) -> R) -> ignorable R? {
   answer
 }
 
-// Runs work that asks the designer something. A question may name a participant, so the work is
-// stopped, which withdraws it, if another tab hands the device over.
-pub fn until_handover(work: fn()) { await race(() => await work(), () => await until @is_locked) }
+pub data Question {
+  title: Text,
+  detail: Text = "",
+  accept: Text,
+  decline: Text = "Cancel",
+  is_destructive: Bool = false,
+}
+
+// Asks about the room as it's shown now. If another tab changes that, or the turn is covered, the
+// question is withdrawn. Otherwise the next person could read it, and a yes could be taken for
+// another study or another turn. There's no result, since a claim can't follow one out of `race`.
+pub fn ask(question: Question, on_yes: fn()) {
+  (shown, was_attended) = (copy @room.value, @is_attended)
+  await race(
+    () => if await confirm(question) { on_yes() },
+    () => await until @room.value != shown or @is_attended != was_attended,
+  )
+}
+
+fn confirm(question: Question) -> Bool {
+  await dialog.confirm(
+    question.title,
+    detail: question.detail,
+    accept: question.accept,
+    decline: question.decline,
+    is_destructive: question.is_destructive,
+  )
+}
 
 // Whether the person whose turn it is can be taken to be at the screen. After a reload or a long
 // pause, it may be the next person, who mustn't be shown an unfinished sort.

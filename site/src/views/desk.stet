@@ -7,7 +7,7 @@ import ../state
 import ../study { Study }
 import ./passcode { LockDialog }
 import ./results { Results }
-import ./setup { Purpose, SetupDialog, may_replace }
+import ./setup { Purpose, SetupDialog, ask_to_replace }
 import ./transfers
 
 pub view Desk(study: Study) {
@@ -87,7 +87,5 @@ view Unsorted(topics: [Text]) {
 action open_example(current: Study) {
   skip if running
 
-  await state.until_handover(() => {
-    if await may_replace(current) { state.replace_study(example.example_study()) }
-  })
+  await ask_to_replace(current, () => state.replace_study(example.example_study()))
 }

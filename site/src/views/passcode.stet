@@ -1,6 +1,6 @@
 // The dialogs that lock the results away, and bring them back.
 import widgets/dialog
-import ../state
+import ../state { Question }
 import ./parts { report_unsaved }
 
 pub view LockDialog(on.close) {
@@ -70,13 +70,12 @@ pub view UnlockDialog(on.close) {
 action ask_to_erase() {
   skip if running
 
-  detail = "Without the passcode, the study can only be opened empty. Its topics are kept. This can't be undone."
-  if await dialog.confirm(
-    "Erase every sort?",
-    detail: detail,
+  question = Question {
+    title: "Erase every sort?",
+    detail: "Without the passcode, the study can only be opened empty. Its topics are kept. This can't be undone.",
     accept: "Erase the sorts",
     is_destructive: true,
-  ) {
-    state.erase_and_unlock()
   }
+
+  await state.ask(question, () => state.erase_and_unlock())
 }

@@ -1,12 +1,11 @@
 // Each participant's sort, with its cards in the colors of the menus that they ended up in.
 import avatar { Avatar }
 import icons { Icon }
-import widgets/dialog
 import ../fit { Fit }
 import ../piles { Card, Piles }
 import ../proposal { menu_name }
 import ../sorting { Sort }
-import ../state
+import ../state { Question }
 import ../study { Study }
 import ./parts { percent_text, tone }
 
@@ -74,16 +73,12 @@ view Tiles(cards: [Card], topics: [Text], menus: Piles) {
 action ask_to_remove(sort: Sort) {
   skip if running
 
-  await state.until_handover(() => await remove_if_sure(sort))
-}
-
-fn remove_if_sure(sort: Sort) {
-  if await dialog.confirm(
-    "Remove {sort.participant}'s sort?",
+  question = Question {
+    title: "Remove {sort.participant}'s sort?",
     detail: "This can't be undone.",
     accept: "Remove",
     is_destructive: true,
-  ) {
-    state.remove_sort(sort)
   }
+
+  await state.ask(question, () => state.remove_sort(sort))
 }

@@ -3,7 +3,7 @@ import unicode
 import widgets/dialog
 import ../brief { Brief, TopicList, Topics, fewest_topics, most_topics, read_topics }
 import ../example
-import ../state
+import ../state { Question }
 import ../study { Study }
 
 pub table Purpose | heading: Str     | accept: Str {
@@ -23,38 +23,29 @@ pub view SetupDialog(study: Study, purpose: Purpose, on.close) {
 
     new_brief = @drafted else return
     if purpose == :create {
-      if not await may_replace(study) { return }
-      state.replace_study(Study(new_brief))
+      await ask_to_replace(study, () => {
+        state.replace_study(Study(new_brief))
+        _ = on.close()
+      })
     } else {
-      if new_brief.topics != study.brief.topics and not await may_erase_sorts(study) { return }
-      state.revise(new_brief)
+      await ask_to_revise(study, new_brief, () => {
+        state.revise(new_brief)
+        _ = on.close()
+      })
     }
-
-    await on.close()
   }
 
   action close() {
     skip if running
 
-    is_untouched = @lines == @first_lines
-    if is_untouched
-        or await dialog.confirm(
-          "Discard what you've typed?",
-          accept: "Discard",
-          decline: "Keep editing",
-        ) {
-      await on.close()
+    if @lines == @first_lines { return on.close() }
+    question = Question {
+      title: "Discard what you've typed?",
+      accept: "Discard",
+      decline: "Keep editing",
     }
-  }
 
-  // If another tab hands the device over, this form goes, and so do its questions.
-  task withdraw_questions {
-    on_exit(() => {
-      save.stop()
-      close.stop()
-    })
-
-    await until false
+    await state.ask(question, () => _ = on.close())
   }
 
   <dialog.Dialog aria-label={purpose.heading} on.close={close()}>
@@ -99,24 +90,31 @@ fn advice(title: Str, list: TopicList) -> Text {
 }
 
 // These two ask first, unless all that would be lost is the example.
-pub fn may_replace(study: Study) -> Bool {
-  if not study.sorts.is_empty() and study.sorts.all(example.is_made_up) { return true }
-  await dialog.confirm(
-    "Replace “{study.brief.title}”?",
+pub fn ask_to_replace(study: Study, go_on: fn()) {
+  if not study.sorts.is_empty() and study.sorts.all(example.is_made_up) { return go_on() }
+  question = Question {
+    title: "Replace “{study.brief.title}”?",
     detail: "This browser keeps one study at a time, so its topics and sorts will be erased. To keep a copy, download it from the More menu first.",
     accept: "Replace it",
     decline: "Keep it",
     is_destructive: true,
-  )
+  }
+
+  await state.ask(question, go_on)
 }
 
-fn may_erase_sorts(study: Study) -> Bool {
-  if study.sorts.all(example.is_made_up) { return true }
-  await dialog.confirm(
-    "Erase the sorts that you've collected?",
+fn ask_to_revise(study: Study, new_brief: Brief, go_on: fn()) {
+  if new_brief.topics == study.brief.topics or study.sorts.all(example.is_made_up) {
+    return go_on()
+  }
+
+  question = Question {
+    title: "Erase the sorts that you've collected?",
     detail: "They were made with the old cards, so they can't count toward the new ones.",
     accept: "Erase the sorts",
     decline: "Keep them",
     is_destructive: true,
-  )
+  }
+
+  await state.ask(question, go_on)
 }

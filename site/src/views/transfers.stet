@@ -6,7 +6,7 @@ import ../exports
 import ../piles { Piles }
 import ../state
 import ../study { Study }
-import ./setup { may_replace }
+import ./setup { ask_to_replace }
 
 pub fn download_study(study: Study) {
   Files.download(File([json.encode(study)], "{study.brief.title}.json"))
@@ -25,9 +25,7 @@ pub action open_file(file: File, current: Study) {
     kind: :error,
   )
 
-  await state.until_handover(() => {
-    if await may_replace(current) { state.replace_study(opened) }
-  })
+  await ask_to_replace(current, () => state.replace_study(opened))
 }
 
 pub action copy_menus(menus: Piles, topics: List<Text>) {

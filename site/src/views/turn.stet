@@ -1,9 +1,8 @@
 // A participant's turn at sorting.
-import widgets/dialog
 import widgets/toasts
 import ../brief { Brief }
 import ../sorting { Turn }
-import ../state
+import ../state { Question }
 import ./board { Board, Tray }
 import ./parts { report_unsaved }
 
@@ -77,7 +76,18 @@ pub view Paused(participant: Str) {
 action finish(cards_left: Size) {
   skip if running
 
-  if cards_left > 0 and not await confirm_leaving(cards_left) { return }
+  if cards_left == 0 { return hand_in() }
+  question = Question {
+    title: "Finish with {cards_left.with_noun("card", "cards")} unsorted?",
+    detail: "What's left will count as set aside.",
+    accept: "Set aside and finish",
+    decline: "Keep sorting",
+  }
+
+  await state.ask(question, () => hand_in())
+}
+
+fn hand_in() {
   match state.finish_turn() {
     :saved => say_thanks()
     :unsaved => report_unsaved("Your sort isn't in yet, so keep the device and tell the designer.")
@@ -89,36 +99,19 @@ fn say_thanks() {
   toasts.show("Thank you! Your sort is in. Please pass the device on.", kind: :success)
 }
 
-fn confirm_leaving(cards_left: Size) -> Bool {
-  await dialog.confirm(
-    "Finish with {cards_left.with_noun("card", "cards")} unsorted?",
-    detail: "What's left will count as set aside.",
-    accept: "Set aside and finish",
-    decline: "Keep sorting",
-  )
-}
-
 action ask_to_quit() {
   skip if running
 
-  if await dialog.confirm(
-    "Discard this sort?",
+  question = Question {
+    title: "Discard this sort?",
     detail: "It won't count in the study.",
     accept: "Discard",
     is_destructive: true,
-  ) {
+  }
+
+  await state.ask(question, () => {
     if state.abandon_turn() == :unsaved {
       report_unsaved("The sort wasn't discarded, so please tell the designer.")
     }
-  }
-}
-
-live is_sorting = state.screen is :sorting(_, _)
-
-// If another tab ends the turn, a question that's open here mustn't be answered for the next one.
-task drop_stale_questions {
-  restart on @is_sorting
-
-  finish.stop()
-  ask_to_quit.stop()
+  })
 }
