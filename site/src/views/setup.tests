@@ -104,3 +104,27 @@ test "a yes to replacing one study can't erase another" {
   other.click("Replace it")
   expect tab.texts(css("h1")) == ["Market"] and not tab.is_visible("Replace “Corner shop”?")
 }
+
+test "menus that were made from the example aren't replaced without a yes" {
+  tab = open_tab("/")
+  tab.click(role(:tab, "Menus"))
+  tab.type("Name of menu 1", "Mine")
+  for label in ["More", "Open the example"] { tab.click(label) }
+  expect tab.value("Name of menu 1") == "Mine"
+}
+
+test "Escape doesn't throw away a typed title" {
+  tab = open_study(shop())
+  tab.click("New study")
+  tab.type(title_field, "Library")
+  tab.press("escape")
+  expect tab.is_visible("Discard what you've typed?")
+}
+
+test "a reload doesn't throw away typed topics unasked" {
+  tab = open_study(shop())
+  tab.click("New study")
+  tab.type(topics_field, "Loans")
+  tab.reload()
+  expect tab.browser_messages() == ["Leave site?"]
+}
