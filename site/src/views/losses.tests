@@ -1,0 +1,98 @@
+// The page asks before a step just when someone's work would be lost by it.
+import json
+import test_tabs { BrowserTab, css, open_tab, role }
+import ./visits { choose_file, hand_over, open_study, shop, start }
+import ../example
+import ../samples
+import ../brief
+
+with test_tabs
+
+const title_field = "What are you organizing?"
+const topics_field = "Topics, one on each line"
+
+fn press_all(tab: BrowserTab, labels: [Str]) {
+  for label in labels { tab.click(label) }
+}
+
+fn edit_field(tab: BrowserTab, field: Str, text: Str) {
+  press_all(tab, ["More", "Edit the title and topics"])
+  tab.type(field, text)
+}
+
+fn is_asking(tab: BrowserTab) -> Bool { tab.is_visible(css("[role=alertdialog]")) }
+
+type Work = nothing | title | menus | sort
+type Replacement = open_example | open_file | new_study | new_topics
+
+test "whatever was added to the example, and whatever replaces it" {
+  set_time_limit(120s)
+  work = Work.all[each(0..Work.all.size)]
+  replacement = Replacement.all[each(0..Replacement.all.size)]
+
+  var study = example.example_study()
+  own_sort = samples.sort_of(study.brief.topics.size, "Mine:ab")
+  match work {
+    :nothing => {}
+    :title => study.revise(brief.Brief { ..study.brief, title: "Mine" })
+    :menus => study.set_menus(own_sort.piles)
+    :sort => study.add_sort(own_sort)
+  }
+
+  tab = open_study(study)
+  match replacement {
+    :open_example => press_all(tab, ["More", "Open the example"])
+    :open_file => choose_file(tab, json.encode(shop()))
+    :new_study => {
+      tab.click("New study")
+      tab.type(title_field, "Shop")
+      tab.type(topics_field, "A\nB\nC")
+      tab.click("Create the study")
+    }
+    :new_topics => {
+      edit_field(tab, topics_field, "A\nB\nC")
+      tab.click("Save")
+    }
+  }
+
+  is_kept = work == :title and replacement == :new_topics
+  expect is_asking(tab) == (work != :nothing and not is_kept)
+}
+
+test "whichever field was typed in, and however the form is left" {
+  set_time_limit(120s)
+  tab = open_study(shop())
+  if each(false, true) {
+    tab.click("New study")
+  } else {
+    press_all(tab, ["More", "Edit the title and topics"])
+  }
+
+  typed_in: Str? = each(none, title_field, topics_field)
+  if typed_in is some(field) { tab.type(field, "Mine") }
+
+  if each(false, true) {
+    tab.reload()
+    expect tab.browser_messages().has("Leave site?") == (typed_in is not none)
+  } else {
+    tab.click("Cancel")
+    expect is_asking(tab) == (typed_in is not none)
+  }
+}
+
+test "whoever made a change that storage refused" {
+  tab = open_study(shop())
+  is_participant = each(false, true)
+  if is_participant {
+    hand_over(tab)
+    start(tab, "Ines")
+  } else {
+    tab.click(role(:tab, "Menus"))
+  }
+
+  is_full = each(false, true)
+  tab.set_storage_full(is_full)
+  tab.click(if is_participant { "New column" } else { "New menu" })
+  tab.reload()
+  expect tab.browser_messages().has("Leave site?") == is_full
+}
