@@ -59,7 +59,8 @@ The rules are in site/src, and the screens in site/src/views. No proof covers wh
 - A menu takes the name of the participants' columns that are most like it.
 - A participant's **match** is the pairs that both they and the menus put together, out of those that either does. Cards that they set aside don't count, and topics with no home aren't together.
 - To finish, a participant has to place a card and name each column that they've used. Cards left in the deck count as set aside.
-- Changing the topics erases the sorts, after asking, since people sorted the old cards.
+- Changing the topics erases the sorts and the menus, after asking, since people sorted the old cards. Only the example is replaced with no question, and only if it has no title, sort or menus of yours.
+- The browser asks before a reload loses what's been typed in a study's form, or a change that wasn't saved.
 - Sorts can't be collected while the browser's storage is full or turned off. The designer can still unlock and download the study between turns. A change that wasn't saved stays in its tab, until a reload or another tab's save.
 - A step is dropped if another tab has changed the study and this one hadn't shown that yet. The tab catches up instead.
 - If the first release saved a study with blank or repeated topics, its topics are numbered, as in "1. A" and "2. A", so that its sorts aren't lost.

@@ -32,9 +32,12 @@ table Topic    | label: Str {
 // Each paragraph has a participant's name, and then a line for each of their columns.
 const written_sorts: Str = embed "example.txt"
 
+pub fn example_brief() -> Brief {
+  Brief { title: "Harbor Zoo website", topics: Topic.all.map(it => "{it.label}") }
+}
+
 pub fn example_study() -> Study {
-  var study =
-    Study(Brief { title: "Harbor Zoo website", topics: Topic.all.map(it => "{it.label}") })
+  var study = Study(example_brief())
   for paragraph in written_sorts.split_text("\n\n") { study.add_sort(read_sort(paragraph)) }
   study
 }

@@ -8,6 +8,7 @@ import ./brief { Brief }
 import ./calendar { Calendar }
 import ./changes { Change }
 import ./example
+import ./leaving { ask_before_leaving }
 import ./piles { Piles }
 import ./proposal { first_menu }
 import ./room { Room }
@@ -58,6 +59,12 @@ fn give_way_to_other_tabs() {
   @room.set(json.try_decode<Room>(stored) else return)
   @stored_at_failure = stored
   follow_other_tab()
+}
+
+task guard_unsaved_changes {
+  run while @room.has_failed
+
+  await ask_before_leaving()
 }
 
 // Every change to the room goes through here. It was chosen by someone looking at this tab, so it

@@ -3,6 +3,7 @@ import unicode
 import widgets/dialog
 import ../brief { Brief, TopicList, Topics, fewest_topics, most_topics, read_topics }
 import ../example
+import ../leaving { ask_before_leaving }
 import ../state { Question }
 import ../study { Study }
 
@@ -13,10 +14,18 @@ pub table Purpose | heading: Str     | accept: Str {
 
 pub view SetupDialog(study: Study, purpose: Purpose, on.close) {
   live first_lines = if purpose == :revise { study.brief.topics.join("\n") } else { "" }
-  var title: Text = if purpose == :revise { study.brief.title } else { "" }
+  live first_title: Text = if purpose == :revise { study.brief.title } else { "" }
+  var title = @first_title
   var lines = @first_lines
   live list = read_topics(@lines)
   live drafted = draft(@title, @list.topics)
+  live is_touched = @title != @first_title or @lines != @first_lines
+
+  task guard_typing {
+    run while @is_touched
+
+    await ask_before_leaving()
+  }
 
   action save() {
     skip if running
@@ -38,7 +47,7 @@ pub view SetupDialog(study: Study, purpose: Purpose, on.close) {
   action close() {
     skip if running
 
-    if @lines == @first_lines { return on.close() }
+    if not @is_touched { return on.close() }
     question = Question {
       title: "Discard what you've typed?",
       accept: "Discard",
@@ -91,10 +100,10 @@ fn advice(title: Str, list: TopicList) -> Text {
 
 // These two ask first, unless all that would be lost is the example.
 pub fn ask_to_replace(study: Study, go_on: fn()) {
-  if not study.sorts.is_empty() and study.sorts.all(example.is_made_up) { return go_on() }
+  if study.brief == example.example_brief() and not has_own_results(study) { return go_on() }
   question = Question {
     title: "Replace “{study.brief.title}”?",
-    detail: "This browser keeps one study at a time, so its topics and sorts will be erased. To keep a copy, download it from the More menu first.",
+    detail: "This browser keeps one study at a time, so its topics, sorts and menus will be erased. To keep a copy, download it from the More menu first.",
     accept: "Replace it",
     decline: "Keep it",
     is_destructive: true,
@@ -104,12 +113,10 @@ pub fn ask_to_replace(study: Study, go_on: fn()) {
 }
 
 fn ask_to_revise(study: Study, new_brief: Brief, go_on: fn()) {
-  if new_brief.topics == study.brief.topics or study.sorts.all(example.is_made_up) {
-    return go_on()
-  }
+  if new_brief.topics == study.brief.topics or not has_own_results(study) { return go_on() }
 
   question = Question {
-    title: "Erase the sorts that you've collected?",
+    title: "Erase the sorts, and the menus with them?",
     detail: "They were made with the old cards, so they can't count toward the new ones.",
     accept: "Erase the sorts",
     decline: "Keep them",
@@ -117,4 +124,8 @@ fn ask_to_revise(study: Study, new_brief: Brief, go_on: fn()) {
   }
 
   await state.ask(question, go_on)
+}
+
+fn has_own_results(study: Study) -> Bool {
+  study.menus is not none or not study.sorts.all(example.is_made_up)
 }
