@@ -128,3 +128,12 @@ test "a reload doesn't throw away typed topics unasked" {
   tab.reload()
   expect tab.browser_messages() == ["Leave site?"]
 }
+
+test "a new title keeps the sorts of a file whose topic ends in a space" {
+  tab = open_tab("/")
+  visits.choose_file(tab, json.encode(shop()).replace("Beans", "Beans "))
+  start_editing(tab)
+  tab.type(title_field, "Big shop")
+  tab.click("Save")
+  expect tab.texts(css("h1, .summary")) == ["Big shop", "5 topics, sorted by 4 people"]
+}
