@@ -1,5 +1,6 @@
 import json
 import test_tabs { BrowserTab, css, open_tab, role }
+import ../room { Room }
 import ../study { Study }
 import ./visits { open_study, shop }
 
@@ -136,4 +137,23 @@ test "a new title keeps the sorts of a file whose topic ends in a space" {
   tab.type(title_field, "Big shop")
   tab.click("Save")
   expect tab.texts(css("h1, .summary")) == ["Big shop", "5 topics, sorted by 4 people"]
+}
+
+test "saving leaves a field that wasn't edited as it is, whatever it holds and whoever set it" {
+  set_time_limit(120s)
+  odd: Text = each("Figs", " Figs", "Figs\nDates", "Figs\r", "Figs\napples")
+  saved = Brief { title: odd, topics: ["Apples", "Beans", odd] }
+
+  // It's there before the form opens, or else another tab saves it afterward.
+  tab = open_study(Study(each(saved, shop().brief)))
+  start_editing(tab)
+  tab.store(:unsent, "room", json.encode(Room(Study(saved))))
+
+  (field, typed, expected) = each(
+    (title_field, "Mine", Brief { ..saved, title: "Mine" }),
+    (topics_field, "A\nB\nC", Brief { ..saved, topics: ["A", "B", "C"] }),
+  )
+  tab.type(field, typed)
+  tab.click("Save")
+  expect tab.stored(:unsent, "room") == json.encode(Room(Study(expected)))
 }
