@@ -13,8 +13,8 @@ pub table Purpose | heading: Str     | accept: Str {
 }
 
 pub view SetupDialog(study: Study, purpose: Purpose, on.close) {
-  live first_lines = if purpose == :revise { study.brief.topics.join("\n") } else { "" }
-  live first_title: Text = if purpose == :revise { study.brief.title } else { "" }
+  var first_lines = if purpose == :revise { study.brief.topics.join("\n") } else { "" }
+  var first_title: Text = if purpose == :revise { study.brief.title } else { "" }
   var title = @first_title
   var lines = @first_lines
   live list = read_topics(@lines)
@@ -30,13 +30,16 @@ pub view SetupDialog(study: Study, purpose: Purpose, on.close) {
   action save() {
     skip if running
 
-    new_brief = @drafted else return
+    var new_brief = copy @drafted else return
     if purpose == :create {
       await ask_to_replace(study, () => {
         state.replace_study(Study(new_brief))
         _ = on.close()
       })
     } else {
+      // A field that wasn't edited may not read back as it was, or another tab may have changed it.
+      if @title == @first_title { new_brief.title = study.brief.title }
+      if @list.topics == read_topics(@first_lines).topics { new_brief.topics = study.brief.topics }
       await ask_to_revise(study, new_brief, () => {
         state.revise(new_brief)
         _ = on.close()
