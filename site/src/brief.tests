@@ -13,6 +13,10 @@ test "typed topics that differ only in spacing make one card" {
     == TopicList { topics: ["Zoo map"], repeats: ["Zoo  map"] }
 }
 
+test "a topic that's pasted from a web page is the same card as one that's typed" {
+  expect read_topics("Zoo map\nZoo\u{a0}map\nZoo map\u{200b}\n\u{200b}").topics == ["Zoo map"]
+}
+
 test "whatever is typed gives cards that can be told apart" (lines: List<Text>) {
   expect are_distinct(read_topics((lines + lines).join("\n")).topics)
 }
