@@ -46,7 +46,7 @@ The rules are in site/src, and the screens in site/src/views. No proof covers wh
 **Every topic appears once in the proposed menus** (brief.stet, piles.stet, proposal.stet).
 - Proved: in the proposal, and after any rearranging, each topic is in exactly one place, where "No home" counts as one. No topic is blank, and no two have the same wording. Two topics share a proposed menu just when they share a cluster at the cut, and a topic has no home just when it's alone there.
 - Checked at run time: a file or a saved study is refused if it loses or repeats a card. So is a file with a blank or repeated topic.
-- Tested: that a wording ignores case, spacing and how an accent was typed. It doesn't catch letters that only look alike, or invisible ones. The menus' names and order, and that none is proposed empty, are only tested too.
+- Tested: that a wording ignores case, every kind of space, how an accent was typed, and invisible characters. It doesn't catch letters that only look alike, or a joiner after a character that isn't ASCII, which may change how that's drawn. The menus' names and order, and that none is proposed empty, are only tested too.
 
 **Ties are settled the same way each time** (tree.stet, naming.stet). The highest agreement joins first, compared as an exact fraction. A tie goes to the join that has more counts behind it, and then to the topics that are listed earlier.
 - Proved: each card starts alone, and at every level the join that's made is the one winner, by that rule, among all the pairs of its clusters. It changes no other cluster, and joining goes on until one is left. A cut stops at the first join that's below its percent. The whole tree is the same whoever went first.
@@ -63,7 +63,7 @@ The rules are in site/src, and the screens in site/src/views. No proof covers wh
 - The browser asks before a reload loses what's been typed in a study's form, or a change that wasn't saved.
 - Sorts can't be collected while the browser's storage is full or turned off. The designer can still unlock and download the study between turns. A change that wasn't saved stays in its tab, until a reload or another tab's save.
 - A step is dropped if another tab has changed the study and this one hadn't shown that yet. The tab catches up instead.
-- If the first release saved a study with blank or repeated topics, its topics are numbered, as in "1. A" and "2. A", so that its sorts aren't lost.
+- If an earlier release saved a study with blank or repeated topics, its topics are numbered, as in "1. A" and "2. A", so that its sorts aren't lost.
 
 ## Stet's parts
 

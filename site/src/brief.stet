@@ -12,10 +12,18 @@ pub type Topics = List<Text> where fewest_topics <= it.size <= most_topics and a
 pub data Brief { title: Text, topics: Topics }
 
 pub Brief is Json {
-  version = 2
-  fn upgrade(take old: BriefV1) -> Brief {
+  version = 3
+  fn upgrade(take old: BriefV2) -> Brief {
     Brief { title: old.title, topics: told_apart(old.topics) }
   }
+}
+
+// The second release told topics apart by a no-break space or an invisible character.
+data BriefV2 { title: Text, topics: TopicsV1 }
+
+pub BriefV2 is Json {
+  version = 2
+  fn upgrade(take old: BriefV1) -> BriefV2 { BriefV2 { title: old.title, topics: old.topics } }
 }
 
 // The first release would open and save a file whose topics were blank or repeated.
@@ -39,8 +47,28 @@ fn numbered(topics: [Text]) -> List<Text> {
   List.filled_by(topics.size, card => "{card + 1}. {topics[card]}")
 }
 
-// Two topics read the same if they differ only in case, in spacing or in how an accent was typed.
-pub fn wording(topic: Str) -> Text { unicode.name_key(topic).words().list().join(" ") }
+// Two topics or names read the same if they differ only in case, in spacing, in how an accent was
+// typed or in characters that don't show.
+pub fn wording(text: Str) -> Text {
+  var shown = ""
+  for grapheme in unicode.graphemes(text) { shown.add(as_shown(grapheme)) }
+  unicode.words(unicode.name_key(shown)).join(" ")
+}
+
+// An invisible character can change how an emoji or an Arabic letter is drawn, so it's only left
+// out where it's alone, or goes with a space or with ASCII.
+fn as_shown(grapheme: Str) -> Text {
+  var visible = ""
+  for char in grapheme.chars {
+    if unicode.is_default_ignorable(char) { continue }
+    if char > '\u{7f}' and not char.is_space() { return grapheme }
+    visible.push_char(char)
+  }
+
+  visible
+}
+
+pub fn looks_blank(text: Str) -> Bool { wording(text) == "" }
 
 // Whether each card can be told from every other, and none is blank.
 pub fn are_distinct(topics: [Text]) -> Bool {
@@ -65,7 +93,7 @@ pub fn read_topics(text: Str) -> TopicList {
   var list = TopicList {}, seen = Set<Text>()
   for line in text.lines() {
     topic = unicode.trim(line)
-    if topic.is_empty() { continue }
+    if looks_blank(topic) { continue }
     if seen.add(wording(topic)) { list.topics.push(topic) } else { list.repeats.push(topic) }
   }
 

@@ -1,5 +1,6 @@
 // Finds what the participants would call a menu, from the names of their own columns.
 import unicode
+import ./brief { looks_blank }
 import ./piles { Card, Pile }
 import ./sorting { Sort }
 
@@ -14,7 +15,7 @@ pub fn names_for(cards: [Card], sorts: [Sort]) -> List<Text> {
   for column in sorts.flat_map(sort => sort.columns()) {
     votes = vote(column, cards)
     name = unicode.trim(column.name)
-    if votes < full_vote / 3 or name.is_empty() { continue }
+    if votes < full_vote / 3 or looks_blank(name) { continue }
 
     edit suggestion = suggestions.get_or_insert(unicode.name_key(name), Suggestion { name })
     suggestion.votes += votes

@@ -1,6 +1,6 @@
 // Turns the tree of clusters into a set of menus.
 import unicode
-import ./brief { Topics, wording }
+import ./brief { Topics, looks_blank, wording }
 import ./naming
 import ./piles { Card, Piles, appearances }
 import ./sorting { Sort }
@@ -87,5 +87,5 @@ fn add_menu(edit menus: Piles, cards: [Card], sorts: [Sort]) {
 pub fn menu_name(menus: Piles, menu: Size) -> Text {
   if menu == homeless { return "No home" }
   name = unicode.trim(menus.all[menu].name)
-  if name.is_empty() { "Menu {menu}" } else { name }
+  if looks_blank(name) { "Menu {menu}" } else { name }
 }

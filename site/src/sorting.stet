@@ -1,7 +1,7 @@
 // One participant's work: the Turn that they're taking, and the Sort that it ends in.
 import json { Json }
 import random
-import unicode
+import ./brief { looks_blank }
 import ./changes { Change }
 import ./piles { Card, Pile, Piles }
 
@@ -57,7 +57,7 @@ pub fn Turn.obstacle(self) -> Obstacle? {
   claim (result is none)
     == ((any column in @piles.all[first_column..] { column.cards.size > 0 })
       and every column in @piles.all[first_column..] {
-        column.cards.size == 0 or unicode.trim(column.name) != ""
+        column.cards.size == 0 or not looks_blank(column.name)
       })
 
   columns = @piles.all[first_column..]
@@ -66,9 +66,7 @@ pub fn Turn.obstacle(self) -> Obstacle? {
   :unnamed(first_column + unnamed)
 }
 
-fn needs_name(column: Pile) -> Bool {
-  not column.cards.is_empty() and unicode.trim(column.name).is_empty()
-}
+fn needs_name(column: Pile) -> Bool { not column.cards.is_empty() and looks_blank(column.name) }
 
 // Any cards that are still in the deck count as set aside.
 pub fn Turn.to_sort(self) -> Sort {

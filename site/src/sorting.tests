@@ -14,7 +14,8 @@ test "each seed deals the whole deck in its own order" {
 test "a turn can end once a card is placed and its column is named" {
   expect turn_after([]).obstacle() == :nothing_placed
   expect turn_after([:add_column, :move(0, aside, 0)]).obstacle() == :nothing_placed
-  expect turn_after([:add_column, :start_column(0), :rename(3, " ")]).obstacle() == :unnamed(3)
+  expect turn_after([:add_column, :start_column(0), :rename(3, each(" ", "\u{200b}"))]).obstacle()
+    == :unnamed(3)
   expect turn_after([:add_column, :start_column(0), :rename(3, "Fruit")]).obstacle() is none
 }
 

@@ -192,3 +192,13 @@ test "a study that the first release saved keeps its sorts, and is numbered if i
   tab.reload()
   expect tab.texts(css(".group .topics")) == [menu]
 }
+
+test "so does one that the second saved, and it's numbered if two topics look the same" {
+  (topic, menu) = each(("Beans", "Apples · Beans"), ("Ap\u{ad}ples", "1. Apples · 2. Ap\u{ad}ples"))
+  saved = json.encode(Room(shop())).replace(`"stet_version":3`, `"stet_version":2`)
+  tab = open_tab("/")
+  tab.store(:unsent, "room", saved.replace("Beans", topic))
+  tab.type("Cut", "50")
+  tab.reload()
+  expect tab.texts(css(".group .topics"))[0] == menu
+}

@@ -1,7 +1,7 @@
 // The form for a study's title and topics.
 import unicode
 import widgets/dialog
-import ../brief { Brief, TopicList, Topics, fewest_topics, most_topics, read_topics }
+import ../brief { Brief, TopicList, Topics, fewest_topics, looks_blank, most_topics, read_topics }
 import ../example
 import ../leaving { ask_before_leaving }
 import ../state { Question }
@@ -85,7 +85,7 @@ pub view SetupDialog(study: Study, purpose: Purpose, on.close) {
 }
 
 fn draft(title: Str, topics: List<Text>) -> Brief? {
-  if unicode.trim(title).is_empty() { return none }
+  if looks_blank(title) { return none }
   Brief { title: unicode.trim(title), topics: try Topics.of(topics) }
 }
 
@@ -94,7 +94,7 @@ fn advice(title: Str, list: TopicList) -> Text {
   if list.topics.size < fewest_topics { text += " It takes at least {fewest_topics}." }
   if list.topics.size > most_topics { text += " The most is {most_topics}." }
   if not list.repeats.is_empty() { text += " Repeats are left out: {list.repeats.join(", ")}." }
-  if list.topics.size >= fewest_topics and unicode.trim(title).is_empty() {
+  if list.topics.size >= fewest_topics and looks_blank(title) {
     text += " Say what you're organizing, too."
   }
 

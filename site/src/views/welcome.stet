@@ -1,6 +1,6 @@
 // What the page shows between turns.
 import icons { Icon }
-import ../brief { Brief }
+import ../brief { Brief, looks_blank }
 import ../state
 import ./parts { report_unsaved }
 import ./passcode { UnlockDialog }
@@ -34,7 +34,7 @@ pub view Welcome(brief: Brief) {
       <label>
         "Your name or initials" <input autofocus autocomplete="off" value={edit @name}/>
       </label>
-      <button class="primary" disabled={@name.is_blank()}>"Start sorting"</button>
+      <button class="primary" disabled={looks_blank(@name)}>"Start sorting"</button>
     </form>
     <p class="muted">"There are no wrong answers, and other participants won't see yours."</p>
     <button class="ghost small" on.click={@is_unlocking = true}>
