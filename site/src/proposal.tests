@@ -33,6 +33,11 @@ test "two menus don't get the same name" {
   expect proposed(4, ["Stuff:ab stuff:cd"]) == ["No home:", "Stuff:ab", "Menu 2:cd"]
 }
 
+test "nor does a participant's name for one clash with the page's own" {
+  expect proposed(4, ["Menu\u{a0}2:ab Menu\u{a0}2:cd"])[2] == "Menu 2 (2):cd"
+  expect proposed(3, ["No\u{a0}home:ab"]) == ["No home:c", "Menu 1:ab"]
+}
+
 test "menus are the clusters of two or more" (people: List<Choices>, percent: u8) {
   sorts = people.map(sort_from)
   tree = Tree(Tally(sorts, 6))
