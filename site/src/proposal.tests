@@ -38,6 +38,25 @@ test "nor does a participant's name for one clash with the page's own" {
   expect proposed(3, ["No\u{a0}home:ab"]) == ["No home:c", "Menu 1:ab"]
 }
 
+const awkward_names: List<Text> = [
+  "", "No home", "no  home", "Menu 1", "Menu 2", "menu 3", "Menu 2 (2)", "Odd jobs", "Odd  jobs",
+]
+
+test "whatever columns are called, each menu's name reads differently" (
+  people: List<(Choices, [u8; 3])>,
+  blanked: u8,
+) {
+  sorts = people.map(
+    ((choices, picks)) => samples.named_sort_from(
+      choices,
+      picks.map(pick => awkward_names[Int(pick) % awkward_names.size]),
+    )
+  )
+  var menus = propose(Tree(Tally(sorts, 6)), 50, sorts)
+  if each(false, true) { menus.rename(Int(blanked) % menus.all.size, "") }
+  expect brief.are_distinct(List.filled_by(menus.all.size, menu => menu_name(menus, menu)))
+}
+
 test "menus are the clusters of two or more" (people: List<Choices>, percent: u8) {
   sorts = people.map(sort_from)
   tree = Tree(Tally(sorts, 6))

@@ -24,9 +24,15 @@ pub fn sorts_of(card_count: Size, sorts: [Str]) -> List<Sort> {
 pub type Column = Int where 0 <= it <= 3
 pub type Choices = [Column; 6]
 
-pub fn sort_from(choices: Choices) -> Sort {
+pub fn sort_from(choices: Choices) -> Sort { named_sort_from(choices, ["", "", ""]) }
+
+pub fn named_sort_from(choices: Choices, names: [Text]) -> Sort {
   var turn = Turn("Ada", choices.size, 0)
-  for _ in 0..3 { turn.change(:add_column) }
+  for index, name in names {
+    turn.change(:add_column)
+    turn.change(:rename(sorting.first_column + index, name))
+  }
+
   for card, column in choices {
     if column > 0 { turn.change(:move(card, sorting.deck + column, 0)) }
   }
