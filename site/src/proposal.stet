@@ -9,6 +9,7 @@ import ./tree { Tree }
 // In a set of menus, the first pile has the topics that have no home, and the rest are named menus.
 pub const homeless = 0
 pub const first_menu = 1
+const homeless_name = "No home"
 
 // Each cluster that reaches `percent` becomes a menu, in the tree's order. A topic that's left
 // alone has no home.
@@ -69,10 +70,9 @@ fn add_menu(edit menus: Piles, cards: [Card], sorts: [Sort]) {
   }
 
   menu = menus.all.size
-  taken = menus.all.map(pile => unicode.name_key(pile.name))
-  name = naming.names_for(cards, sorts).first_where(it => not taken.has(unicode.name_key(it)))
   menus.add_pile()
-  menus.rename(menu, name else "Menu {menu}")
+  name = naming.names_for(cards, sorts).first_where(it => not is_taken(it, menus))
+  menus.rename(menu, name else stand_in_name(menus, menu))
   for position, card in cards {
     invariant every other in 0..menus.card_count {
       menus.place(other)
@@ -85,7 +85,22 @@ fn add_menu(edit menus: Piles, cards: [Card], sorts: [Sort]) {
 
 // What to call a menu, even if the designer hasn't named it.
 pub fn menu_name(menus: Piles, menu: Size) -> Text {
-  if menu == homeless { return "No home" }
+  if menu == homeless { return homeless_name }
   name = unicode.trim(menus.all[menu].name)
-  if looks_blank(name) { "Menu {menu}" } else { name }
+  if looks_blank(name) { stand_in_name(menus, menu) } else { name }
+}
+
+fn stand_in_name(menus: Piles, menu: Size) -> Text {
+  var name = "Menu {menu}", tries = 1
+  while is_taken(name, menus) {
+    tries += 1
+    name = "Menu {menu} ({tries})"
+  }
+
+  name
+}
+
+fn is_taken(name: Str, menus: Piles) -> Bool {
+  words = wording(name)
+  words == wording(homeless_name) or menus.all.any(pile => wording(pile.name) == words)
 }
