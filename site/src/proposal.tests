@@ -25,6 +25,12 @@ test "a name's spellings vote together, and a tie is settled by the alphabet" {
   expect proposed(2, ["Pears:ab", "apples:ab"])[1] == "apples:ab"
 }
 
+test "three thirds of a vote tie with a whole one" {
+  third = "Apples:abcdef"
+  expect naming.names_for([0, 1], sorts_of(6, [third, third, third, "Pears:ab"]))
+    == ["Apples", "Pears"]
+}
+
 test "a column that's just like the menu outvotes one that only overlaps it" {
   expect proposed(4, ["All:abcd", "Fruit:ab Tools:cd"]) == ["No home:", "Fruit:ab", "Tools:cd"]
 }
