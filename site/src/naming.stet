@@ -1,34 +1,50 @@
 // Finds what the participants would call a menu, from the names of their own columns.
+import big { Integer }
 import unicode
+import ./agreement { Share }
 import ./brief { looks_blank, wording }
 import ./piles { Card, Pile }
 import ./sorting { Sort }
 
-data Suggestion { name: Text, votes: Int = 0 }
+// A sum of fractions. It isn't rounded, so a tie is a true tie.
+data Votes { part: Integer = Integer.from_int(0), whole: Integer = Integer.from_int(1) }
 
-const full_vote = 1000
+fn Votes.add(edit self, share: Share) {
+  @part = @part.mul_int(share.whole).add(@whole.mul_int(share.part))
+  @whole = @whole.mul_int(share.whole)
+}
+
+fn Votes.exceeds(self, other: Votes) -> Bool {
+  @part.mul(other.whole).compare(other.part.mul(@whole)) > 0
+}
+
+data Suggestion { name: Text, votes: Votes = Votes {} }
+
+const least_vote = Share { part: 1, whole: 3 }
 
 // The names of the columns that are like these cards, best first, with ties in alphabetical order.
 // Names that read the same count as one.
 pub fn names_for(cards: [Card], sorts: [Sort]) -> List<Text> {
   var suggestions = Map<Text, Suggestion>()
   for column in sorts.flat_map(sort => sort.columns()) {
-    votes = vote(column, cards)
+    share = vote(column, cards)
     name = unicode.trim(column.name)
-    if votes < full_vote / 3 or looks_blank(name) { continue }
+    if least_vote.exceeds(share) or looks_blank(name) { continue }
 
     edit suggestion = suggestions.get_or_insert(wording(name), Suggestion { name })
-    suggestion.votes += votes
+    suggestion.votes.add(share)
 
     // The spelling mustn't depend on who went first.
     if name < suggestion.name { suggestion.name = name }
   }
 
-  suggestions.values().sorted_by(it => (-it.votes, wording(it.name))).map(it => it.name)
+  var ranked = suggestions.values().sorted_by(it => wording(it.name))
+  ranked.sort_with((a, b) => a.votes.exceeds(b.votes))
+  ranked.map(it => it.name)
 }
 
 // A column gets a full vote if it has just these cards, and less for each card that differs.
-fn vote(column: Pile, cards: [Card]) -> Int {
+fn vote(column: Pile, cards: [Card]) -> Share {
   shared = column.cards.count(card => cards.has(card))
-  full_vote * shared / (column.cards.size + cards.size - shared)
+  Share { part: shared, whole: column.cards.size + cards.size - shared }
 }
