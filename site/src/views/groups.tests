@@ -52,3 +52,14 @@ test "a group's topics and branches have its color, and a branch gives its count
   expect tab.texts(css(".leaves .tone-2")) == ["Chisels", "Drills"]
   expect tab.name_of(css(".branch.tone-1")) == "75%: together 3 times out of 4"
 }
+
+test "the keys can find out each join's counts" {
+  tab = open_study(shop())
+  tab.press_in("Every join's counts", "enter")
+  expect tab.texts(css("details li")) == [
+    "Chisels + Drills · 100%: together 3 times out of 3",
+    "Apples + Beans · 75%: together 3 times out of 4",
+    "Apples and 1 more + Eggcups · 33%: together 2 times out of 6",
+    "Apples and 2 more + Chisels and 1 more · 15%: together 3 times out of 20",
+  ]
+}
