@@ -63,3 +63,14 @@ test "the keys can find out each join's counts" {
     "Apples and 2 more + Chisels and 1 more · 15%: together 3 times out of 20",
   ]
 }
+
+test "whatever the tree tells a mouse is also written out" {
+  tab = test_tabs.open_tab("/")
+  if tab.is_visible(css("summary")) { tab.press_in(css("summary"), "enter") }
+  written = tab.texts(css("li"))
+  expect tab.count(css(".dendrogram title")) == 22
+  for number in 1..=22 {
+    tip = tab.name_of(css(".branch:nth-of-type({number})"))
+    expect written.any(line => line.ends_with(tip))
+  }
+}
