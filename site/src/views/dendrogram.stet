@@ -1,6 +1,7 @@
 // The tree of clusters, with the slider that cuts it into groups.
+import ../agreement { Share }
 import ../branches { Branch }
-import ../piles { Piles }
+import ../piles { Pile, Piles }
 import ../proposal { homeless }
 import ../study { Cut }
 import ../tree { Tree }
@@ -43,14 +44,36 @@ pub view Dendrogram(tree: Tree, topics: [Text], groups: Piles, cut: Cut, on.cut:
     </svg>
     <div class="axis"><span>"Always together"</span><span>"Never"</span></div>
   </div>
+  <JoinList tree={tree} topics={topics}/>
+}
+
+// What the branches tell a mouse, for the keys and for touch screens.
+view JoinList(tree: Tree, topics: [Text]) {
+  <details>
+    <summary>"Every join's counts"</summary>
+    <ol>
+      for index, level in tree.levels key index {
+        first = cluster_text(level.clusters.all[level.join.first], topics)
+        second = cluster_text(level.clusters.all[level.join.second], topics)
+        <li>"{first} + {second}" <span class="muted">" · {counts_text(level.join.agreement)}"</span></li>
+      }
+    </ol>
+  </details>
+}
+
+fn cluster_text(cluster: Pile, topics: [Text]) -> Text {
+  first = topics[cluster.cards[0]]
+  if cluster.cards.size == 1 { first } else { "{first} and {cluster.cards.size - 1} more" }
+}
+
+fn counts_text(agreement: Share) -> Text {
+  "{percent_text(agreement.percent())}: together {agreement.part.with_noun("time", "times")} out of {agreement.whole.with_commas()}"
 }
 
 view Bracket(branch: Branch, menu: Size) {
   Branch { top, bottom, x, agreement, .. } = branch
 
   <path class="branch tone-{tone(menu)}" d="M{top.x} {top.y} H{x} V{bottom.y} H{bottom.x}">
-    <title>
-      "{percent_text(agreement.percent())}: together {agreement.part} times out of {agreement.whole}"
-    </title>
+    <title>{counts_text(agreement)}</title>
   </path>
 }

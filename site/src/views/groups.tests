@@ -65,8 +65,8 @@ test "the keys can find out each join's counts" {
 }
 
 test "whatever the tree tells a mouse is also written out" {
-  tab = test_tabs.open_tab("/")
-  if tab.is_visible(css("summary")) { tab.press_in(css("summary"), "enter") }
+  tab = open_tab("/")
+  tab.press_in(css("summary"), "enter")
   written = tab.texts(css("li"))
   expect tab.count(css(".dendrogram title")) == 22
   for number in 1..=22 {
