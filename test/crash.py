@@ -95,6 +95,24 @@ def hand_over(tab):
     tab.click("Lock and hand over")
 
 
+def start_turn(tab, name):
+    tab.wait_for('screens.at(-1) == "Start sorting"')
+    tab.type(name)
+    tab.click("Start sorting")
+
+
+def first_turn(tab):
+    hand_over(tab)
+    start_turn(tab, "Ines")
+
+
+def second_turn(tab):
+    first_turn(tab)
+    tab.click("Quit")
+    tab.click("Discard")
+    start_turn(tab, "Jo")
+
+
 def check(url, steps, expected):
     with tempfile.TemporaryDirectory(ignore_cleanup_errors=True) as profile:
         with open_then_kill(profile, url) as tab:
@@ -122,6 +140,8 @@ def main():
     server = http.server.ThreadingHTTPServer(("127.0.0.1", 0), handler)
     threading.Thread(target=server.serve_forever, daemon=True).start()
     url = f"http://127.0.0.1:{server.server_port}/"
+    check(url, second_turn, "I'm Jo, carry on")
+    check(url, first_turn, "I'm Ines, carry on")
     check(url, hand_over, "Start sorting")
 
 
