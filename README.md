@@ -5,7 +5,7 @@ A page for learning how visitors would group a website's topics. Participants ta
 It's written in Stet, whose pages are experimental. It has only been tried in Chromium.
 
     stet run --watch    # serves the page
-    stet test           # runs the tests
+    stet test --scripts # runs the tests
     stet prove          # proves the claims
     stet release        # writes the site to site/dist
 
@@ -31,6 +31,7 @@ The rules are in site/src, and the screens in site/src/views. No proof covers wh
 - Proved: while the study is locked, what `Room.screen` gives the screens depends only on the title, the topics and the current turn. A turn starts with every card in the deck and no columns, and is cleared when it ends. The lock opens only for the passcode, or by erasing every sort.
 - Checked by the compiler: only state.stet can read the browser's storage, or the designer's history of menus, or ask a question. It's tested that a question goes when another tab changes the study, or the turn is covered.
 - Tested: that state.stet gives nothing else away. A participant's screens have the same text whatever was sorted before, whatever the designer did, and whichever question was left open. Other tabs lock too. An unfinished sort is covered after a reload, after a change in another tab, or after three minutes with no change, even if the device slept through them.
+- Tested by killing Chromium (test/crash.py): after a crash, the page doesn't draw an older screen while its latest save is being put back. That relies on the order of two reads, which Stet doesn't promise.
 - Checked at run time, and tested: locking, and starting, finishing or discarding a turn, are taken back if they can't be saved, and the page says so. It's proved that nobody is thanked unless that check has reported a save.
 - The page can't tell who is at the screen, so it believes whoever says that a covered sort is theirs. Nothing is encrypted, so the browser's developer tools show the sorts. They show the passcode too, which can rescue a designer who has lost it.
 

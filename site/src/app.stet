@@ -17,6 +17,8 @@ claim before state.abandon_turn() { dialog.confirm returned true }
 claim before turn.say_thanks() { state.finish_turn returned :saved }
 
 view Page() {
+  if not state.is_loaded { return }
+
   match state.screen {
     :desk(study) => <Desk study={study}/>
     :welcome(brief) => <Welcome brief={brief}/>

@@ -39,6 +39,16 @@ fn catch_up() {
   give_way_to_other_tabs()
 }
 
+// After a crash, the page opens on an old room, which may not be locked, and the latest is put back
+// from IndexedDB a moment later. Nothing says when, but a read of our own from there ends after it.
+pub var is_loaded = false
+
+task load {
+  await race(() => { _ = await Storage.files(room_key) }, () => await sleep(10s))
+  catch_up()
+  @is_loaded = true
+}
+
 // A tab that was asleep may have missed the handover, and would go on showing the results.
 task catch_up_when_shown {
   loop {
