@@ -55,7 +55,9 @@ view JoinList(tree: Tree, topics: [Text]) {
       for index, level in tree.levels key index {
         first = cluster_text(level.clusters.all[level.join.first], topics)
         second = cluster_text(level.clusters.all[level.join.second], topics)
-        <li>"{first} + {second}" <span class="muted">" · {counts_text(level.join.agreement)}"</span></li>
+        <li>
+          "{first} + {second}" <span class="muted">" · {counts_text(level.join.agreement)}"</span>
+        </li>
       }
     </ol>
   </details>
