@@ -28,7 +28,7 @@ The page opens on an example, whose people are made up.
 The rules are in site/src, and the screens in site/src/views. No proof covers what a screen draws or downloads, or that it passes the right values to a rule. Page tests read back the figures, lists and drawings of a study that was worked out by hand. A proof is about calls that return, so that nothing panics is only tested, by random use and on the largest study.
 
 **Participants never see an earlier person's sort** (room.stet, state.stet).
-- Proved: while the study is locked, what `Room.screen` gives the screens depends only on the title, the topics and the current turn. A turn starts with every card in the deck and no columns, and is cleared when it ends. The lock opens only for the passcode, or by erasing every sort.
+- Proved: while the study is locked, what `Room.screen` gives the screens depends only on the title, the topics and the current turn. A turn starts with every card in the deck and no columns, in an order that owes nothing to the earlier sorts, and is cleared when it ends. The lock opens only for the passcode, or by erasing every sort, which keeps the title and topics.
 - Checked by the compiler: only state.stet can read the browser's storage, or the designer's history of menus, or ask a question. It's tested that a question goes when another tab changes the study, or the turn is covered.
 - Tested: that state.stet gives nothing else away. A participant's screens have the same text whatever was sorted before, whatever the designer did, and whichever question was left open. Other tabs lock too. An unfinished sort is covered after a reload, after a change in another tab, or after three minutes with no change, even if the device slept through them.
 - Tested by killing Chromium (test/crash.py): after a crash, the page doesn't draw an older screen while its latest save is being put back. That relies on the order of two reads, which Stet doesn't promise.
@@ -36,11 +36,11 @@ The rules are in site/src, and the screens in site/src/views. No proof covers wh
 - The page can't tell who is at the screen, so it believes whoever says that a covered sort is theirs. Nothing is encrypted, so the browser's developer tools show the sorts. They show the passcode too, which can rescue a designer who has lost it.
 
 **A sort is kept as it was made** (piles.stet, changes.stet, study.stet, room.stet).
-- Proved: moving a card, or adding, naming or removing a column, leaves the other cards and columns as they were. A turn can be finished just when it has a card placed and a name on each column that it uses, and that adds its columns to the study once. Locking, unlocking, other people's turns and changes to the menus keep every sort. Removing a sort removes just that one.
-- Tested: that a drag or a key asks for the right change, and that a study reads back as it was saved.
+- Proved: a card lands where it was put. Moving it, or adding, naming or removing a column, leaves the other cards and columns as they were. A turn can be finished just when it has a card placed and a name on each column that it uses, and that adds its columns to the study once. Locking, unlocking, other people's turns and changes to the menus keep every sort. Removing a sort removes just that one. The designer's menus and cut outlast that, a new sort and a new title.
+- Tested: that a drag or a key asks for the right change, that the designer's changes reach the study, that it isn't replaced without a yes, and that it reads back as it was saved.
 
 **A pair's agreement counts only people who placed both cards, and its counts are exact** (agreement.stet, fit.stet).
-- Proved: a pair's two counts are just the number of people who put both cards in one column, and the number who placed both. Someone who sets either card aside changes neither, and nor does the order of the turns. A percent is within half a point of its fraction.
+- Proved: a pair's two counts are just the number of people who put both cards in one column, and the number who placed both. Someone who sets either card aside changes neither, and nor does the order of the turns. A percent is within half a point of its fraction. The rows for the table and the CSV have each pair once, with its own figures.
 - Proved: a group's agreement adds up just the counts of its pairs. A participant's match counts just the pairs that are described below, and the average is within half a point of the mean of their percents.
 - Tested: which topics are called torn or unfamiliar.
 

@@ -35,9 +35,10 @@ pub fn Change.apply(self, edit piles: Piles, first_column: Size) {
 pub spec fn Change.turns(self, piles: Piles, changed: Piles, first_column: Size) -> Bool {
   (before, after) = (piles.all, changed.all)
   match self {
-    :move(card, pile, _) if card < piles.card_count and pile < before.size => after.size
+    :move(card, pile, position) if card < piles.card_count and pile < before.size => after.size
         == before.size
       and after[pile].cards.has(card)
+      and after[pile].cards[min(position, after[pile].cards.size - 1)] == card
       and every index, was in before { is_same_but_for(card, was, after[index]) }
     :start_column(card) if card < piles.card_count => after.size == before.size + 1
       and after[before.size].cards.has(card)

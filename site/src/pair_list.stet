@@ -13,6 +13,12 @@ pub fn pair_rows(tally: Tally, topics: [Text]) -> List<PairRow> {
     row.a < row.b < topics.size
       and row.together == tally.pairs[row.a][row.b].part
       and row.placed == tally.pairs[row.a][row.b].whole
+      and row.percent == tally.pairs[row.a][row.b].percent()
+  }
+
+  // No pair is listed twice, so with that many rows, none is missing.
+  claim every later, row in result {
+    every earlier in result[..later] { (earlier.a, earlier.b) < (row.a, row.b) }
   }
 
   var rows = List<PairRow>()

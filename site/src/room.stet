@@ -34,6 +34,7 @@ fn Room.is_locked(self) -> Bool { @passcode is not none }
 pub fn Room.screen(self) -> Screen {
   claim (result is :desk(_)) == not @is_locked()
   claim if result is :desk(study) { study == @study }
+  claim if @turn is some(turn) { result == :sorting(@study.brief, turn) }
 
   if not @is_locked() { return :desk(@study) }
   if @turn is some(turn) { :sorting(@study.brief, turn) } else { :welcome(@study.brief) }
@@ -74,6 +75,9 @@ pub fn Room.unlock(edit self, guess: Str) -> Bool {
 
 // This is the way out for a designer who has forgotten the passcode.
 pub fn Room.erase_and_unlock(edit self) {
+  claim not @is_locked() and @study.brief == old @study.brief
+  claim if not old @is_locked() { self == old self }
+
   if @is_locked() { self = Room(Study(@study.brief)) }
 }
 
@@ -81,6 +85,9 @@ pub fn Room.begin_turn(edit self, participant: Str, seed: Int) -> Bool {
   claim @study == old @study
   claim result == (old @is_locked() and old @turn is none)
   claim if result { @turn is some(turn) and turn.is_untouched() } else { self == old self }
+
+  // Not even the order of the deck depends on the earlier sorts.
+  claim if result { @turn == Turn(participant, @study.brief.topics.size, seed) }
 
   if not @is_locked() or @turn is not none { return false }
   @turn = Turn(participant, @study.brief.topics.size, seed)
@@ -110,6 +117,9 @@ pub fn Room.abandon_turn(edit self) -> Bool {
 // A finished turn is saved once, and leaves the table.
 pub fn Room.finish_turn(edit self) -> Bool {
   claim result == (old @turn is some(turn) and turn.obstacle() is none)
+  claim @study.brief == old @study.brief
+    and @study.menus == old @study.menus
+    and @study.cut == old @study.cut
   claim if result {
     @turn is none
       and old @turn is some(turn)

@@ -146,7 +146,9 @@ fn wait_for_date(deadline: Moment) {
 
 pub fn resume_turn() { @is_attended = true }
 
-pub fn set_cut(cut: Cut) { change_room(it => it.change_study(study => study.cut = cut)) }
+pub fn set_cut(cut: Cut) {
+  change_room(it => it.change_study(study => study.set_cut(cut)))
+}
 
 pub fn remove_sort(sort: Sort) {
   change_room(it => it.change_study(study => study.remove_sort(sort)))

@@ -11,7 +11,7 @@ pub type Cut = Int where 5 <= it <= 100
 pub type Study {
   pub readonly brief: Brief,
   pub readonly sorts: List<Sort> = [],
-  pub cut: Cut = 60,
+  pub readonly cut: Cut = 60,
   // This is none until the designer rearranges the proposal.
   pub readonly menus: Piles? = none,
 }
@@ -19,9 +19,11 @@ pub type Study {
   claim if @menus is some(menus) {
     menus.card_count == @brief.topics.size and menus.all.size >= first_menu
   }
-  // No other method touches the sorts, including any that's added later.
+  // No other method touches these, including any that's added later.
   claim every method except [revise, add_sort, remove_sort] { @sorts == old @sorts }
   claim every method except [revise] { @brief == old @brief }
+  claim every method except [revise, set_cut] { @cut == old @cut }
+  claim every method except [revise, set_menus] { @menus == old @menus }
 
 pub Study is Json
 
@@ -34,7 +36,11 @@ pub fn Study.new(take brief: Brief) -> Study {
 // Sorts and menus are only kept if the topics are the same, since they're about those cards.
 pub fn Study.revise(edit self, brief: Brief) {
   claim @brief == brief
-  claim if brief.topics == old @brief.topics { @sorts == old @sorts } else { @sorts.is_empty() }
+  claim if brief.topics == old @brief.topics {
+    @sorts == old @sorts and @menus == old @menus and @cut == old @cut
+  } else {
+    @sorts.is_empty() and @menus is none
+  }
 
   if brief.topics == @brief.topics { @brief = brief } else { self = Study(brief) }
 }
@@ -56,6 +62,8 @@ pub fn Study.remove_sort(edit self, sort: Sort) {
 
   if @sorts.find(sort) is some(index) { _ = @sorts.remove(index) }
 }
+
+pub fn Study.set_cut(edit self, cut: Cut) { @cut = cut }
 
 // With none, the menus go back to following the proposal.
 pub fn Study.set_menus(edit self, menus: Piles?) {

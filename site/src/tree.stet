@@ -152,6 +152,7 @@ pub proof fn turn_order_changes_nothing(sorts: [Sort], reordered: [Sort], card_c
 // The cards in an order in which every cluster's are side by side.
 pub fn Tree.leaves(self) -> List<Card> {
   claim every card in 0..@root.card_count { result.has(card) }
+  claim if @root.all.size == 1 { result == @root.all[0].cards }
 
   @root.all.flat_map(pile => pile.cards)
 }
