@@ -3,6 +3,7 @@ import json
 import test_tabs { BrowserTab, css, open_tab, role }
 import ./visits { choose_file, hand_over, open_study, shop, start }
 import ../example
+import ../room
 import ../samples
 import ../brief
 
@@ -95,4 +96,20 @@ test "whoever made a change that storage refused" {
   tab.click(if is_participant { "New column" } else { "New menu" })
   tab.reload()
   expect tab.browser_messages().has("Leave site?") == is_full
+}
+
+test "a form stays open if its save is dropped because the tab was behind" {
+  tab = open_tab("/")
+  (opening, accept) = each(
+    (["New study"][..], "Create the study"),
+    (["More", "Edit the title and topics"][..], "Save"),
+  )
+  press_all(tab, opening)
+  tab.type(title_field, "Mine")
+  tab.type(topics_field, "A\nB\nC")
+  tab.store(:unsent, "room", json.encode(room.Room(shop())), is_heard: false)
+  tab.click(accept)
+  expect tab.value(topics_field) == "A\nB\nC"
+  tab.click(accept)
+  expect is_asking(tab)
 }
