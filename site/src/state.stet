@@ -154,14 +154,15 @@ pub fn remove_sort(sort: Sort) {
   change_room(it => it.change_study(study => study.remove_sort(sort)))
 }
 
-pub fn revise(brief: Brief) {
-  change_room(it => it.change_study(study => study.revise(brief)))
+// These two return false if the tab was behind, and so nothing was changed.
+pub fn revise(brief: Brief) -> Bool {
   forget_history()
+  change_room(it => it.change_study(study => study.revise(brief))) is not none
 }
 
-pub fn replace_study(other: Study) {
-  change_room(it => it.change_study(study => study = copy other))
+pub fn replace_study(other: Study) -> ignorable Bool {
   forget_history()
+  change_room(it => it.change_study(study => study = copy other)) is not none
 }
 
 // How a step ended. The room refuses one that makes no sense, as when another tab got there first.

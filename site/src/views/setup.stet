@@ -33,16 +33,14 @@ pub view SetupDialog(study: Study, purpose: Purpose, on.close) {
     var new_brief = copy @drafted else return
     if purpose == :create {
       await ask_to_replace(study, () => {
-        state.replace_study(Study(new_brief))
-        _ = on.close()
+        if state.replace_study(Study(new_brief)) { _ = on.close() }
       })
     } else {
       // A field that wasn't edited may not read back as it was, or another tab may have changed it.
       if @title == @first_title { new_brief.title = study.brief.title }
       if @list.topics == read_topics(@first_lines).topics { new_brief.topics = study.brief.topics }
       await ask_to_revise(study, new_brief, () => {
-        state.revise(new_brief)
-        _ = on.close()
+        if state.revise(new_brief) { _ = on.close() }
       })
     }
   }
