@@ -9,6 +9,18 @@ It's written in Stet, whose pages are experimental. It has only been tried in Ch
     stet prove          # proves the claims
     stet release        # writes the site to site/dist
 
+## Questions for the owner
+
+Please settle the first two before a release.
+
+1. **Who may uncover an unfinished sort?** Anyone who presses "I'm Ines, carry on" sees Ines's, and so does anyone who arrives within three minutes of her leaving. The spec says never. Uncovering could need the passcode, but then someone who paused to think would have to fetch the designer.
+2. **Should a participant be able to erase the sorts?** After one wrong passcode, "I've lost it" erases every sort and the menus, for good. Without it, a lost passcode would take the developer tools.
+3. **Does the lock have to hold outside the page?** Nothing is encrypted, so the developer tools show the sorts and the passcode. Copied menus stay on the clipboard, and a downloaded study on the device. Encrypting would mend the first, but a lost passcode could then never be recovered.
+4. **Should the passcode work during a turn?** Now the turn has to be finished or discarded first. If storage refuses every write, neither can be done until it works again. A quota that's merely full still allows Discard.
+5. **Should mending a typo in a topic keep the sorts?** Any change to the topics, even to their order, erases the sorts after asking. Keeping them would count people's answers to words that they didn't see.
+6. **How many people make a group?** If one person in twenty placed two cards, and put them together, that's a group at 100%, whose topics are marked unfamiliar. It could take a least number of people.
+7. **Should a saved study that can't be read be offered as a download?** The page warns and shows the example. At the next change the warning goes, and the old text is kept where only the developer tools reach it. Rolling back a release does this to every study.
+
 ## Using it
 
 The page opens on an example, whose people are made up.
@@ -16,7 +28,7 @@ The page opens on an example, whose people are made up.
 1. **New study** takes a title and from 3 to 120 topics.
 2. **Collect sorts** locks the results behind a passcode. Each participant drags a shuffled deck into columns, names them, and sets aside what they don't know. Taps and the keys work too.
 3. **I'm the designer** brings back the results.
-   - **Groups** has the tree of clusters, a slider that cuts it, and the topics to think about.
+   - **Groups** has the tree of clusters, a slider that cuts it, each join's counts, and the topics to think about.
    - **Pairs** has every pair's counts, and what each person did with it.
    - **Menus** has the proposal. Rearrange it, and watch its match with each participant change.
    - **People** has everyone's sort, in the colors of the menus.
@@ -33,7 +45,7 @@ The rules are in site/src, and the screens in site/src/views. No proof covers wh
 - Tested: that state.stet gives nothing else away. A participant's screens have the same text whatever was sorted before, whatever the designer did, and whichever question was left open. Other tabs lock too. An unfinished sort is covered after a reload, after a change in another tab, or after three minutes with no change, even if the device slept through them.
 - Tested by killing Chromium (test/crash.py): after a crash, the page doesn't draw an older screen while its latest save is being put back. That relies on the order of two reads, which Stet doesn't promise.
 - Checked at run time, and tested: locking, and starting, finishing or discarding a turn, are taken back if they can't be saved, and the page says so. It's proved that nobody is thanked unless that check has reported a save.
-- The page can't tell who is at the screen, so it believes whoever says that a covered sort is theirs. Nothing is encrypted, so the browser's developer tools show the sorts. They show the passcode too, which can rescue a designer who has lost it.
+- Not kept: see the first and third questions above.
 
 **A sort is kept as it was made** (piles.stet, changes.stet, study.stet, room.stet).
 - Proved: a card lands where it was put. Moving it, or adding, naming or removing a column, leaves the other cards and columns as they were. A turn can be finished just when it has a card placed and a name on each column that it uses, and that adds its columns to the study once. Locking, unlocking, other people's turns and changes to the menus keep every sort. Removing a sort removes just that one. The designer's menus and cut outlast that, a new sort and a new title.
@@ -47,21 +59,21 @@ The rules are in site/src, and the screens in site/src/views. No proof covers wh
 **Every topic appears once in the proposed menus** (brief.stet, piles.stet, proposal.stet).
 - Proved: in the proposal, and after any rearranging, each topic is in exactly one place, where "No home" counts as one. No topic is blank, and no two have the same wording. Two topics share a proposed menu just when they share a cluster at the cut, and a topic has no home just when it's alone there.
 - Checked at run time: a file or a saved study is refused if it loses or repeats a card. So is a file with a blank or repeated topic.
-- Tested: that a wording ignores case, every kind of space, how an accent was typed, and invisible characters. It doesn't catch letters that only look alike, or a joiner after a character that isn't ASCII, which may change how that's drawn. The menus' names and order, and that none is proposed empty, are only tested too.
+- Tested: that a wording ignores case, every kind of space, how an accent was typed, and invisible characters. It doesn't catch letters that only look alike, or a joiner after a character that isn't ASCII, which may change how that's drawn. The menus' names and order, and that none is proposed empty or with another's name, are only tested too.
 
 **Ties are settled the same way each time** (tree.stet, naming.stet). The highest agreement joins first, compared as an exact fraction. A tie goes to the join that has more counts behind it, and then to the topics that are listed earlier.
 - Proved: each card starts alone, and at every level the join that's made is the one winner, by that rule, among all the pairs of its clusters. It changes no other cluster, and joining goes on until one is left. A cut stops at the first join that's below its percent. The whole tree is the same whoever went first.
-- Tested: that a plain version finds the same groups, that agreement never rises toward the root, and that tied names go by the alphabet.
+- Tested: that a plain version finds the same groups, that agreement never rises toward the root, and that names go by their exact votes, and then by the alphabet.
 
 ## Where the brief was silent
 
-- Two clusters' agreement pools the counts of the pairs between them, so a pair that few people placed carries little weight. Groups are cut at 60% until you move the slider.
+- Two clusters' agreement pools the counts of the pairs between them, so a pair that few people placed carries little weight beside the others. Groups are cut at 60% until you move the slider.
 - A topic has **no home** if it joins no group. Otherwise it's **unfamiliar** if at least half of the people set it aside, or **torn** if its agreement with another group reaches 33%.
 - A menu takes the name of the participants' columns that are most like it.
 - A participant's **match** is the pairs that both they and the menus put together, out of those that either does. Cards that they set aside don't count, and topics with no home aren't together.
 - To finish, a participant has to place a card and name each column that they've used. Cards left in the deck count as set aside.
 - Changing the topics erases the sorts and the menus, after asking, since people sorted the old cards. Only the example is replaced with no question, and only if it has no title, sort or menus of yours.
-- The browser asks before a reload loses what's been typed in a study's form, or a change that wasn't saved.
+- The browser asks before a reload loses what's been typed in a study's form, or a change that wasn't saved. A handover in another tab closes that form without asking.
 - Sorts can't be collected while the browser's storage is full or turned off. The designer can still unlock and download the study between turns. A change that wasn't saved stays in its tab, until a reload or another tab's save.
 - A step is dropped if another tab has changed the study and this one hadn't shown that yet. The tab catches up instead.
 - If an earlier release saved a study with blank or repeated topics, its topics are numbered, as in "1. A" and "2. A", so that its sorts aren't lost.
