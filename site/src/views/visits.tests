@@ -58,3 +58,27 @@ pub fn drag_card(tab: BrowserTab, topic: Str, pile: Int) {
 pub fn cards_in(tab: BrowserTab, pile: Int) -> List<Text> {
   tab.texts(css(".pile-{pile} .topic")).sorted()
 }
+
+// The shop after two people, with a cut and a menu's name that the designer chose.
+pub fn larder_shop() -> Study {
+  var study = Study(shop().brief)
+  for sort in shop().sorts[..2] { study.add_sort(sort) }
+  study.set_cut(75)
+  study.set_menus(sort_of(5, "Larder:ab Tools:cd").piles)
+  study
+}
+
+pub fn between_turns() -> Room {
+  var room = Room(larder_shop())
+  room.lock("otter")
+  room
+}
+
+// Ines has put Apples in a column that's named "Secret".
+pub fn secret_turn() -> Room {
+  var room = between_turns()
+  expect room.begin_turn("Ines", 1)
+  room.change_turn(:start_column(0))
+  room.change_turn(:rename(2, "Secret"))
+  room
+}
