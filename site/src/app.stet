@@ -1,6 +1,7 @@
 import widgets/dialog
 import widgets/toasts
 import ./calendar { Calendar, DeviceCalendar }
+import ./room { Room }
 import ./state
 import ./views/desk { Desk }
 import ./views/turn { Paused, Sorting }
@@ -12,6 +13,11 @@ with Calendar = DeviceCalendar {}
 claim before state.erase_and_unlock() { dialog.confirm returned true }
 claim before state.remove_sort(_) { dialog.confirm returned true }
 claim before state.abandon_turn() { dialog.confirm returned true }
+
+// A turn is only shown to the person who has just begun it, or for the passcode.
+claim before state.uncover() {
+  Room.begin_turn returned true or Room.has_passcode returned true
+}
 
 // Nobody is told that their sort is in unless its save was reported to have worked.
 claim before turn.say_thanks() { state.finish_turn returned :saved }

@@ -31,6 +31,12 @@ pub fn Room.new(study: Study) -> Room { Room { study } }
 
 fn Room.is_locked(self) -> Bool { @passcode is not none }
 
+pub fn Room.has_passcode(self, guess: Str) -> Bool {
+  claim result == (@passcode is some(passcode) and passcode == guess)
+
+  @passcode == guess
+}
+
 pub fn Room.screen(self) -> Screen {
   claim (result is :desk(_)) == not @is_locked()
   claim if result is :desk(study) { study == @study }
@@ -68,7 +74,7 @@ pub fn Room.unlock(edit self, guess: Str) -> Bool {
   claim result == (old @passcode == guess and old @turn is none)
   claim if result { not @is_locked() and @study == old @study } else { self == old self }
 
-  if @passcode != guess or @turn is not none { return false }
+  if not @has_passcode(guess) or @turn is not none { return false }
   @passcode = none
   true
 }

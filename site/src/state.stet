@@ -144,7 +144,9 @@ fn wait_for_date(deadline: Moment) {
   }
 }
 
-pub fn resume_turn() { @is_attended = true }
+fn uncover() { @is_attended = true }
+
+pub fn resume_turn() { uncover() }
 
 pub fn set_cut(cut: Cut) {
   change_room(it => it.change_study(study => study.set_cut(cut)))
@@ -196,7 +198,7 @@ pub fn erase_and_unlock() {
 pub fn begin_turn(participant: Str) -> Outcome {
   seed = Random.below(1 << 48)
   outcome = change_hands(it => it.begin_turn(participant, seed))
-  @is_attended = outcome == :saved
+  if outcome == :saved { uncover() }
   outcome
 }
 
