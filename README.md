@@ -13,7 +13,6 @@ It's written in Stet, whose pages are experimental. It has only been tried in Ch
 
 Please settle the first two before a release.
 
-1. **Who may uncover an unfinished sort?** Anyone who presses "I'm Ines, carry on" sees Ines's, and so does anyone who arrives within three minutes of her leaving. The spec says never. Uncovering could need the passcode, but then someone who paused to think would have to fetch the designer.
 2. **Should a participant be able to erase the sorts?** After one wrong passcode, "I've lost it" erases every sort and the menus, for good. Without it, a lost passcode would take the developer tools.
 3. **Does the lock have to hold outside the page?** Nothing is encrypted, so the developer tools show the sorts and the passcode. Copied menus stay on the clipboard, and a downloaded study on the device. Encrypting would mend the first, but a lost passcode could then never be recovered.
 4. **Should the passcode work during a turn?** Now the turn has to be finished or discarded first. If storage refuses every write, neither can be done until it works again. A quota that's merely full still allows Discard.
@@ -26,7 +25,7 @@ Please settle the first two before a release.
 The page opens on an example, whose people are made up.
 
 1. **New study** takes a title and from 3 to 120 topics.
-2. **Collect sorts** locks the results behind a passcode. Each participant drags a shuffled deck into columns, names them, and sets aside what they don't know. Taps and the keys work too.
+2. **Collect sorts** locks the results behind a passcode. Each participant drags a shuffled deck into columns, names them, and sets aside what they don't know. Taps and the keys work too. A turn that's left for three minutes is covered, and carrying on takes the passcode.
 3. **I'm the designer** brings back the results.
    - **Groups** has the tree of clusters, a slider that cuts it, each join's counts, and the topics to think about.
    - **Pairs** has every pair's counts, and what each person did with it.

@@ -28,7 +28,7 @@ view Page() {
   match state.screen {
     :desk(study) => <Desk study={study}/>
     :welcome(brief) => <Welcome brief={brief}/>
-    :sorting(_, turn) if not state.is_attended => <Paused participant={turn.participant}/>
+    :cover(participant) => <Paused participant={participant}/>
     :sorting(brief, turn) => <Sorting brief={brief} turn={turn}/>
   }
   <dialog.ConfirmDialog/>

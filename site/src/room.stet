@@ -25,7 +25,7 @@ pub type Room { study: Study, passcode: Text? = none, turn: Turn? = none }
 
 pub Room is Json { is_saved = true }
 
-pub type Screen = desk(Study) | welcome(Brief) | sorting(Brief, Turn)
+pub type Screen = desk(Study) | welcome(Brief) | sorting(Brief, Turn) | cover(participant: Text)
 
 pub fn Room.new(study: Study) -> Room { Room { study } }
 
@@ -37,20 +37,28 @@ pub fn Room.has_passcode(self, guess: Str) -> Bool {
   @passcode == guess
 }
 
-pub fn Room.screen(self) -> Screen {
+// `is_attended` says whether the person whose turn it is can be taken to be at the screen.
+pub fn Room.screen(self, is_attended: Bool = false) -> Screen {
   claim (result is :desk(_)) == not @is_locked()
   claim if result is :desk(study) { study == @study }
-  claim if @turn is some(turn) { result == :sorting(@study.brief, turn) }
+  claim if @turn is some(turn) {
+    if is_attended {
+      result == :sorting(@study.brief, turn)
+    } else {
+      result == :cover(turn.participant)
+    }
+  }
 
   if not @is_locked() { return :desk(@study) }
-  if @turn is some(turn) { :sorting(@study.brief, turn) } else { :welcome(@study.brief) }
+  turn = @turn else return :welcome(@study.brief)
+  if is_attended { :sorting(@study.brief, turn) } else { :cover(turn.participant) }
 }
 
 // What a participant is shown would be the same whatever anyone before them had done.
-pub proof fn earlier_sorts_never_show(a: Room, b: Room) {
+pub proof fn earlier_sorts_never_show(a: Room, b: Room, is_attended: Bool) {
   require a.is_locked() and b.is_locked()
   require a.study.brief == b.study.brief and a.turn == b.turn
-  claim a.screen() == b.screen()
+  claim a.screen(is_attended: is_attended) == b.screen(is_attended: is_attended)
 }
 
 pub fn Room.change_study(edit self, change: fn(edit Study)) {

@@ -24,7 +24,7 @@ live room = storage.slot(
   on.outside_change: follow_other_tab(),
 )
 
-pub live screen = @room.value.screen()
+pub live screen = @room.value.screen(is_attended: @is_attended)
 live is_locked = @screen is not :desk(_)
 pub live is_unreadable = @room.is_unreadable
 
@@ -34,9 +34,12 @@ fn follow_other_tab() {
   forget_history()
 }
 
-fn catch_up() {
+// Returns true if this tab had missed nothing.
+fn catch_up() -> ignorable Bool {
+  shown = copy @room.value
   @room.read_again()
   give_way_to_other_tabs()
+  @room.value == shown
 }
 
 // After a crash, the page opens on an old room, which may not be locked, and the latest is put back
@@ -80,9 +83,7 @@ task guard_unsaved_changes {
 // Every change to the room goes through here. It was chosen by someone looking at this tab, so it
 // isn't made, and the result is none, if another tab has saved a different room since.
 fn change_room<R: Owned>(change: pure fn(edit Room) -> R) -> ignorable R? {
-  shown = copy @room.value
-  catch_up()
-  if @room.value != shown { return none }
+  if not catch_up() { return none }
 
   answer = @room.change(change)
   if @room.has_failed { @stored_at_failure = Storage.get(:unsent, room_key) }
@@ -120,7 +121,7 @@ fn confirm(question: Question) -> Bool {
 
 // Whether the person whose turn it is can be taken to be at the screen. After a reload or a long
 // pause, it may be the next person, who mustn't be shown an unfinished sort.
-pub var is_attended = false
+var is_attended = false
 
 const longest_pause = 3m
 
@@ -146,7 +147,14 @@ fn wait_for_date(deadline: Moment) {
 
 fn uncover() { @is_attended = true }
 
-pub fn resume_turn() { uncover() }
+// Returns false if that isn't the passcode. It was given for the turn that this tab was showing, so
+// a tab that's behind only catches up.
+pub fn resume_turn(guess: Str) -> Bool {
+  was_up_to_date = catch_up()
+  if not @room.value.has_passcode(guess) { return false }
+  if was_up_to_date { uncover() }
+  true
+}
 
 pub fn set_cut(cut: Cut) {
   change_room(it => it.change_study(study => study.set_cut(cut)))

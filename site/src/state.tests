@@ -1,6 +1,6 @@
 import json
 import test_tabs { BrowserTab, css, open_tab }
-import ./views/visits { hand_over, open_room, open_study, shop, start }
+import ./views/visits { carry_on, hand_over, open_room, open_study, shop, start }
 
 with test_tabs
 
@@ -59,7 +59,7 @@ test "a turn that can't be saved doesn't start, but the designer can still get i
 
 test "a sort that can't be saved stays on the table, and counts once when it can be" {
   tab = open_room(almost_finished())
-  tab.click("I'm Ines, carry on")
+  carry_on(tab)
   tab.set_storage_full(true)
   tab.type("Name of column 1", "Pantry")
   tab.click("Finish")
@@ -125,7 +125,7 @@ test "starting in a tab that missed someone else's turn doesn't uncover it" {
 
 test "a tab that slept from one turn into the next doesn't uncover it" {
   tab = open_room(almost_finished())
-  tab.click("I'm Ines, carry on")
+  carry_on(tab)
   tab.hide()
   tab.store(:unsent, "room", json.encode(almost_finished(participant: "Jo")), is_heard: false)
   tab.show()
@@ -139,14 +139,15 @@ test "a tab that still shows the example doesn't replace a real study unasked" {
   expect tab.texts(css("h1")) == ["Corner shop"]
 }
 
-// Each of these is a room, and presses of which the last changes it.
+// Each of these is a room, and presses of which the last changes or uncovers it.
 fn ways_to_change() -> List<(Room, List<Text>)> {
   [
     (Room(example.example_study()), ["More", "Open the example"]),
     (Room(shop()), ["Menus", "Remove menu 1"]),
     (Room(shop()), ["People", "Remove Ada's sort", "Remove"]),
-    (almost_finished(), ["I'm Ines, carry on", "Remove column 1"]),
-    (almost_finished(), ["I'm Ines, carry on", "Finish"]),
+    (almost_finished(), ["I'm Ines, carry on", "Carry on", "Remove column 1"]),
+    (almost_finished(), ["I'm Ines, carry on", "Carry on", "Finish"]),
+    (almost_finished(), ["I'm Ines, carry on", "Carry on"]),
     (almost_finished(), ["I'm someone else", "Discard"]),
   ]
 }
@@ -171,6 +172,7 @@ test "a step only changes the room that was shown, and another tab's turn arrive
   tab = open_room(shown)
   for index, label in presses {
     if index == presses.size - 1 { tab.store(:unsent, "room", later, is_heard: false) }
+    if tab.is_visible("Passcode") { tab.type("Passcode", "otter") }
     tab.click(label)
   }
 

@@ -1,7 +1,7 @@
 // The cover over an unfinished turn.
 import json
-import test_tabs
-import ./visits { open_room, secret_turn }
+import test_tabs { css, wait }
+import ./visits { cards_in, carry_on, open_room, secret_turn, unlock }
 
 with test_tabs
 
@@ -21,4 +21,31 @@ test "nothing that's done without the passcode shows a covered turn" {
     tab.store(:unsent, "room", json.encode(secret_turn()))
     tab.reload()
   }
+}
+
+test "carrying on takes the passcode each time, and leaves the results locked" {
+  set_time_limit(120s)
+  tab = open_room(secret_turn())
+  carry_on(tab)
+  wait(3m)
+  carry_on(tab, passcode: "beaver")
+  expect tab.is_visible("That isn't the passcode.") and not tab.is_visible("I've lost it")
+  expect not tab.screen().contains("Secret") and tab.attribute("Passcode", "type") == "password"
+  tab.type("Passcode", "otter")
+  tab.press("enter")
+  expect tab.value("Name of column 1") == "Secret" and cards_in(tab, 2) == ["Apples"]
+
+  tab.reload()
+  expect not tab.screen().contains("Secret")
+  carry_on(tab)
+  for label in ["Finish", "Set aside and finish"] { tab.click(label) }
+  unlock(tab)
+  expect tab.texts(css(".summary")) == ["5 topics, sorted by 3 people"]
+}
+
+test "carrying on needs nothing to be saved" {
+  tab = open_room(secret_turn())
+  tab.set_storage_full(true)
+  carry_on(tab)
+  expect tab.value("Name of column 1") == "Secret"
 }

@@ -37,18 +37,29 @@ pub view LockDialog(on.close) {
   </dialog.Dialog>
 }
 
-pub view UnlockDialog(on.close) {
+// What the passcode is being asked for.
+pub table Request | heading: Str                             | accept: Str {
+  unlock          | "Back to the results"                    | "Unlock"
+  carry_on        | "Ask the designer to uncover your cards" | "Carry on"
+}
+
+pub view PasscodeDialog(request: Request, on.close) {
   var guess = ""
   var has_missed = false
 
   fn try_guess() {
-    @has_missed = not state.unlock(@guess.trim())
+    is_right = match request {
+      :unlock => state.unlock(@guess.trim())
+      :carry_on => state.resume_turn(@guess.trim())
+    }
+
     @guess = ""
+    if is_right { on.close() } else { @has_missed = true }
   }
 
-  <dialog.Dialog aria-label="Back to the results" on.close={on.close()}>
+  <dialog.Dialog aria-label={request.heading} on.close={on.close()}>
     <form class="stack" on.submit={try_guess()}>
-      <h2>"Back to the results"</h2>
+      <h2>{request.heading}</h2>
       <label>
         "Passcode"
         <input type="password" autofocus autocomplete="one-time-code" value={edit @guess}/>
@@ -56,12 +67,14 @@ pub view UnlockDialog(on.close) {
       if @has_missed {
         <p class="row">
           <span class="danger" role="alert">"That isn't the passcode."</span>
-          <button type="button" class="link" on.click={ask_to_erase()}>"I've lost it"</button>
+          if state.screen is :welcome(_) {
+            <button type="button" class="link" on.click={ask_to_erase()}>"I've lost it"</button>
+          }
         </p>
       }
       <footer>
         <button type="button" on.click={on.close()}>"Cancel"</button>
-        <button class="primary" disabled={@guess.is_blank()}>"Unlock"</button>
+        <button class="primary" disabled={@guess.is_blank()}>{request.accept}</button>
       </footer>
     </form>
   </dialog.Dialog>

@@ -27,6 +27,9 @@ fn tour(tab: BrowserTab) -> List<(Text, List<Text>, Int)> {
   tab.click("Finish")
   seen.push(look_at(tab))
   wait(3m)
+  tab.click("I'm Jo, carry on")
+  seen.push(look_at(tab))
+  tab.click("Cancel")
   tab.click("I'm someone else")
   seen.push(look_at(tab))
   tab.close()

@@ -5,6 +5,7 @@ import ../sorting { Turn }
 import ../state { Question }
 import ./board { Board, Tray }
 import ./parts { report_unsaved }
+import ./passcode { PasscodeDialog }
 
 const trays: List<Tray> = [
   Tray {
@@ -63,14 +64,21 @@ pub view Sorting(brief: Brief, turn: Turn) {
 
 // This covers a turn that has been left alone.
 pub view Paused(participant: Str) {
+  var is_carrying_on = false
+
   <main class="centered">
     <h1>"Still there, {participant}?"</h1>
     <p>"Your cards are covered, so that nobody else sees them. They're just as you left them."</p>
     <div class="row">
-      <button class="primary" on.click={state.resume_turn()}>"I'm {participant}, carry on"</button>
+      <button class="primary" on.click={@is_carrying_on = true}>
+        "I'm {participant}, carry on"
+      </button>
       <button on.click={ask_to_quit()}>"I'm someone else"</button>
     </div>
   </main>
+  if @is_carrying_on {
+    <PasscodeDialog request={:carry_on} on.close={@is_carrying_on = false}/>
+  }
 }
 
 action finish(cards_left: Size) {

@@ -2,7 +2,7 @@ import test_tabs { BrowserTab, css, open_tab, role, wait }
 import ../calendar { Calendar }
 import ../sorting { aside, deck }
 import ../study { Study }
-import ./visits { cards_in, drag_card, hand_over, open_study, shop, start, unlock }
+import ./visits { cards_in, carry_on, drag_card, hand_over, open_study, shop, start, unlock }
 
 with test_tabs
 
@@ -95,7 +95,7 @@ test "a turn that's finished in two tabs at once counts once" {
   other = open_tab("/")
   drag_card(tab, "Apples", 2)
   tab.type("Name of column 1", "Larder")
-  other.click("I'm Ines, carry on")
+  carry_on(other)
   for each_tab in [tab, other] { each_tab.click("Finish") }
   tab.click("Set aside and finish")
   expect not other.is_visible("Set aside and finish")
@@ -112,7 +112,7 @@ test "a turn that's left alone is covered, and can be carried on or discarded" {
   expect tab.screen().contains("Larder")
   wait(1m)
   expect not tab.screen().contains("Larder")
-  tab.click("I'm Ines, carry on")
+  carry_on(tab)
   expect tab.value("Name of column 1") == "Larder"
 
   tab.reload()

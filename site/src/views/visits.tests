@@ -49,6 +49,12 @@ pub fn unlock(tab: BrowserTab, passcode: Str = "otter") {
   tab.click("Unlock")
 }
 
+pub fn carry_on(tab: BrowserTab, passcode: Str = "otter") {
+  tab.click("I'm Ines, carry on")
+  tab.type("Passcode", passcode)
+  tab.click("Carry on")
+}
+
 // Drags a card to the pile with this index, and lets it settle.
 pub fn drag_card(tab: BrowserTab, topic: Str, pile: Int) {
   tab.drag(css(".topic", text: topic), css(".pile-{pile}"))

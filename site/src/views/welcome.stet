@@ -3,7 +3,7 @@ import icons { Icon }
 import ../brief { Brief, looks_blank }
 import ../state
 import ./parts { report_unsaved }
-import ./passcode { UnlockDialog }
+import ./passcode { PasscodeDialog }
 
 pub view Welcome(brief: Brief) {
   var name = ""
@@ -40,6 +40,6 @@ pub view Welcome(brief: Brief) {
     <button class="ghost small" on.click={@is_unlocking = true}>
       <Icon name={icons.lock}/>"I'm the designer"
     </button>
-    if @is_unlocking { <UnlockDialog on.close={@is_unlocking = false}/> }
+    if @is_unlocking { <PasscodeDialog request={:unlock} on.close={@is_unlocking = false}/> }
   </main>
 }
