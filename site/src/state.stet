@@ -30,7 +30,7 @@ pub live is_unreadable = @room.is_unreadable
 
 // What this tab knew was about the room before. A turn in this one may be someone else's.
 fn follow_other_tab() {
-  @is_attended = false
+  @attended_until = none
   forget_history()
 }
 
@@ -119,23 +119,23 @@ fn confirm(question: Question) -> Bool {
   )
 }
 
-// Whether the person whose turn it is can be taken to be at the screen. After a reload or a long
+// How long the person whose turn it is can be taken to be at the screen. After a reload or a long
 // pause, it may be the next person, who mustn't be shown an unfinished sort.
-var is_attended = false
+var attended_until: Moment? = none
+live is_attended = @attended_until is not none
 
 const longest_pause = 3m
 
 task notice_absence {
-  run while @is_attended
-  restart on @screen
+  restart on @screen, @attended_until
 
+  deadline = @attended_until else return
   if @screen is :sorting(_, _) {
     // A timer stands still while the device sleeps, and the date can be set back, so either counts.
-    deadline = Calendar.now() + longest_pause
     await race(() => await sleep(longest_pause), () => await wait_for_date(deadline))
   }
 
-  @is_attended = false
+  @attended_until = none
 }
 
 // Unlike `clock.sleep_until`, this also looks at the date as soon as the page is shown again.
@@ -145,7 +145,16 @@ fn wait_for_date(deadline: Moment) {
   }
 }
 
-fn uncover() { @is_attended = true }
+// Starts the pause again, or returns false if it has run out. A press that wakes the device can come
+// before `notice_absence` has seen the date.
+pub fn notice_activity() -> ignorable Bool {
+  now = Calendar.now()
+  is_in_time = @attended_until is some(deadline) and now < deadline
+  @attended_until = if is_in_time { now + longest_pause } else { none }
+  is_in_time
+}
+
+fn uncover() { @attended_until = Calendar.now() + longest_pause }
 
 // Returns false if that isn't the passcode. It was given for the turn that this tab was showing, so
 // a tab that's behind only catches up.
@@ -210,9 +219,13 @@ pub fn begin_turn(participant: Str) -> Outcome {
   outcome
 }
 
-pub fn change_turn(change: Change) { change_room(it => it.change_turn(change)) }
+pub fn change_turn(change: Change) {
+  if notice_activity() { change_room(it => it.change_turn(change)) }
+}
 
-pub fn finish_turn() -> Outcome { change_hands(it => it.finish_turn()) }
+pub fn finish_turn() -> Outcome {
+  if notice_activity() { change_hands(it => it.finish_turn()) } else { :refused }
+}
 
 pub fn abandon_turn() -> Outcome { change_hands(it => it.abandon_turn()) }
 

@@ -1,4 +1,5 @@
 // A participant's turn at sorting.
+import browser
 import widgets/toasts
 import ../brief { Brief }
 import ../sorting { Turn }
@@ -19,6 +20,17 @@ const trays: List<Tray> = [
 pub view Sorting(brief: Brief, turn: Turn) {
   var has_tried_to_finish = false
   live sorted_count = brief.topics.size - turn.cards_left()
+
+  // These capture, since a tray's scroll doesn't bubble, and nor does a key in a dialog.
+  task listen_for_activity {
+    window.on_keydown(_ => state.notice_activity(), capture: true)
+    window.on_pointerdown(_ => state.notice_activity(), capture: true)
+    window.on_click(_ => state.notice_activity(), capture: true)
+    window.on_pointermove(move => if move.buttons != 0 { state.notice_activity() }, capture: true)
+    window.on_wheel(_ => state.notice_activity(), capture: true, passive: true)
+    window.on_scroll(_ => state.notice_activity(), capture: true)
+    await until false
+  }
 
   fn try_to_finish() {
     @has_tried_to_finish = true

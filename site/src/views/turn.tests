@@ -166,6 +166,66 @@ test "three minutes cover a turn, by the date or by the time awake"
   }
 }
 
+test "a click on the heading starts the three minutes again" {
+  tab = open_turn()
+  tab.set_frame_rate(1)
+  wait(2m)
+  tab.click(css("h1"))
+  wait(2m)
+  expect not tab.is_visible("Still there, Ines?")
+  wait(61s)
+  expect tab.is_visible("Still there, Ines?")
+}
+
+type Activity = key | key_in_dialog | tap | drag | wheel | tray_scroll | hover
+
+test "so does any key, tap, drag or scroll, but not a mouse that only moves" {
+  set_time_limit(120s)
+  activity = Activity.all[each(0..Activity.all.size)]
+  tab = open_turn()
+  tab.set_frame_rate(1)
+  if activity == :key_in_dialog { tab.click("Quit") }
+  if activity == :drag {
+    tab.hover(css(".topic", text: "Apples"))
+    tab.pointer_down()
+  }
+
+  wait(10s)
+  match activity {
+    :key | :key_in_dialog => tab.press("a")
+    :tap => tab.tap(css("h1"))
+    :drag | :hover => tab.point_at(css("h1"), 5.0, 5.0)
+    :wheel => tab.scroll_by(css("h1"), 0.0, 40.0)
+    :tray_scroll => tab.fire_event(css(".pile-{deck}"), "scroll")
+  }
+
+  wait(175s)
+  expect tab.is_visible("Still there, Ines?") == (activity == :hover)
+  wait(10s)
+  expect tab.is_visible("Still there, Ines?") and not tab.screen().contains("Apples")
+}
+
+test "a press as the device wakes covers the turn, and doesn't change it"
+    with Calendar = FakeCalendar {} {
+  tab = open_turn()
+  tab.click("New column")
+  saved = tab.stored(:unsent, "room")
+  (control, key) = each(("Name of column 1", "a"), ("Remove column 1", "enter"), ("Quit", "left"))
+  tab.focus(control)
+  Calendar.jump = 1h
+  tab.press(key)
+  expect tab.is_visible("Still there, Ines?") and tab.stored(:unsent, "room") == saved
+}
+
+test "nor does typing that comes with no key" with Calendar = FakeCalendar {} {
+  tab = open_turn()
+  tab.click("New column")
+  saved = tab.stored(:unsent, "room")
+  Calendar.jump = 1h
+  tab.paste("Name of column 1", "Larder")
+  expect tab.is_visible("Still there, Ines?") and tab.stored(:unsent, "room") == saved
+}
+
 test "the browser is asked not to suggest the names that earlier people typed" {
   tab = open_turn()
   tab.click("New column")
