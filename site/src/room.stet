@@ -7,6 +7,8 @@ import ./changes { Change }
 import ./sorting { Turn, first_column }
 import ./study { Study }
 
+data LockedStudy { study: Study, passcode: Text }
+
 // The room is locked while it has a passcode.
 pub type Room { study: Study, passcode: Text? = none, turn: Turn? = none }
   claim if @turn is some(turn) {
@@ -20,6 +22,10 @@ pub type Room { study: Study, passcode: Text? = none, turn: Turn? = none }
   claim every method {
     if old @is_locked() and @is_locked() { @passcode == old @passcode }
   }
+  // Without its passcode, a locked study is never lost or changed, but for gaining a finished sort.
+  claim every method except [unlock, finish_turn] {
+    every locked in old @locked_studies() { @locked_studies().has(locked) }
+  }
   // No other method touches the study, including any that's added later.
   claim every method except [change_study, finish_turn, erase_and_unlock] { @study == old @study }
 
@@ -30,6 +36,10 @@ pub type Screen = desk(Study) | welcome(Brief) | sorting(Brief, Turn) | cover(pa
 pub fn Room.new(study: Study) -> Room { Room { study } }
 
 fn Room.is_locked(self) -> Bool { @passcode is not none }
+
+spec fn Room.locked_studies(self) -> [LockedStudy] {
+  if @passcode is some(passcode) { [LockedStudy { study: @study, passcode }] } else { [] }
+}
 
 pub fn Room.has_passcode(self, guess: Str) -> Bool {
   claim result == (@passcode is some(passcode) and passcode == guess)

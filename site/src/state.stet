@@ -145,8 +145,8 @@ fn wait_for_date(deadline: Moment) {
   }
 }
 
-// Starts the pause again, or returns false if it has run out. A press that wakes the device can come
-// before `notice_absence` has seen the date.
+// Starts the pause again, or returns false if it has run out. A press that wakes the device can
+// come before `notice_absence` has seen the date.
 pub fn notice_activity() -> ignorable Bool {
   now = Calendar.now()
   is_in_time = @attended_until is some(deadline) and now < deadline

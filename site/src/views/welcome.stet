@@ -40,6 +40,8 @@ pub view Welcome(brief: Brief) {
     <button class="ghost small" on.click={@is_unlocking = true}>
       <Icon name={icons.lock}/>"I'm the designer"
     </button>
-    if @is_unlocking { <PasscodeDialog request={:unlock} on.close={@is_unlocking = false}/> }
+    if @is_unlocking {
+      <PasscodeDialog request={:unlock} on.close={@is_unlocking = false}/>
+    }
   </main>
 }
