@@ -13,7 +13,6 @@ It's written in Stet, whose pages are experimental. It has only been tried in Ch
 
 Please settle the first two before a release.
 
-2. **Should a participant be able to erase the sorts?** After one wrong passcode, "I've lost it" erases every sort and the menus, for good. Without it, a lost passcode would take the developer tools.
 3. **Does the lock have to hold outside the page?** Nothing is encrypted, so the developer tools show the sorts and the passcode. Copied menus stay on the clipboard, and a downloaded study on the device. Encrypting would mend the first, but a lost passcode could then never be recovered.
 4. **Should the passcode work during a turn?** Now the turn has to be finished or discarded first. If storage refuses every write, neither can be done until it works again. A quota that's merely full still allows Discard.
 5. **Should mending a typo in a topic keep the sorts?** Any change to the topics, even to their order, erases the sorts after asking. Keeping them would count people's answers to words that they didn't see.
@@ -39,11 +38,11 @@ The page opens on an example, whose people are made up.
 The rules are in site/src, and the screens in site/src/views. No proof covers what a screen draws or downloads, or that it passes the right values to a rule. Page tests read back the figures, lists and drawings of a study that was worked out by hand. A proof is about calls that return, so that nothing panics is only tested, by random use and on the largest study.
 
 **Participants never see an earlier person's sort** (room.stet, state.stet).
-- Proved: while the study is locked, what `Room.screen` gives the screens depends only on the title, the topics and the current turn. A turn starts with every card in the deck and no columns, in an order that owes nothing to the earlier sorts, and is cleared when it ends. The lock opens only for the passcode, or by erasing every sort, which keeps the title and topics.
+- Proved: while the study is locked, what `Room.screen` gives the screens depends only on the title, the topics and the current turn. A turn starts with every card in the deck and no columns, in an order that owes nothing to the earlier sorts, and is cleared when it ends. The lock opens only for the passcode, or by putting the study away, which leaves only its title and topics.
 - Checked by the compiler: only state.stet can read the browser's storage, or the designer's history of menus, or ask a question. It's tested that a question goes when another tab changes the study, or the turn is covered.
 - Tested: that state.stet gives nothing else away. A participant's screens have the same text whatever was sorted before, whatever the designer did, and whichever question was left open. Other tabs lock too. An unfinished sort is covered after a reload, after a change in another tab, or after three minutes with no key, click, tap, drag or scroll, even if the device slept through them. A press that comes later neither keeps it uncovered nor changes it.
 - Tested by killing Chromium (test/crash.py): after a crash, the page doesn't draw an older screen while its latest save is being put back. That relies on the order of two reads, which Stet doesn't promise.
-- Checked at run time, and tested: locking, and starting, finishing or discarding a turn, are taken back if they can't be saved, and the page says so. It's proved that nobody is thanked unless that check has reported a save.
+- Checked at run time, and tested: locking, putting a study away, and starting, finishing or discarding a turn, are taken back if they can't be saved, and the page says so. It's proved that nobody is thanked unless that check has reported a save.
 - Not kept: see the first and third questions above.
 
 **A sort is kept as it was made** (piles.stet, changes.stet, study.stet, room.stet).

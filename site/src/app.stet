@@ -9,8 +9,8 @@ import ./views/welcome { Welcome }
 
 with Calendar = DeviceCalendar {}
 
-// These can't be undone, so each needs a yes first.
-claim before state.erase_and_unlock() { dialog.confirm returned true }
+// Whoever takes one of these steps can't undo it, so each needs a yes first.
+claim before state.put_study_away() { dialog.confirm returned true }
 claim before state.remove_sort(_) { dialog.confirm returned true }
 claim before state.abandon_turn() { dialog.confirm returned true }
 

@@ -8,13 +8,20 @@ import ./sorting { Turn, first_column }
 import ./study { Study }
 
 data LockedStudy { study: Study, passcode: Text }
+pub LockedStudy is Json
 
-// The room is locked while it has a passcode.
-pub type Room { study: Study, passcode: Text? = none, turn: Turn? = none }
+pub type Room {
+  study: Study,
+  // The room is locked while it has a passcode.
+  passcode: Text? = none,
+  turn: Turn? = none,
+  // The studies whose passcodes were said to be lost, oldest first.
+  put_away: List<LockedStudy> = [],
+}
   claim if @turn is some(turn) {
     @passcode is not none and turn.piles.card_count == @study.brief.topics.size
   }
-  // Without the passcode, a room can only be opened by erasing all that there was to see.
+  // Without the passcode, a room only opens on a study that has nothing to see.
   claim every method except [unlock] {
     if old @is_locked() and not @is_locked() { @study.sorts.is_empty() and @study.menus is none }
   }
@@ -26,8 +33,9 @@ pub type Room { study: Study, passcode: Text? = none, turn: Turn? = none }
   claim every method except [unlock, finish_turn] {
     every locked in old @locked_studies() { @locked_studies().has(locked) }
   }
-  // No other method touches the study, including any that's added later.
-  claim every method except [change_study, finish_turn, erase_and_unlock] { @study == old @study }
+  // No other method touches these, including any that's added later.
+  claim every method except [change_study, finish_turn, put_study_away] { @study == old @study }
+  claim every method except [put_study_away] { @put_away == old @put_away }
 
 pub Room is Json { is_saved = true }
 
@@ -38,7 +46,11 @@ pub fn Room.new(study: Study) -> Room { Room { study } }
 fn Room.is_locked(self) -> Bool { @passcode is not none }
 
 spec fn Room.locked_studies(self) -> [LockedStudy] {
-  if @passcode is some(passcode) { [LockedStudy { study: @study, passcode }] } else { [] }
+  if @passcode is some(passcode) {
+    @put_away + [LockedStudy { study: @study, passcode }]
+  } else {
+    @put_away
+  }
 }
 
 pub fn Room.has_passcode(self, guess: Str) -> Bool {
@@ -97,12 +109,21 @@ pub fn Room.unlock(edit self, guess: Str) -> Bool {
   true
 }
 
-// This is the way out for a designer who has forgotten the passcode.
-pub fn Room.erase_and_unlock(edit self) {
-  claim not @is_locked() and @study.brief == old @study.brief
-  claim if not old @is_locked() { self == old self }
+// This is the way out for a designer who has forgotten the passcode. Anyone can say so, so the
+// study is kept.
+pub fn Room.put_study_away(edit self) -> Bool {
+  claim result == (old @is_locked() and old @turn is none)
+  claim if result {
+    not @is_locked() and @study == Study(old @study.brief) and @put_away == old @locked_studies()
+  } else {
+    self == old self
+  }
 
-  if @is_locked() { self = Room(Study(@study.brief)) }
+  if @turn is not none { return false }
+  passcode = @passcode.take() else return false
+  @put_away.push(LockedStudy { study: @study, passcode })
+  @study = Study(@study.brief)
+  true
 }
 
 pub fn Room.begin_turn(edit self, participant: Str, seed: Int) -> Bool {

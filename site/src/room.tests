@@ -32,10 +32,11 @@ test "a participant can't get in by guessing, or by locking it again" {
   expect room.unlock("1234") and room.screen() is :desk(study) and study.sorts.size == 1
 }
 
-test "a forgotten passcode costs the sorts, but not the topics" {
+test "a forgotten passcode puts the sorts away, but not the topics" {
   var room = room_after_one_turn()
-  room.erase_and_unlock()
+  expect room.put_study_away()
   expect room.screen() == :desk(Study(shop()))
+  expect room.put_away == [LockedStudy { study: room_after_one_turn().study, passcode: "1234" }]
 }
 
 test "a room reads back as it was saved, in the middle of a turn" {

@@ -206,10 +206,11 @@ pub fn unlock(guess: Str) -> Bool {
   change_room(it => it.unlock(guess)) else false
 }
 
-// The history goes too, since earlier menus would show what the erased sorts said.
-pub fn erase_and_unlock() {
-  change_room(it => it.erase_and_unlock())
-  forget_history()
+// The history goes too, since earlier menus would show what the sorts said.
+pub fn put_study_away() -> Outcome {
+  outcome = change_hands(it => it.put_study_away())
+  if outcome == :saved { forget_history() }
+  outcome
 }
 
 pub fn begin_turn(participant: Str) -> Outcome {

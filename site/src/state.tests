@@ -204,3 +204,19 @@ test "so does one that the second saved, and it's numbered if two topics look th
   tab.reload()
   expect tab.texts(css(".group .topics"))[0] == menu
 }
+
+test "a locked turn that was saved before studies could be put away carries on" {
+  saved = `{"study":{"brief":{"stet_version":3,"title":"Old","topics":["A","B","C"]},`
+    + `"sorts":[{"participant":"Ada","piles":{"card_count":3,"all":[{"name":"","cards":[2]},`
+    + `{"name":"X","cards":[0,1]}]}}],"cut":75,"menus":null},"passcode":"otter",`
+    + `"turn":{"participant":"Ines","piles":{"card_count":3,"all":[{"name":"","cards":[]},`
+    + `{"name":"","cards":[2,1]},{"name":"Secret","cards":[0]}]}}}`
+  tab = open_tab("/")
+  tab.store(:unsent, "room", saved)
+  tab.reload()
+  carry_on(tab)
+  expect tab.value("Name of column 1") == "Secret"
+  for label in ["Finish", "Set aside and finish"] { tab.click(label) }
+  visits.unlock(tab)
+  expect tab.texts(css(".summary")) == ["3 topics, sorted by 2 people"] and tab.value("Cut") == "75"
+}

@@ -28,7 +28,7 @@ pub view LockDialog(on.close) {
           value={edit @passcode}
         />
       </label>
-      <p class="muted">"Write it down. The only other way back is to erase the sorts."</p>
+      <p class="muted">"Write it down. There's no other way back to the results."</p>
       <footer>
         <button type="button" on.click={on.close()}>"Cancel"</button>
         <button class="primary" disabled={@passcode.is_blank()}>"Lock and hand over"</button>
@@ -68,7 +68,7 @@ pub view PasscodeDialog(request: Request, on.close) {
         <p class="row">
           <span class="danger" role="alert">"That isn't the passcode."</span>
           if state.screen is :welcome(_) {
-            <button type="button" class="link" on.click={ask_to_erase()}>"I've lost it"</button>
+            <button type="button" class="link" on.click={ask_to_put_away()}>"I've lost it"</button>
           }
         </p>
       }
@@ -80,15 +80,18 @@ pub view PasscodeDialog(request: Request, on.close) {
   </dialog.Dialog>
 }
 
-action ask_to_erase() {
+action ask_to_put_away() {
   skip if running
 
   question = Question {
-    title: "Erase every sort?",
-    detail: "Without the passcode, the study can only be opened empty. Its topics are kept. This can't be undone.",
-    accept: "Erase the sorts",
-    is_destructive: true,
+    title: "Put this study away?",
+    detail: "It will be kept whole, and its passcode can bring it back. The page will open on the same title and topics, with no sorts or menus.",
+    accept: "Put it away",
   }
 
-  await state.ask(question, () => state.erase_and_unlock())
+  await state.ask(question, () => {
+    if state.put_study_away() == :unsaved {
+      report_unsaved("That couldn't be saved, so the study wasn't put away, and is still locked.")
+    }
+  })
 }

@@ -23,7 +23,7 @@ test "a blank passcode doesn't lock anything" {
   expect tab.is_disabled("Lock and hand over")
 }
 
-test "a wrong passcode is refused, and nothing is erased without a yes" {
+test "a wrong passcode is refused, and nothing is put away without a yes" {
   tab = open_study(shop())
   hand_over(tab)
   unlock(tab, passcode: "beaver")
@@ -40,7 +40,7 @@ test "a lost passcode opens the study with no sorts in it" {
   hand_over(tab)
   unlock(tab, passcode: "beaver")
   tab.click("I've lost it")
-  tab.click("Erase the sorts")
+  tab.click("Put it away")
   expect tab.texts(css(".summary")) == ["5 topics, sorted by 0 people"]
 }
 

@@ -1,14 +1,8 @@
 import csv
-import test_tabs { BrowserTab, css, open_tab, role }
-import ./visits { choose_file, open_study, shop }
+import test_tabs { css, open_tab, role }
+import ./visits { choose_file, download, open_study, shop }
 
 with test_tabs
-
-fn download(tab: BrowserTab, item: Str) -> Text {
-  tab.click("More")
-  tab.click(item)
-  tab.downloads()[0].text()
-}
 
 test "a downloaded study opens in another browser" {
   saved = download(open_study(shop()), "Download the study")

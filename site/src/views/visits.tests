@@ -32,9 +32,15 @@ pub fn choose_file(tab: BrowserTab, text: Str) {
   tab.type(css("input[type=file]"), "study.json")
 }
 
-pub fn hand_over(tab: BrowserTab) {
+pub fn download(tab: BrowserTab, item: Str) -> Text {
+  tab.click("More")
+  tab.click(item)
+  tab.downloads()[0].text()
+}
+
+pub fn hand_over(tab: BrowserTab, passcode: Str = "otter") {
   tab.click("Collect sorts")
-  tab.type("Choose a passcode", "otter")
+  tab.type("Choose a passcode", passcode)
   tab.click("Lock and hand over")
 }
 
