@@ -33,6 +33,8 @@ The page opens on an example, whose people are made up.
 
 **More** downloads the pairs as CSV, or the whole study, which **Open** reads back.
 
+Between turns, a wrong passcode offers **I've lost it**, which puts the study away under its passcode and opens its title and topics afresh. **Bring back a locked study**, in More, takes that passcode and replaces the open study, asking just when Open would. If several share a passcode, the latest comes back first.
+
 ## The rules that it keeps
 
 The rules are in site/src, and the screens in site/src/views. No proof covers what a screen draws or downloads, or that it passes the right values to a rule. Page tests read back the figures, lists and drawings of a study that was worked out by hand. A proof is about calls that return, so that nothing panics is only tested, by random use and on the largest study.

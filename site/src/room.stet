@@ -30,12 +30,14 @@ pub type Room {
     if old @is_locked() and @is_locked() { @passcode == old @passcode }
   }
   // Without its passcode, a locked study is never lost or changed, but for gaining a finished sort.
-  claim every method except [unlock, finish_turn] {
+  claim every method except [unlock, bring_back, finish_turn] {
     every locked in old @locked_studies() { @locked_studies().has(locked) }
   }
   // No other method touches these, including any that's added later.
-  claim every method except [change_study, finish_turn, put_study_away] { @study == old @study }
-  claim every method except [put_study_away] { @put_away == old @put_away }
+  claim every method except [change_study, finish_turn, put_study_away, bring_back] {
+    @study == old @study
+  }
+  claim every method except [put_study_away, bring_back] { @put_away == old @put_away }
 
 pub Room is Json { is_saved = true }
 
@@ -123,6 +125,39 @@ pub fn Room.put_study_away(edit self) -> Bool {
   passcode = @passcode.take() else return false
   @put_away.push(LockedStudy { study: @study, passcode })
   @study = Study(@study.brief)
+  true
+}
+
+pub fn Room.has_any_put_away(self) -> Bool { not @put_away.is_empty() }
+
+pub fn Room.can_bring_back(self, guess: Str) -> Bool {
+  claim result == (not @is_locked() and any locked in @put_away { locked.passcode == guess })
+
+  not @is_locked() and @put_away.any(locked => locked.passcode == guess)
+}
+
+// The latest study that was put away under this passcode replaces the open one.
+pub fn Room.bring_back(edit self, guess: Str) -> ignorable Bool {
+  claim result == old @can_bring_back(guess)
+  claim if result {
+    not @is_locked() and any index, back in old @put_away {
+      back.passcode == guess
+        and @study == back.study
+        and @put_away == (old @put_away).without(index)
+        and every later in (old @put_away)[index + 1..] { later.passcode != guess }
+    }
+  } else {
+    self == old self
+  }
+
+  // One passcode never costs a study that has another.
+  claim every locked in old @locked_studies() {
+    locked.passcode == guess or @locked_studies().has(locked)
+  }
+
+  if @is_locked() { return false }
+  index = @put_away.find_last_where(locked => locked.passcode == guess) else return false
+  @study = @put_away.remove(index).study
   true
 }
 

@@ -213,6 +213,20 @@ pub fn put_study_away() -> Outcome {
   outcome
 }
 
+pub live has_any_put_away = @room.value.has_any_put_away()
+
+pub fn can_bring_back(guess: Str) -> Bool {
+  catch_up()
+  @room.value.can_bring_back(guess)
+}
+
+// Like `unlock`, this works even if it can't be saved. A reload then only puts the study away
+// again.
+pub fn bring_back(guess: Str) {
+  forget_history()
+  change_room(it => it.bring_back(guess))
+}
+
 pub fn begin_turn(participant: Str) -> Outcome {
   seed = Random.below(1 << 48)
   outcome = change_hands(it => it.begin_turn(participant, seed))

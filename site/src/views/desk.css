@@ -28,7 +28,7 @@ main { display: grid; grid-template-columns: minmax(0, 1fr); gap: 1rem; }
   text-transform: uppercase;
 }
 
-.example {
+.example, .put-away {
   padding: 0.5rem 0.85rem;
   border-radius: 8px;
   background: color-mix(in srgb, var(--primary) 11%, var(--table));

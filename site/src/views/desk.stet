@@ -5,13 +5,14 @@ import widgets/menus { Menu, MenuItem }
 import ../example
 import ../state
 import ../study { Study }
-import ./passcode { LockDialog }
+import ./passcode { LockDialog, PasscodeDialog }
 import ./results { Results }
 import ./setup { Purpose, SetupDialog, ask_to_replace }
 import ./transfers
 
 pub view Desk(study: Study) {
   var is_handing_over = false
+  var is_bringing_back = false
   var setting_up: Purpose? = none
 
   <div class="desk">
@@ -32,6 +33,9 @@ pub view Desk(study: Study) {
             "Download the pairs as CSV"
           </MenuItem>
           <MenuItem on.click={open_example(study)}>"Open the example"</MenuItem>
+          if state.has_any_put_away {
+            <MenuItem on.click={@is_bringing_back = true}>"Bring back a locked study"</MenuItem>
+          }
         </Menu>
         <FileButton
           class="ghost"
@@ -52,6 +56,14 @@ pub view Desk(study: Study) {
         "The study that was saved in this browser couldn't be read."
       </p>
     }
+    if state.has_any_put_away and study.sorts.is_empty() {
+      <p class="put-away row">
+        "A study has been put away under its passcode."
+        <button class="small" on.click={@is_bringing_back = true}>
+          "Bring back a locked study"
+        </button>
+      </p>
+    }
     if study.sorts.any(example.is_made_up) {
       <p class="example">
         <strong>"Learn how visitors would group your site's topics. "</strong>
@@ -66,6 +78,9 @@ pub view Desk(study: Study) {
       }
     </main>
     if @is_handing_over { <LockDialog on.close={@is_handing_over = false}/> }
+    if @is_bringing_back {
+      <PasscodeDialog request={:bring_back} on.close={@is_bringing_back = false}/>
+    }
     if @setting_up is some(purpose) {
       <SetupDialog study={study} purpose={purpose} on.close={@setting_up = none}/>
     }

@@ -2,6 +2,7 @@
 import widgets/dialog
 import ../state { Question }
 import ./parts { report_unsaved }
+import ./setup { ask_to_replace }
 
 pub view LockDialog(on.close) {
   var passcode = ""
@@ -41,6 +42,7 @@ pub view LockDialog(on.close) {
 pub table Request | heading: Str                             | accept: Str {
   unlock          | "Back to the results"                    | "Unlock"
   carry_on        | "Ask the designer to uncover your cards" | "Carry on"
+  bring_back      | "Bring back a locked study"              | "Bring it back"
 }
 
 pub view PasscodeDialog(request: Request, on.close) {
@@ -51,6 +53,7 @@ pub view PasscodeDialog(request: Request, on.close) {
     is_right = match request {
       :unlock => state.unlock(@guess.trim())
       :carry_on => state.resume_turn(@guess.trim())
+      :bring_back => try_to_bring_back(@guess.trim())
     }
 
     @guess = ""
@@ -94,4 +97,17 @@ action ask_to_put_away() {
       report_unsaved("That couldn't be saved, so the study wasn't put away, and is still locked.")
     }
   })
+}
+
+fn try_to_bring_back(guess: Str) -> Bool {
+  if not state.can_bring_back(guess) { return false }
+  ask_to_bring_back(guess)
+  true
+}
+
+action ask_to_bring_back(passcode: Text) {
+  skip if running
+
+  :desk(current) = copy state.screen else return
+  await ask_to_replace(current, () => state.bring_back(passcode))
 }

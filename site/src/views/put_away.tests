@@ -1,17 +1,42 @@
 // What becomes of a study whose passcode is said to be lost.
 import json
-import test_tabs { BrowserTab, css }
+import test_tabs { BrowserTab, css, open_tab, role }
+import ../example
+import ../room { Room }
 import ../study { Study }
 import ./visits {
-  between_turns, download, hand_over, larder_shop, open_room, open_study, start, unlock,
+  between_turns, cards_in, choose_file, download, hand_over, larder_shop, open_room, open_study,
+  shop, start, unlock,
 }
 
 with test_tabs
+
+const offer = "Bring back a locked study"
+
+fn after_loss() -> Room {
+  var room = between_turns()
+  expect room.put_study_away()
+  room
+}
 
 fn lose_passcode(tab: BrowserTab) {
   unlock(tab, passcode: "beaver")
   tab.click("I've lost it")
   tab.click("Put it away")
+}
+
+fn bring_back(tab: BrowserTab, passcode: Str) {
+  tab.click("More")
+  tab.click(role(:menuitem, offer))
+  tab.type("Passcode", passcode)
+  tab.click("Bring it back")
+}
+
+fn is_offered(tab: BrowserTab) -> Bool {
+  tab.click("More")
+  is_in_menu = tab.is_visible(role(:menuitem, offer))
+  tab.press("escape")
+  is_in_menu
 }
 
 fn take_turn(tab: BrowserTab) {
@@ -60,5 +85,95 @@ test "a study that can't be put away stays locked" {
   expect tab.screen().contains("That couldn't be saved, so the study wasn't put away")
   tab.type("Passcode", "otter")
   tab.click("Unlock")
+  expect headings(tab) == ["Corner shop", "5 topics, sorted by 2 people"] and not is_offered(tab)
+}
+
+test "the notice brings the whole study back, for its passcode alone" {
+  tab = open_room(between_turns())
+  lose_passcode(tab)
+  tab.reload()
+  tab.click(role(:button, offer))
+  tab.type("Passcode", "beaver")
+  tab.press("enter")
+  expect tab.is_visible("That isn't the passcode.") and not tab.is_visible("I've lost it")
+  tab.type("Passcode", "otter")
+  tab.press("enter")
+  tab.click("Replace it")
   expect headings(tab) == ["Corner shop", "5 topics, sorted by 2 people"]
+    and tab.value("Cut") == "75"
+  tab.click("Menus")
+  expect tab.value("Name of menu 1") == "Larder" and cards_in(tab, 1) == ["Apples", "Beans"]
+  expect not is_offered(tab)
+}
+
+// Puts away the shop, and then one that a single person has sorted.
+fn lose_twice(second_passcode: Str) -> BrowserTab {
+  tab = open_room(between_turns())
+  lose_passcode(tab)
+  hand_over(tab, passcode: second_passcode)
+  take_turn(tab)
+  lose_passcode(tab)
+  tab
+}
+
+test "each passcode brings back its own study, after a new one and a yes" {
+  set_time_limit(120s)
+  tab = lose_twice("mink")
+  tab.click("New study")
+  tab.type("What are you organizing?", "Garage")
+  tab.type("Topics, one on each line", "A\nB\nC")
+  for label in ["Create the study", "Replace it"] { tab.click(label) }
+  saved = tab.stored(:unsent, "room")
+  bring_back(tab, "otter")
+  tab.click("Keep it")
+  expect headings(tab)[0] == "Garage" and tab.stored(:unsent, "room") == saved
+
+  for (passcode, people) in [("otter", "2 people"), ("mink", "1 person")] {
+    bring_back(tab, passcode)
+    tab.click("Replace it")
+    expect headings(tab) == ["Corner shop", "5 topics, sorted by {people}"]
+  }
+}
+
+test "of two studies with one passcode, the later comes back first" {
+  set_time_limit(120s)
+  tab = lose_twice("otter")
+  for people in ["1 person", "2 people"] {
+    bring_back(tab, "otter")
+    tab.click("Replace it")
+    expect headings(tab) == ["Corner shop", "5 topics, sorted by {people}"]
+  }
+}
+
+test "a study outlasts Open, and comes back without the other's menus to undo" {
+  tab = open_room(after_loss())
+  choose_file(tab, json.encode(shop()))
+  for label in ["Replace it", "Menus", "Remove menu 1"] { tab.click(label) }
+  expect not tab.is_visible(role(:button, offer)) and is_offered(tab)
+  bring_back(tab, "otter")
+  tab.click("Replace it")
+  expect tab.value("Name of menu 1") == "Larder" and tab.is_disabled("Undo")
+}
+
+test "a study replaces the example with no question, even if that can't be saved" {
+  var room = after_loss()
+  room.change_study(study => study = example.example_study())
+  tab = open_room(room)
+  tab.set_storage_full(true)
+  bring_back(tab, "otter")
+  expect download(tab, "Download the study") == json.encode(larder_shop())
+  tab.reload()
+  expect is_offered(tab)
+}
+
+test "two tabs that bring back a study at once don't replace it with the next" {
+  var room = after_loss()
+  room.change_study(study => study = shop())
+  room.lock("otter")
+  expect room.put_study_away()
+  (tab, other) = (open_room(room), open_tab("/"))
+  for each_tab in [tab, other] { bring_back(each_tab, "otter") }
+  tab.click("Replace it")
+  expect not other.is_visible("Replace it") and is_offered(other)
+  expect headings(other) == ["Corner shop", "5 topics, sorted by 4 people"]
 }

@@ -3,7 +3,7 @@
 import json
 import test_tabs { BrowserTab, css, open_tab, role, wait }
 import ../study { Study }
-import ./visits { choose_file, hand_over, open_study, shop, start, unlock }
+import ./visits { choose_file, hand_over, larder_shop, open_study, shop, start, unlock }
 
 with test_tabs
 
@@ -58,6 +58,34 @@ test "earlier sorts, and the designer's work on them, change nothing that a part
   hand_over(tab)
   if each(false, true) { tab.reload() }
   expect tour(tab) == expected
+}
+
+// Each screen from a lost passcode to a wrong try at bringing the study back.
+fn tour_after_loss(study: Study) -> List<(Text, Text, Int)> {
+  tab = open_study(study)
+  hand_over(tab)
+  unlock(tab, passcode: "beaver")
+  var seen = List<(Text, Text, Int)>()
+  for target in [
+    "I've lost it",
+    "Put it away",
+    "More",
+    role(:menuitem, "Bring back a locked study"),
+  ] {
+    tab.click(target)
+    seen.push(look_at(tab))
+  }
+
+  tab.type("Passcode", "beaver")
+  tab.press("enter")
+  seen.push(look_at(tab))
+  tab.close()
+  seen
+}
+
+test "nor do they once the study is put away" {
+  set_time_limit(120s)
+  expect tour_after_loss(larder_shop()) == tour_after_loss(Study(shop().brief))
 }
 
 type Question = remove_sort | open_example | open_file | create_study | discard_topics

@@ -104,7 +104,7 @@ pub fn ask_to_replace(study: Study, go_on: fn()) {
   if study.brief == example.example_brief() and not has_own_results(study) { return go_on() }
   question = Question {
     title: "Replace “{study.brief.title}”?",
-    detail: "This browser keeps one study at a time, so its topics, sorts and menus will be erased. To keep a copy, download it from the More menu first.",
+    detail: "Only one study can be open at a time, so its topics, sorts and menus will be erased. To keep a copy, download it from the More menu first.",
     accept: "Replace it",
     decline: "Keep it",
     is_destructive: true,
