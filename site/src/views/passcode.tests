@@ -1,7 +1,9 @@
 import json
 import test_tabs { css, open_tab }
 import ../room { Room }
-import ./visits { hand_over, open_study, shop, unlock }
+import ./visits {
+  carry_on, download, hand_over, larder_shop, open_room, open_study, secret_turn, shop, unlock,
+}
 
 with test_tabs
 
@@ -52,4 +54,14 @@ test "a tab that slept through the handover is locked when it's shown again" {
   tab.store(:unsent, "room", json.encode(room), is_heard: false)
   tab.show()
   expect tab.is_visible("Start sorting")
+}
+
+test "the designer can download the study when storage fails during a turn" {
+  tab = open_room(secret_turn())
+  carry_on(tab)
+  tab.set_storage_full(true)
+  unlock(tab)
+  tab.click("Discard and unlock")
+  expect tab.texts(css(".summary")) == ["5 topics, sorted by 2 people"]
+  expect download(tab, "Download the study") == json.encode(larder_shop())
 }
