@@ -2,7 +2,8 @@ import json
 import test_tabs { css, open_tab }
 import ../room { Room }
 import ./visits {
-  carry_on, download, hand_over, larder_shop, open_room, open_study, secret_turn, shop, unlock,
+  between_turns, carry_on, download, hand_over, larder_shop, open_room, open_study, secret_turn,
+  shop, start, unlock,
 }
 
 with test_tabs
@@ -63,5 +64,21 @@ test "the designer can download the study when storage fails during a turn" {
   unlock(tab)
   tab.click("Discard and unlock")
   expect tab.texts(css(".summary")) == ["5 topics, sorted by 2 people"]
+  expect download(tab, "Download the study") == json.encode(larder_shop())
+}
+
+type Stage = welcome | sorting | changed | covered
+
+test "the passcode reaches the results from every locked screen, whatever storage does" {
+  set_time_limit(120s)
+  stage = Stage.all[each(0..Stage.all.size)]
+  tab = open_room(between_turns())
+  if stage != :welcome { start(tab, "Ines") }
+  if stage == :covered { tab.reload() }
+  tab.set_storage_full(each(false, true))
+  if stage == :changed { tab.click("New column") }
+
+  unlock(tab)
+  if stage != :welcome { tab.click("Discard and unlock") }
   expect download(tab, "Download the study") == json.encode(larder_shop())
 }
