@@ -14,7 +14,6 @@ It's written in Stet, whose pages are experimental. It has only been tried in Ch
 Please settle the first two before a release.
 
 3. **Does the lock have to hold outside the page?** Nothing is encrypted, so the developer tools show the sorts and the passcode. Copied menus stay on the clipboard, and a downloaded study on the device. Encrypting would mend the first, but a lost passcode could then never be recovered.
-4. **Should the passcode work during a turn?** Now the turn has to be finished or discarded first. If storage refuses every write, neither can be done until it works again. A quota that's merely full still allows Discard.
 5. **Should mending a typo in a topic keep the sorts?** Any change to the topics, even to their order, erases the sorts after asking. Keeping them would count people's answers to words that they didn't see.
 6. **How many people make a group?** If one person in twenty placed two cards, and put them together, that's a group at 100%, whose topics are marked unfamiliar. It could take a least number of people.
 7. **Should a saved study that can't be read be offered as a download?** The page warns and shows the example. At the next change the warning goes, and the old text is kept where only the developer tools reach it. Rolling back a release does this to every study.
@@ -25,7 +24,7 @@ The page opens on an example, whose people are made up.
 
 1. **New study** takes a title and from 3 to 120 topics.
 2. **Collect sorts** locks the results behind a passcode. Each participant drags a shuffled deck into columns, names them, and sets aside what they don't know. Taps and the keys work too. A turn that's left for three minutes is covered, and carrying on takes the passcode.
-3. **I'm the designer** brings back the results.
+3. **I'm the designer** brings back the results. During a turn, it asks whether to discard that.
    - **Groups** has the tree of clusters, a slider that cuts it, each join's counts, and the topics to think about.
    - **Pairs** has every pair's counts, and what each person did with it.
    - **Menus** has the proposal. Rearrange it, and watch its match with each participant change.
@@ -74,7 +73,7 @@ The rules are in site/src, and the screens in site/src/views. No proof covers wh
 - To finish, a participant has to place a card and name each column that they've used. Cards left in the deck count as set aside.
 - Changing the topics erases the sorts and the menus, after asking, since people sorted the old cards. Only the example is replaced with no question, and only if it has no title, sort or menus of yours.
 - The browser asks before a reload loses what's been typed in a study's form, or a change that wasn't saved. A handover in another tab closes that form without asking.
-- Sorts can't be collected while the browser's storage is full or turned off. The designer can still unlock and download the study between turns. A change that wasn't saved stays in its tab, until a reload or another tab's save.
+- Sorts can't be collected while the browser's storage is full or turned off. The designer can still unlock a study, even during a turn, or bring one back, and download it. A change that wasn't saved stays in its tab, until a reload or another tab's save.
 - A step is dropped if another tab has changed the study and this one hadn't shown that yet. The tab catches up instead.
 - If an earlier release saved a study with blank or repeated topics, its topics are numbered, as in "1. A" and "2. A", so that its sorts aren't lost.
 

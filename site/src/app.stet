@@ -13,6 +13,7 @@ with Calendar = DeviceCalendar {}
 claim before state.put_study_away() { dialog.confirm returned true }
 claim before state.remove_sort(_) { dialog.confirm returned true }
 claim before state.abandon_turn() { dialog.confirm returned true }
+claim before state.discard_and_unlock(_) { dialog.confirm returned true }
 
 // A turn is only shown to the person who has just begun it, or for the passcode.
 claim before state.uncover() {

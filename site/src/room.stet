@@ -22,7 +22,7 @@ pub type Room {
     @passcode is not none and turn.piles.card_count == @study.brief.topics.size
   }
   // Without the passcode, a room only opens on a study that has nothing to see.
-  claim every method except [unlock] {
+  claim every method except [unlock, discard_and_unlock] {
     if old @is_locked() and not @is_locked() { @study.sorts.is_empty() and @study.menus is none }
   }
   // Nor can a participant swap the passcode for one that they know.
@@ -30,7 +30,7 @@ pub type Room {
     if old @is_locked() and @is_locked() { @passcode == old @passcode }
   }
   // Without its passcode, a locked study is never lost or changed, but for gaining a finished sort.
-  claim every method except [unlock, bring_back, finish_turn] {
+  claim every method except [unlock, discard_and_unlock, bring_back, finish_turn] {
     every locked in old @locked_studies() { @locked_studies().has(locked) }
   }
   // No other method touches these, including any that's added later.
@@ -101,7 +101,7 @@ pub fn Room.lock(edit self, passcode: Str) -> ignorable Bool {
   true
 }
 
-// It stays locked during a turn, even for the right passcode.
+// During a turn it stays locked, even for the right passcode, so that no turn is lost unasked.
 pub fn Room.unlock(edit self, guess: Str) -> Bool {
   claim result == (old @passcode == guess and old @turn is none)
   claim if result { not @is_locked() and @study == old @study } else { self == old self }
@@ -109,6 +109,18 @@ pub fn Room.unlock(edit self, guess: Str) -> Bool {
   if not @has_passcode(guess) or @turn is not none { return false }
   @passcode = none
   true
+}
+
+pub fn Room.discard_and_unlock(edit self, guess: Str) {
+  claim if old @passcode == guess {
+    @screen() == :desk(old @study) and @turn is none
+  } else {
+    self == old self
+  }
+
+  if not @has_passcode(guess) { return }
+  @turn = none
+  @passcode = none
 }
 
 // This is the way out for a designer who has forgotten the passcode. Anyone can say so, so the

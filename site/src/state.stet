@@ -199,12 +199,16 @@ fn change_hands(step: pure fn(edit Room) -> Bool) -> Outcome {
 
 pub fn lock(passcode: Str) -> Outcome { change_hands(it => it.lock(passcode)) }
 
-// This works even if it can't be saved, so that the designer can download the study. A reload then
-// only locks it again.
-pub fn unlock(guess: Str) -> Bool {
+pub fn is_passcode(guess: Str) -> Bool {
   catch_up()  // The right passcode is right whatever this tab has missed.
-  change_room(it => it.unlock(guess)) else false
+  @room.value.has_passcode(guess)
 }
+
+// These two work even if they can't be saved, so that the designer can download the study. A reload
+// then only locks it again.
+pub fn unlock(guess: Str) -> Bool { change_room(it => it.unlock(guess)) else false }
+
+pub fn discard_and_unlock(guess: Str) { change_room(it => it.discard_and_unlock(guess)) }
 
 // The history goes too, since earlier menus would show what the sorts said.
 pub fn put_study_away() -> Outcome {

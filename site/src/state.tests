@@ -149,6 +149,7 @@ fn ways_to_change() -> List<(Room, List<Text>)> {
     (almost_finished(), ["I'm Ines, carry on", "Carry on", "Finish"]),
     (almost_finished(), ["I'm Ines, carry on", "Carry on"]),
     (almost_finished(), ["I'm someone else", "Discard"]),
+    (almost_finished(), ["I'm the designer", "Unlock", "Discard and unlock"]),
   ]
 }
 

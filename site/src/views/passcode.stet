@@ -1,4 +1,5 @@
 // The dialogs that lock the results away, and bring them back.
+import icons { Icon }
 import widgets/dialog
 import ../state { Question }
 import ./parts { report_unsaved }
@@ -51,7 +52,7 @@ pub view PasscodeDialog(request: Request, on.close) {
 
   fn try_guess() {
     is_right = match request {
-      :unlock => state.unlock(@guess.trim())
+      :unlock => try_to_unlock(@guess.trim())
       :carry_on => state.resume_turn(@guess.trim())
       :bring_back => try_to_bring_back(@guess.trim())
     }
@@ -81,6 +82,37 @@ pub view PasscodeDialog(request: Request, on.close) {
       </footer>
     </form>
   </dialog.Dialog>
+}
+
+pub view DesignerButton() {
+  var is_unlocking = false
+
+  <button class="ghost small" on.click={@is_unlocking = true}>
+    <Icon name={icons.lock}/>"I'm the designer"
+  </button>
+  if @is_unlocking {
+    <PasscodeDialog request={:unlock} on.close={@is_unlocking = false}/>
+  }
+}
+
+fn try_to_unlock(guess: Str) -> Bool {
+  if not state.is_passcode(guess) { return false }
+  if not state.unlock(guess) { ask_to_discard_turn(guess) }
+  true
+}
+
+action ask_to_discard_turn(passcode: Text) {
+  skip if running
+
+  question = Question {
+    title: "Discard the unfinished turn?",
+    detail: "The results can't be opened during a turn. This one won't count in the study.",
+    accept: "Discard and unlock",
+    decline: "Keep the turn",
+    is_destructive: true,
+  }
+
+  await state.ask(question, () => state.discard_and_unlock(passcode))
 }
 
 action ask_to_put_away() {

@@ -1,5 +1,5 @@
 import json
-import test_tabs { css, open_tab }
+import test_tabs { css, open_tab, wait }
 import ../room { Room }
 import ./visits {
   between_turns, carry_on, download, hand_over, larder_shop, open_room, open_study, secret_turn,
@@ -81,4 +81,32 @@ test "the passcode reaches the results from every locked screen, whatever storag
   unlock(tab)
   if stage != :welcome { tab.click("Discard and unlock") }
   expect download(tab, "Download the study") == json.encode(larder_shop())
+}
+
+test "during a turn, a wrong passcode or a no keeps the turn, its cover and the lock" {
+  tab = open_room(secret_turn())
+  if each(false, true) { carry_on(tab) }
+  before = tab.screen()
+  unlock(tab, passcode: "beaver")
+  expect tab.is_visible("That isn't the passcode.") and not tab.is_visible("I've lost it")
+  tab.type("Passcode", "otter")
+  for label in ["Unlock", "Keep the turn"] { tab.click(label) }
+  expect tab.screen() == before and tab.stored(:unsent, "room") == json.encode(secret_turn())
+}
+
+test "the designer's question goes when the turn is covered" {
+  tab = open_room(secret_turn())
+  carry_on(tab)
+  unlock(tab)
+  expect tab.is_visible("Discard and unlock")
+  wait(3m)
+  expect tab.is_visible("Still there, Ines?") and not tab.is_visible("Discard and unlock")
+}
+
+test "a tab that missed the start of a turn asks before it's discarded" {
+  tab = open_room(between_turns())
+  tab.store(:unsent, "room", json.encode(secret_turn()), is_heard: false)
+  unlock(tab)
+  tab.click("Keep the turn")
+  expect tab.is_visible("Still there, Ines?")
 }

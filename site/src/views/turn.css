@@ -1,5 +1,5 @@
 .turn {
-  --trays-height: max(20rem, 100dvh - 7.5rem);
+  --trays-height: max(20rem, 100dvh - 10rem);
   display: grid;
   grid-template-columns: minmax(0, 1fr);
   gap: 1rem;
@@ -15,7 +15,7 @@ header {
 }
 
 h1 { font-size: clamp(1.3rem, 4vw, 1.7rem); }
-.centered { text-align: center; }
+.centered > :is(h1, p) { text-align: center; }
 
 .progress {
   width: 9rem;
@@ -26,6 +26,6 @@ h1 { font-size: clamp(1.3rem, 4vw, 1.7rem); }
 }
 
 @media (width < 48rem) {
-  .turn { --trays-height: max(20rem, 100dvh - 10.5rem); }
+  .turn { --trays-height: max(20rem, 100dvh - 13.5rem); }
   .row, .progress { flex: 1 1 auto; }
 }

@@ -6,7 +6,7 @@ import ../sorting { Turn }
 import ../state { Question }
 import ./board { Board, Tray }
 import ./parts { report_unsaved }
-import ./passcode { PasscodeDialog }
+import ./passcode { DesignerButton, PasscodeDialog }
 
 const trays: List<Tray> = [
   Tray {
@@ -71,6 +71,7 @@ pub view Sorting(brief: Brief, turn: Turn) {
       noun="column"
       on.change={state.change_turn(value)}
     />
+    <footer><DesignerButton/></footer>
   </main>
 }
 
@@ -87,6 +88,7 @@ pub view Paused(participant: Str) {
       </button>
       <button on.click={ask_to_quit()}>"I'm someone else"</button>
     </div>
+    <DesignerButton/>
   </main>
   if @is_carrying_on {
     <PasscodeDialog request={:carry_on} on.close={@is_carrying_on = false}/>

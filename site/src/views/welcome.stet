@@ -1,13 +1,11 @@
 // What the page shows between turns.
-import icons { Icon }
 import ../brief { Brief, looks_blank }
 import ../state
 import ./parts { report_unsaved }
-import ./passcode { PasscodeDialog }
+import ./passcode { DesignerButton }
 
 pub view Welcome(brief: Brief) {
   var name = ""
-  var is_unlocking = false
 
   fn try_to_start() {
     if state.begin_turn(@name.trim()) == :unsaved {
@@ -37,11 +35,6 @@ pub view Welcome(brief: Brief) {
       <button class="primary" disabled={looks_blank(@name)}>"Start sorting"</button>
     </form>
     <p class="muted">"There are no wrong answers, and other participants won't see yours."</p>
-    <button class="ghost small" on.click={@is_unlocking = true}>
-      <Icon name={icons.lock}/>"I'm the designer"
-    </button>
-    if @is_unlocking {
-      <PasscodeDialog request={:unlock} on.close={@is_unlocking = false}/>
-    }
+    <DesignerButton/>
   </main>
 }
