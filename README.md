@@ -1,6 +1,6 @@
 # Card Sorting Study
 
-A page for learning how visitors would group a website's topics. Participants take turns sorting cards on one device. The page finds the groups that they agree on and the topics that have no home, and proposes a set of menus. It has no server, and keeps one study in the browser.
+A page for learning how visitors would group a website's topics. Participants take turns sorting cards on one device. The page finds the groups that they agree on and the topics that have no home, and proposes a set of menus. It has no server, and keeps the open study in the browser, along with any that are put away.
 
 It's written in Stet, whose pages are experimental. It has only been tried in Chromium.
 
@@ -9,14 +9,16 @@ It's written in Stet, whose pages are experimental. It has only been tried in Ch
     stet prove          # proves the claims
     stet release        # writes the site to site/dist
 
-## Questions for the owner
+## Limits
 
-Please settle the first two before a release.
-
-3. **Does the lock have to hold outside the page?** Nothing is encrypted, so the developer tools show the sorts and the passcode. Copied menus stay on the clipboard, and a downloaded study on the device. Encrypting would mend the first, but a lost passcode could then never be recovered.
-5. **Should mending a typo in a topic keep the sorts?** Any change to the topics, even to their order, erases the sorts after asking. Keeping them would count people's answers to words that they didn't see.
-6. **How many people make a group?** If one person in twenty placed two cards, and put them together, that's a group at 100%, whose topics are marked unfamiliar. It could take a least number of people.
-7. **Should a saved study that can't be read be offered as a download?** The page warns and shows the example. At the next change the warning goes, and the old text is kept where only the developer tools reach it. Rolling back a release does this to every study.
+- The lock only holds inside the page. Nothing is encrypted, so the developer tools show the sorts and the passcodes. Copied menus stay on the clipboard, and a downloaded study on the device.
+- The page can't tell who arrives within three minutes of a participant leaving, so that person sees the unfinished sort.
+- Any change to the topics, even to their order, erases the sorts, after asking.
+- A group needs no least number of people. If one person in twenty placed two cards, and put them together, that's a group at 100%, whose topics are marked unfamiliar.
+- A saved study that can't be read isn't offered as a download, since it may have been locked. The page warns and shows the example. At the next change the warning goes, and the old text, with any studies that were put away, is kept where only the developer tools reach it.
+- Letters that only look alike, such as a Latin and a Cyrillic "a", may make two cards.
+- A study can only be brought back while the open one is unlocked. If that one's passcode is lost too, it has to be put away first, which needs storage that works.
+- Studies that are put away share the browser's storage, of about 5 MB, and leave it only by being brought back. A release from before they existed drops them at its next save, so don't roll back to one or leave one open in a tab.
 
 ## Using it
 
@@ -32,7 +34,7 @@ The page opens on an example, whose people are made up.
 
 **More** downloads the pairs as CSV, or the whole study, which **Open** reads back.
 
-Between turns, a wrong passcode offers **I've lost it**, which puts the study away under its passcode and opens its title and topics afresh. **Bring back a locked study**, in More, takes that passcode and replaces the open study, asking just when Open would. If several share a passcode, the latest comes back first.
+Between turns, a wrong passcode offers **I've lost it**, which puts the study away under its passcode and opens its title and topics afresh. **Bring back a locked study**, in More or in the notice on a study with no sorts, takes that passcode and replaces the open study, asking just when Open would. If several share a passcode, the latest comes back first.
 
 ## The rules that it keeps
 
@@ -40,11 +42,16 @@ The rules are in site/src, and the screens in site/src/views. No proof covers wh
 
 **Participants never see an earlier person's sort** (room.stet, state.stet).
 - Proved: while the study is locked, what `Room.screen` gives the screens depends only on the title, the topics and the current turn. A turn starts with every card in the deck and no columns, in an order that owes nothing to the earlier sorts, and is cleared when it ends. The lock opens only for the passcode, or by putting the study away, which leaves only its title and topics.
+- Proved: of a covered turn, `Room.screen` gives only the participant's name. `state.uncover` is only called after a turn has begun or a passcode has matched. That nothing else uncovers a turn is only tested.
 - Checked by the compiler: only state.stet can read the browser's storage, or the designer's history of menus, or ask a question. It's tested that a question goes when another tab changes the study, or the turn is covered.
-- Tested: that state.stet gives nothing else away. A participant's screens have the same text whatever was sorted before, whatever the designer did, and whichever question was left open. Other tabs lock too. An unfinished sort is covered after a reload, after a change in another tab, or after three minutes with no key, click, tap, drag or scroll, even if the device slept through them. A press that comes later neither keeps it uncovered nor changes it.
+- Tested: that state.stet gives nothing else away. A participant's screens have the same text whatever was sorted before, whatever the designer did, and whichever question was left open. The screens after a lost passcode don't depend on the sorts either. Other tabs lock too. An unfinished sort is covered after a reload, after a change in another tab, or after three minutes with no key, click, tap, drag or scroll, even if the device slept through them. A press that comes later neither keeps it uncovered nor changes it.
 - Tested by killing Chromium (test/crash.py): after a crash, the page doesn't draw an older screen while its latest save is being put back. That relies on the order of two reads, which Stet doesn't promise.
 - Checked at run time, and tested: locking, putting a study away, and starting, finishing or discarding a turn, are taken back if they can't be saved, and the page says so. It's proved that nobody is thanked unless that check has reported a save.
-- Not kept: see the first and third questions above.
+- Not kept: see the first two limits above.
+
+**A locked study is safe from anyone without its passcode, and open to whoever has it** (room.stet, state.stet).
+- Proved: without its passcode, no step of the room loses or changes a study that's locked or put away, except that finishing a turn adds its sort. A study is put away whole, and only between turns. A passcode brings back just the latest study that was put away under it, and the others stay. The right passcode opens a locked study as it was, even during a turn, and a wrong one changes nothing. Putting a study away and discarding a turn each need a yes.
+- Tested: that every locked screen takes the passcode, even if storage refuses every write. That studies which are put away outlast a reload and are offered, and that bringing one back asks before it replaces any work.
 
 **A sort is kept as it was made** (piles.stet, changes.stet, study.stet, room.stet).
 - Proved: a card lands where it was put. Moving it, or adding, naming or removing a column, leaves the other cards and columns as they were. A turn can be finished just when it has a card placed and a name on each column that it uses, and that adds its columns to the study once. Locking, unlocking, other people's turns and changes to the menus keep every sort. Removing a sort removes just that one. The designer's menus and cut outlast that, a new sort and a new title.
@@ -73,7 +80,8 @@ The rules are in site/src, and the screens in site/src/views. No proof covers wh
 - To finish, a participant has to place a card and name each column that they've used. Cards left in the deck count as set aside.
 - Changing the topics erases the sorts and the menus, after asking, since people sorted the old cards. Only the example is replaced with no question, and only if it has no title, sort or menus of yours.
 - The browser asks before a reload loses what's been typed in a study's form, or a change that wasn't saved. A handover in another tab closes that form without asking.
-- Sorts can't be collected while the browser's storage is full or turned off. The designer can still unlock a study, even during a turn, or bring one back, and download it. A change that wasn't saved stays in its tab, until a reload or another tab's save.
+- Sorts can't be collected while the browser's storage is full or turned off. The designer can still unlock a study, even during a turn, or bring one back, and download it. A change that wasn't saved stays in its tab, until a reload or another tab's save. So a reload then locks the study again, or puts it away again, and a turn that the designer discarded comes back covered.
+- A mouse that only moves doesn't restart a turn's three minutes. A key or a click in a dialog over the sorting screen does.
 - A step is dropped if another tab has changed the study and this one hadn't shown that yet. The tab catches up instead.
 - If an earlier release saved a study with blank or repeated topics, its topics are numbered, as in "1. A" and "2. A", so that its sorts aren't lost.
 
