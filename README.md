@@ -27,14 +27,24 @@ The page opens on an example, whose people are made up.
 1. **New study** takes a title and from 3 to 120 topics.
 2. **Collect sorts** locks the results behind a passcode. Each participant drags a shuffled deck into columns, names them, and sets aside what they don't know. Taps and the keys work too. A turn that's left for three minutes is covered, and carrying on takes the passcode.
 3. **I'm the designer** brings back the results. During a turn, it asks whether to discard that.
-   - **Groups** has the tree of clusters, a slider that cuts it, each join's counts, and the topics to think about.
+   - **Groups** has the tree of clusters, each join's counts, the proposal's groups and average match, and the topics to think about.
    - **Pairs** has every pair's counts, and what each person did with it.
-   - **Menus** has the proposal. Rearrange it, and watch its match with each participant change.
-   - **People** has everyone's sort, in the colors of the menus.
+   - **Menus** has the proposal. Rearrange it, merge one menu into another or pick what people called one, and watch its match with each participant change. The topics to think about are marked against the menus on the board.
+   - **People** has everyone's sort, with each card in the color of its menu and marked with its number.
 
 **More** downloads the pairs as CSV, or the whole study, which **Open** reads back.
 
 Between turns, a wrong passcode offers **I've lost it**, which puts the study away under its passcode and opens its title and topics afresh. **Bring back a locked study**, in More or in the notice on a study with no sorts, takes that passcode and replaces the open study, asking just when Open would. If several share a passcode, the latest comes back first.
+
+## Choosing the proposal
+
+Groups and Menus both offer three ways. A *stage* is the tree before any join, or after each join in turn, and the stages end before a join at which nobody put a pair together. A stage's *score* is the unrounded mean of the match percents that are shown for the participants, or 0 if nobody has one.
+
+- **Best fit** is the stage with the highest score, and the earlier one in a tie.
+- **A number of menus** is the same among the stages that have just that many. The numbers offered run from the last stage's to the most that any has, but never include 0. If the chosen one stops being offered, the page uses the nearest, says so and keeps the choice.
+- **A cut** makes the joins that reach its percent. Moving the slider chooses it.
+
+The choice is saved, downloaded and put away with the study, and never changes the designer's own menus. A new study, the example and a study whose topics have changed start on Best fit. One from before there was a choice opens on its own cut.
 
 ## The rules that it keeps
 
@@ -73,9 +83,11 @@ The rules are in site/src, and the screens in site/src/views. No proof covers wh
 
 ## Where the brief was silent
 
-- Two clusters' agreement pools the counts of the pairs between them, so a pair that few people placed carries little weight beside the others. Groups are cut at 60% until you move the slider.
+- Two clusters' agreement pools the counts of the pairs between them, so a pair that few people placed carries little weight beside the others. The slider starts at 60%, and stays where it was left while another way is chosen. The tree's line then marks the last join that was made, and isn't drawn if none was.
 - A topic has **no home** if it joins no group. Otherwise it's **unfamiliar** if at least half of the people set it aside, or **torn** if its agreement with another group reaches 33%.
-- A menu takes the name of the participants' columns that are most like it.
+- A menu takes the name of the participants' columns that are most like it. A column is **like** a menu if they share at least a third of the topics that either has.
+- **What people called it** lists the names of those columns, by how many people used each and then by the alphabet. Names that read the same are one, and a person counts once for each. Any can be picked, even if another menu has it.
+- A merge puts a menu's topics, in order, at the end of another, which keeps its name. A merge or a picked name is one step to undo, and makes the menus the designer's own. Choosing a proposal isn't a step to undo.
 - A participant's **match** is the pairs that both they and the menus put together, out of those that either does. Cards that they set aside don't count, and topics with no home aren't together.
 - To finish, a participant has to place a card and name each column that they've used. Cards left in the deck count as set aside.
 - Changing the topics erases the sorts and the menus, after asking, since people sorted the old cards. Only the example is replaced with no question, and only if it has no title, sort or menus of yours.
