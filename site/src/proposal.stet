@@ -11,14 +11,14 @@ pub const homeless = 0
 pub const first_menu = 1
 const homeless_name = "No home"
 
-// Each cluster that reaches `percent` becomes a menu, in the tree's order. A topic that's left
-// alone has no home.
-pub fn propose(tree: Tree, percent: Int, sorts: [Sort]) -> Piles {
+// Each cluster that these joins make becomes a menu, in the tree's order. A topic that's left alone
+// has no home.
+pub fn propose(tree: Tree, join_count: Size, sorts: [Sort]) -> Piles {
   claim result.card_count == tree.root.card_count and result.all.size >= first_menu
   claim every card in 0..tree.root.card_count { appearances(result.all, card) == 1 }
-  claim follow(result, tree.cut(percent))
+  claim follow(result, tree.after(join_count))
 
-  clusters = tree.cut(percent)
+  clusters = tree.after(join_count)
   var menus = Piles.stacked(clusters.card_count)
   leaves = tree.leaves()
   for index, card in leaves {

@@ -1,9 +1,13 @@
 import ./agreement { Tally }
 import ./samples { Choices, letters, sort_from, sorts_of }
 
+fn propose_at_cut(sorts: [Sort], card_count: Size, percent: Int) -> Piles {
+  tree = Tree(Tally(sorts, card_count))
+  propose(tree, tree.joins_at_cut(percent), sorts)
+}
+
 fn proposed(card_count: Size, written: [Str], percent: Int = 60) -> List<Text> {
-  sorts = sorts_of(card_count, written)
-  menus = propose(Tree(Tally(sorts, card_count)), percent, sorts)
+  menus = propose_at_cut(sorts_of(card_count, written), card_count, percent)
   List.filled_by(
     menus.all.size,
     menu => "{menu_name(menus, menu)}:{letters(menus.all[menu].cards)}",
@@ -58,7 +62,7 @@ test "whatever columns are called, each menu's name reads differently" (
       picks.map(pick => awkward_names[Int(pick) % awkward_names.size]),
     )
   )
-  var menus = propose(Tree(Tally(sorts, 6)), 50, sorts)
+  var menus = propose_at_cut(sorts, 6, 50)
   if each(false, true) { menus.rename(Int(blanked) % menus.all.size, "") }
   expect brief.are_distinct(List.filled_by(menus.all.size, menu => menu_name(menus, menu)))
 }
@@ -66,8 +70,8 @@ test "whatever columns are called, each menu's name reads differently" (
 test "menus are the clusters of two or more" (people: List<Choices>, percent: u8) {
   sorts = people.map(sort_from)
   tree = Tree(Tally(sorts, 6))
-  clusters = tree.cut(percent).all.map(pile => pile.cards)
-  menus = propose(tree, percent, sorts).all.map(pile => pile.cards)
+  clusters = tree.after(tree.joins_at_cut(percent)).all.map(pile => pile.cards)
+  menus = propose_at_cut(sorts, 6, percent).all.map(pile => pile.cards)
   expect menus[first_menu..].sorted() == clusters.filter(cards => cards.size > 1).sorted()
 }
 

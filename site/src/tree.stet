@@ -31,7 +31,7 @@ pub fn Tree.new(tally: Tally) -> Tree {
 }
 
 // The clusters as they are after this many joins.
-pub spec fn Tree.after(self, join_count: Size) -> Piles {
+pub fn Tree.after(self, join_count: Size) -> Piles {
   if join_count < @levels.size { @levels[join_count].clusters } else { @root }
 }
 
@@ -157,16 +157,11 @@ pub fn Tree.leaves(self) -> List<Card> {
   @root.all.flat_map(pile => pile.cards)
 }
 
-// The clusters that are left if joining stops where the agreement falls below `percent`.
-pub fn Tree.cut(self, percent: Int) -> Piles {
-  claim result.card_count == @root.card_count
-  claim any made in 0..=@levels.size { @stops_after(made, percent) and result == @after(made) }
+// How many joins are made if joining stops where the agreement falls below `percent`.
+pub fn Tree.joins_at_cut(self, percent: Int) -> Size {
+  claim result <= @levels.size and @stops_after(result, percent)
 
-  for level in @levels {
-    if not level.join.agreement.reaches(percent) { return level.clusters }
-  }
-
-  @root
+  @levels.find_where(level => not level.join.agreement.reaches(percent)) else @levels.size
 }
 
 // Each of these joins reaches the percent, and the next, if there is one, doesn't.

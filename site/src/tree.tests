@@ -4,6 +4,8 @@ fn tree_of(card_count: Size, sorts: [Str]) -> Tree {
   Tree(Tally(sorts_of(card_count, sorts), card_count))
 }
 
+fn cut(tree: Tree, percent: Int) -> Piles { tree.after(tree.joins_at_cut(percent)) }
+
 // Each join, as in "ab+c 1/4".
 fn joins_in(tree: Tree) -> List<Text> {
   tree.levels.map(level => {
@@ -27,11 +29,11 @@ test "a tie goes to the join with more counts, and then to the earlier topics" {
 
 test "a cut keeps the joins that just reach it" {
   tree = tree_of(3, ["ab c", "a b c"])
-  expect tree.cut(50).all.map(pile => letters(pile.cards)) == ["ab", "c"]
-  expect tree.cut(51).all.size == 3
+  expect cut(tree, 50).all.map(pile => letters(pile.cards)) == ["ab", "c"]
+  expect cut(tree, 51).all.size == 3
 }
 
-test "with no sorts, nothing is grouped" { expect tree_of(3, []).cut(1).all.size == 3 }
+test "with no sorts, nothing is grouped" { expect cut(tree_of(3, []), 1).all.size == 3 }
 
 test "the tree doesn't depend on who went first" (people: List<Choices>) {
   sorts = people.map(sort_from)
@@ -47,7 +49,7 @@ test "agreement never rises toward the root" (people: List<Choices>) {
 }
 
 test "one person's columns come back as they were" (choices: Choices) {
-  clusters = Tree(Tally([sort_from(choices)], 6)).cut(50)
+  clusters = cut(Tree(Tally([sort_from(choices)], 6)), 50)
   for a in 0..6 {
     for b in 0..a {
       were_together = choices[a] != 0 and choices[a] == choices[b]
@@ -82,7 +84,7 @@ fn plain_cut(people: [Choices], percent: Int) -> List<List<Int>> {
 
 test "a cut has the groups that a plain version finds" (people: List<Choices>, notch: u8) {
   percent = 5 + Int(notch) % 20 * 5
-  clusters = Tree(Tally(people.map(sort_from), 6)).cut(percent).all
+  clusters = cut(Tree(Tally(people.map(sort_from), 6)), percent).all
   expect clusters.map(pile => pile.cards.map(card => Int(card)).sorted())
     == plain_cut(people, percent)
 }

@@ -27,7 +27,7 @@ pub view Results(study: Study) {
 
   live tally = Tally(@sorts, @card_count)
   live tree = Tree(@tally)
-  live proposed = proposal.propose(@tree, study.cut, @sorts)
+  live proposed = proposal.propose(@tree, @tree.joins_at_cut(study.cut), @sorts)
   live menus = study.menus else @proposed
 
   <tabs.Tabs
