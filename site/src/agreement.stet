@@ -42,19 +42,19 @@ pub fn verdict(sort: Sort, a: Card, b: Card) -> Verdict {
   compare(sort.column_of(a), sort.column_of(b))
 }
 
-fn compare(first: Size?, second: Size?) -> Verdict {
+pub fn compare(first: Size?, second: Size?) -> Verdict {
   if first is none or second is none { return :uncounted }
   if first == second { :together } else { :apart }
 }
 
 // The column of each card, which saves a search for each pair.
-fn columns_by_card(sort: Sort) -> List<Size?> {
+pub fn columns_by_card(sort: Sort) -> List<Size?> {
   claim describes(result, sort)
 
   List.filled_by(sort.piles.card_count, card => sort.column_of(card))
 }
 
-spec fn describes(columns: [Size?], sort: Sort) -> Bool {
+pub spec fn describes(columns: [Size?], sort: Sort) -> Bool {
   columns.size == sort.piles.card_count and every a in 0..columns.size {
     every b in 0..columns.size {
       (compare(columns[a], columns[b]) == :together) == put_together(sort, a, b)

@@ -1,8 +1,9 @@
 // How well a set of menus agrees with one participant's sort.
-import ./agreement { Share, placed, put_together }
+import ./agreement { Share, columns_by_card, compare, placed, put_together }
 import ./piles { Card, Piles }
 import ./proposal { first_menu, homeless }
 import ./sorting { Sort, aside }
+import ./tree { Tree }
 
 // These count only the pairs of which the participant placed both cards.
 pub data Fit {
@@ -38,6 +39,36 @@ pub fn Fit.new(menus: Piles, sort: Sort) -> Fit {
   }
 
   fit
+}
+
+// A sort's fit with the clusters before any join, and after each one. A join only changes the pairs
+// that it brings together, so this takes about as long as one `Fit.new`.
+pub fn fits_along(tree: Tree, sort: Sort) -> List<Fit> {
+  require tree.root.card_count == sort.piles.card_count
+  claim result.size == tree.levels.size + 1
+
+  columns = columns_by_card(sort)
+  var fit = Fit(Piles.stacked(columns.size), sort)
+  var fits: List<Fit> = [fit]
+  for level in tree.levels {
+    clusters = level.clusters.all
+    fit.join(clusters[level.join.first].cards, clusters[level.join.second].cards, columns)
+    fits.push(fit)
+  }
+
+  fits
+}
+
+fn Fit.join(edit self, first: [Card], second: [Card], columns: [Size?]) {
+  for a in first {
+    for b in second {
+      match compare(columns[a], columns[b]) {
+        :together => (@kept, @split) = (@kept + 1, @split - 1)
+        :apart => @added += 1
+        :uncounted => {}
+      }
+    }
+  }
 }
 
 // Each card's column and menu, which saves a search for each pair.
@@ -111,11 +142,18 @@ pub fn Fit.share(self) -> Share {
 }
 
 // The mean of the percents that are shown for the participants, so that each has the same say.
+pub fn mean_match(fits: [Fit]) -> Share {
+  spec shown = fits.filter_map(fit => fit.share().percent())
+  claim result.part == shown.sum() and result.whole == 100 * shown.size
+
+  percents = fits.filter_map(fit => fit.share().percent())
+  Share { part: percents.sum(), whole: 100 * percents.size }
+}
+
 pub fn average_percent(fits: [Fit]) -> Int? {
   spec shown = fits.filter_map(fit => fit.share().percent())
   claim (result is none) == every fit in fits { fit == Fit {} }
   claim if result is some(mean) { 2 * (mean * shown.size - shown.sum()).abs() <= shown.size }
 
-  percents = fits.filter_map(fit => fit.share().percent())
-  Share { part: percents.sum(), whole: 100 * percents.size }.percent()
+  mean_match(fits).percent()
 }

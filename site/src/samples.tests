@@ -20,6 +20,17 @@ pub fn sorts_of(card_count: Size, sorts: [Str]) -> List<Sort> {
   sorts.map(columns => sort_of(card_count, columns))
 }
 
+// Apples, Beans, Cod, Duck, Nails, Saws and Stamps are the cards a to g.
+pub fn market_sorts() -> List<Sort> {
+  [
+    sort_of(7, "Food:abcd Tools:ef Post:g", participant: "P1"),
+    sort_of(7, "Food:abcd Hardware:efg", participant: "P2"),
+    sort_of(7, "Greens:ab Meat:cd Tools:ef", participant: "P3"),
+    sort_of(7, "Groceries:abc Farm:dg Tools:ef", participant: "P4"),
+    sort_of(7, "Greens:ab Meat:cdg Tools:ef", participant: "P5"),
+  ]
+}
+
 // The column of each of six cards, where 0 is aside.
 pub type Column = Int where 0 <= it <= 3
 pub type Choices = [Column; 6]

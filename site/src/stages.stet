@@ -1,0 +1,94 @@
+// The places where joining the tree could stop, and which of them fit the participants best.
+import ./agreement { Share }
+import ./fit { fits_along, mean_match }
+import ./sorting { Sort }
+import ./tree { Tree }
+
+// The tree after some of its joins. `score` is the participants' mean match with its menus.
+pub data Stage { key join_count: Size, menu_count: Size, homeless_count: Size, score: Share }
+
+pub type Stages { pub readonly all: List<Stage> }
+  claim @all.size > 0
+  claim every index, stage in @all { stage.join_count == index }
+
+// The stages end before the first join at which nobody put a pair together.
+pub fn Stages.new(tree: Tree, sorts: [Sort]) -> Stages {
+  require every sort in sorts { sort.piles.card_count == tree.root.card_count }
+  claim result.all.size <= tree.levels.size + 1
+  claim every index, level in tree.levels {
+    if index < result.all.size {
+      (level.join.agreement.part == 0) == (index == result.all.size - 1)
+    }
+  }
+
+  last = tree.levels.find_where(level => level.join.agreement.part == 0) else tree.levels.size
+  people = sorts.map(sort => fits_along(tree, sort))
+  all = List.filled_by(last + 1, join_count => {
+    clusters = tree.after(join_count).all
+    Stage {
+      join_count,
+      menu_count: clusters.count(cluster => cluster.cards.size > 1),
+      homeless_count: clusters.count(cluster => cluster.cards.size == 1),
+      score: mean_match(people.map(fits => fits[join_count])),
+    }
+  })
+
+  Stages { all }
+}
+
+pub fn Stages.best_fit(self) -> Stage {
+  claim is_best_of(result, @all)
+
+  best_of(@all)
+}
+
+// The best stage for each number of menus that's offered, from the fewest to the most.
+pub fn Stages.offers(self) -> List<Stage> {
+  claim every index, offer in result {
+    offer.menu_count == @fewest_menus() + index and @is_best_for_its_number(offer)
+  }
+
+  claim every offer in result { @all.has(offer) }
+  claim every stage in @all { stage.menu_count < @fewest_menus() + result.size }
+
+  // A join adds or removes at most one menu, so every number in between has a stage.
+  var offers = List<Stage>()
+  for count in @fewest_menus()..=@most_menus() {
+    offers.push(best_of(@all.filter(stage => stage.menu_count == count)))
+  }
+
+  offers
+}
+
+fn Stages.fewest_menus(self) -> Size { max(1, @all[@all.size - 1].menu_count) }
+
+fn Stages.most_menus(self) -> Size {
+  @all.map(stage => stage.menu_count).max() else panic("there's always a stage")
+}
+
+spec fn Stages.is_best_for_its_number(self, offer: Stage) -> Bool {
+  every other in @all {
+    other.menu_count != offer.menu_count or offer.holds_off(other)
+  }
+}
+
+fn best_of(stages: [Stage]) -> Stage {
+  claim is_best_of(result, stages)
+
+  var best = stages[0]
+  for stage in stages {
+    if stage.score.exceeds(best.score) { best = stage }
+  }
+
+  best
+}
+
+spec fn is_best_of(best: Stage, stages: [Stage]) -> Bool {
+  stages.has(best) and every other in stages { best.holds_off(other) }
+}
+
+// The higher score wins, where a mean of nothing is 0, and a tie goes to the earlier stage.
+spec fn Stage.holds_off(self, other: Stage) -> Bool {
+  lead = @score.part * max(other.score.whole, 1) - other.score.part * max(@score.whole, 1)
+  lead > 0 or (lead == 0 and @join_count <= other.join_count)
+}
