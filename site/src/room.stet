@@ -212,6 +212,7 @@ pub fn Room.finish_turn(edit self) -> Bool {
   claim @study.brief == old @study.brief
     and @study.menus == old @study.menus
     and @study.cut == old @study.cut
+    and @study.choice == old @study.choice
   claim if result {
     @turn is none
       and old @turn is some(turn)

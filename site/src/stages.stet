@@ -2,6 +2,7 @@
 import ./agreement { Share }
 import ./fit { fits_along, mean_match }
 import ./sorting { Sort }
+import ./study { Choice, Cut }
 import ./tree { Tree }
 
 // The tree after some of its joins. `score` is the participants' mean match with its menus.
@@ -34,6 +35,29 @@ pub fn Stages.new(tree: Tree, sorts: [Sort]) -> Stages {
   })
 
   Stages { all }
+}
+
+// The stage to propose. A number that isn't offered gives way to the nearest that is.
+pub fn Stages.chosen(self, choice: Choice, tree: Tree, cut: Cut) -> Stage {
+  // No cut or number of menus scores higher than Best fit.
+  claim @all.has(result) and not result.score.exceeds(@best_fit().score)
+  claim match choice {
+    :best_fit => is_best_of(result, @all)
+    :menu_count(count) => if @offers().is_empty() {
+      result.menu_count == 0
+    } else {
+      @offers().has(result) and every other in @offers() {
+        (result.menu_count - count).abs() <= (other.menu_count - count).abs()
+      }
+    }
+    :cut => tree.stops_after(result.join_count, cut)
+  }
+
+  match choice {
+    :best_fit => @best_fit()
+    :menu_count(count) => @offers().min_by(offer => (offer.menu_count - count).abs()) else @all[0]
+    :cut => @all[tree.joins_at_cut(cut)]
+  }
 }
 
 pub fn Stages.best_fit(self) -> Stage {

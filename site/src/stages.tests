@@ -1,7 +1,9 @@
+import random
 import ./agreement { Tally }
 import ./fit { Fit }
+import ./piles { Piles }
 import ./proposal { first_menu, homeless, propose }
-import ./samples { Choices, market_sorts, sort_from, sorts_of }
+import ./samples { Choices, market_sorts, named_sort_from, sort_from, sorts_of }
 
 fn stages_of(sorts: [Sort], card_count: Size) -> Stages {
   Stages(Tree(Tally(sorts, card_count)), sorts)
@@ -77,4 +79,51 @@ test "the stages, Best fit and the offers are those that a plain version finds" 
     == [1, 2, 3]
       .filter(count => count >= plain[plain.size - 1].menu_count)
       .filter_map(count => plain_best(plain.filter(stage => stage.menu_count == count)))
+}
+
+test "no cut or number gives menus with a higher average match than Best fit" (
+  people: List<Choices>,
+) {
+  sorts = people.map(sort_from)
+  (best, others) = (
+    average_of(:best_fit, 60, sorts),
+    List.filled_by(20, notch => average_of(:cut, 5 + 5 * notch, sorts)),
+  )
+  expect others.all(average => average <= best)
+  for count in 1..=4 { expect average_of(:menu_count(count), 60, sorts) <= best }
+}
+
+fn proposal_for(choice: Choice, cut: Cut, sorts: [Sort]) -> Piles {
+  tree = Tree(Tally(sorts, 6))
+  propose(tree, Stages(tree, sorts).chosen(choice, tree, cut).join_count, sorts)
+}
+
+fn average_of(choice: Choice, cut: Cut, sorts: [Sort]) -> Int {
+  menus = proposal_for(choice, cut, sorts)
+  fit.average_percent(sorts.map(sort => Fit(menus, sort))) else 0
+}
+
+test "however it's chosen, the proposal and its names don't depend on who went first" (
+  people: List<(Choices, Bool)>,
+  seed: u8,
+) {
+  sorts = people.map(
+    ((choices, is_loud)) => named_sort_from(
+      choices,
+      if is_loud { ["B", "C", "A"] } else { ["a", "b", "c"] },
+    )
+  )
+  var reordered = copy sorts, rng = random.new(seed)
+  rng.shuffle(edit reordered)
+  for choice in [Choice.best_fit, :menu_count(1), :menu_count(2), :menu_count(3), :cut] {
+    expect proposal_for(choice, 40, reordered) == proposal_for(choice, 40, sorts)
+  }
+}
+
+test "a number that isn't offered gives way to the nearest" {
+  sorts = market_sorts()[..3]
+  tree = Tree(Tally(sorts, 7))
+  stages = Stages(tree, sorts)
+  expect [1, 2, 3, 4, 999].map(count => stages.chosen(:menu_count(count), tree, 60).menu_count)
+    == [2, 2, 3, 3, 3]
 }

@@ -8,10 +8,18 @@ import ./sorting { Sort }
 // How much agreement it takes to make a group, in percent.
 pub type Cut = Int where 5 <= it <= 100
 
+// Which stage of the tree is proposed. `cut` goes by the study's cut, which outlasts other choices.
+pub type Choice = best_fit | menu_count(MenuCount) | cut
+pub type MenuCount = Int where it >= 1
+
+pub Choice is Json
+
 pub type Study {
   pub readonly brief: Brief,
   pub readonly sorts: List<Sort> = [],
   pub readonly cut: Cut = 60,
+  // This default is for a study that was saved or downloaded before there was a choice.
+  pub readonly choice: Choice = :cut,
   // This is none until the designer rearranges the proposal.
   pub readonly menus: Piles? = none,
 }
@@ -23,23 +31,25 @@ pub type Study {
   claim every method except [revise, add_sort, remove_sort] { @sorts == old @sorts }
   claim every method except [revise] { @brief == old @brief }
   claim every method except [revise, set_cut] { @cut == old @cut }
+  claim every method except [revise, set_cut, choose] { @choice == old @choice }
   claim every method except [revise, set_menus] { @menus == old @menus }
 
 pub Study is Json
 
 pub fn Study.new(take brief: Brief) -> Study {
   claim result.brief == brief and result.sorts.is_empty() and result.menus is none
+  claim result.choice == :best_fit
 
-  Study { brief }
+  Study { brief, choice: :best_fit }
 }
 
 // Sorts and menus are only kept if the topics are the same, since they're about those cards.
 pub fn Study.revise(edit self, brief: Brief) {
   claim @brief == brief
   claim if brief.topics == old @brief.topics {
-    @sorts == old @sorts and @menus == old @menus and @cut == old @cut
+    @sorts == old @sorts and @menus == old @menus and @cut == old @cut and @choice == old @choice
   } else {
-    @sorts.is_empty() and @menus is none
+    @sorts.is_empty() and @menus is none and @choice == :best_fit
   }
 
   if brief.topics == @brief.topics { @brief = brief } else { self = Study(brief) }
@@ -63,7 +73,17 @@ pub fn Study.remove_sort(edit self, sort: Sort) {
   if @sorts.find(sort) is some(index) { _ = @sorts.remove(index) }
 }
 
-pub fn Study.set_cut(edit self, cut: Cut) { @cut = cut }
+pub fn Study.set_cut(edit self, cut: Cut) {
+  claim @cut == cut and @choice == :cut
+
+  (@cut, @choice) = (cut, :cut)
+}
+
+pub fn Study.choose(edit self, choice: Choice) {
+  claim @choice == choice
+
+  @choice = choice
+}
 
 // With none, the menus go back to following the proposal.
 pub fn Study.set_menus(edit self, menus: Piles?) {

@@ -7,11 +7,25 @@ import ../study { Cut }
 import ../tree { Tree }
 import ./parts { percent_text, tone }
 
-pub view Dendrogram(tree: Tree, topics: [Text], groups: Piles, cut: Cut, on.cut: Cut) {
+// `groups` are what the first `join_count` joins make.
+pub view Dendrogram(
+  tree: Tree,
+  topics: [Text],
+  groups: Piles,
+  join_count: Size,
+  cut: Cut,
+  is_cut_chosen: Bool,
+  on.cut: Cut,
+) {
   live laid_out = branches.lay_out(tree)
+  live last_join = @laid_out[..join_count].last()
+  live line: F64? = if is_cut_chosen { F64(100 - cut) } else { @last_join?.x }
 
-  <div class="dendrogram">
-    <label for="cut">"Cut at " <strong>"{cut}%"</strong> " agreement"</label>
+  <div class="dendrogram" class.uncut={not is_cut_chosen}>
+    <label for="cut">
+      if is_cut_chosen { "Cut at " } else { "Or cut at " }
+      <strong>"{cut}%"</strong> " agreement"
+    </label>
     <input
       id="cut"
       type="range"
@@ -37,13 +51,20 @@ pub view Dendrogram(tree: Tree, topics: [Text], groups: Piles, cut: Cut, on.cut:
       aria-label="The tree of clusters"
     >
       for index, branch in @laid_out key index {
-        menu = if branch.agreement.reaches(cut) { groups.pile_of(branch.card) } else { homeless }
+        menu = if index < join_count { groups.pile_of(branch.card) } else { homeless }
         <Bracket branch={branch} menu={menu}/>
       }
-      <line class="cut" x1={100 - cut} x2={100 - cut} y1="-0.4" y2={topics.size}/>
+      if @line is some(x) {
+        <line class="cut" x1={x} x2={x} y1="-0.4" y2={topics.size}/>
+      }
     </svg>
     <div class="axis"><span>"Always together"</span><span>"Never"</span></div>
   </div>
+  if not is_cut_chosen and @last_join is some(join) {
+    <p class="muted last-join">
+      "The line marks the last join that was made, at {percent_text(join.agreement.percent())} agreement."
+    </p>
+  }
   <JoinList tree={tree} topics={topics}/>
 }
 

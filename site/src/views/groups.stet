@@ -3,13 +3,14 @@ import ../agreement { Tally }
 import ../doubts { Doubt }
 import ../piles { Piles }
 import ../proposal { first_menu, menu_name }
+import ../stages { Stage }
 import ../state
 import ../study { Study }
 import ../tree { Tree }
 import ./dendrogram { Dendrogram }
 import ./parts { percent_text, tone }
 
-pub view Groups(study: Study, tally: Tally, tree: Tree, proposed: Piles) {
+pub view Groups(study: Study, tally: Tally, tree: Tree, stage: Stage, proposed: Piles) {
   live topics = study.brief.topics
   live in_doubt = doubts.find_doubts(proposed, tally, study.sorts.size)
 
@@ -23,17 +24,27 @@ pub view Groups(study: Study, tally: Tally, tree: Tree, proposed: Piles) {
         tree={tree}
         topics={@topics}
         groups={proposed}
+        join_count={stage.join_count}
         cut={study.cut}
+        is_cut_chosen={study.choice == :cut}
         on.cut={state.set_cut(value)}
       />
     </section>
     <section class="findings">
+      <p class="figure" role="status">
+        <strong>{percent_text(stage.score.percent())}</strong>
+        <span>"average match with the participants"</span>
+      </p>
       <h2>
         "{(proposed.all.size - first_menu).with_noun("group", "groups")} that people agree on"
       </h2>
       if proposed.all.size == first_menu {
         <p class="muted">
-          "No two topics reach this much agreement. Try sliding the cut to the right."
+          if study.choice == :cut {
+            "No two topics reach this much agreement. Try sliding the cut to the right."
+          } else {
+            "These sorts don't give any groups."
+          }
         </p>
       }
       <ul>

@@ -40,8 +40,11 @@ test "sliding the cut regroups the topics, and is remembered" {
   expect tab.texts(css(".doubt h3")) == ["Apples", "Beans", "Eggcups"]
 }
 
-test "a first visit shows the example" {
+test "a first visit shows the example, on Best fit" {
   tab = open_tab("/")
+  expect tab.texts(css(".group h3")).sorted()
+    == ["About us", "Animals", "Learning", "Plan your visit", "Support us", "Tickets"]
+  for cut in ["65", "60"] { tab.type("Cut", cut) }
   expect tab.texts(css(".group h3")).sorted()
     == ["Animals", "Learning", "Plan your visit", "Support us", "Tickets"]
 }

@@ -18,9 +18,7 @@ pub view MenuEditor(study: Study, menus: Piles, proposed: Piles) {
       <hgroup>
         if study.menus is none {
           <h2>"Proposed menus"</h2>
-          <p>
-            "These are the groups at {study.cut}% agreement. Drag topics and rename menus to make them yours."
-          </p>
+          <p>"{describe_proposal(study)} Drag topics and rename menus to make them yours."</p>
         } else {
           <h2>"Your menus"</h2>
           <p>"These stay as you've arranged them, even as more people sort."</p>
@@ -48,4 +46,12 @@ pub view MenuEditor(study: Study, menus: Piles, proposed: Piles) {
     />
     <FitPanel sorts={study.sorts} menus={menus} proposed={proposed}/>
   </div>
+}
+
+fn describe_proposal(study: Study) -> Text {
+  match study.choice {
+    :best_fit => "These are the groups that fit people best."
+    :menu_count(_) => "These are the groups that fit people best, for this number of menus."
+    :cut => "These are the groups at {study.cut}% agreement."
+  }
 }

@@ -3,6 +3,7 @@ import widgets/tabs
 import widgets/tooltips
 import ../agreement { Tally }
 import ../proposal
+import ../stages { Stages }
 import ../study { Study }
 import ../tree { Tree }
 import ./groups { Groups }
@@ -20,14 +21,16 @@ table Tab | label: Str {
 pub view Results(study: Study) {
   var tab = Tab.groups
 
-  // These two keep the tally and the tree from being made again when only the cut or a menu
-  // changes.
+  // These two keep the tally, the tree and its stages from being made again when only the choice or
+  // a menu changes.
   live sorts = study.sorts
   live card_count = study.brief.topics.size
 
   live tally = Tally(@sorts, @card_count)
   live tree = Tree(@tally)
-  live proposed = proposal.propose(@tree, @tree.joins_at_cut(study.cut), @sorts)
+  live stages = Stages(@tree, @sorts)
+  live stage = @stages.chosen(study.choice, @tree, study.cut)
+  live proposed = proposal.propose(@tree, @stage.join_count, @sorts)
   live menus = study.menus else @proposed
 
   <tabs.Tabs
@@ -41,7 +44,13 @@ pub view Results(study: Study) {
   </tabs.Tabs>
   <tabs.Panel id="results" class="results">
     match @tab {
-      :groups => <Groups study={study} tally={@tally} tree={@tree} proposed={@proposed}/>
+      :groups => <Groups
+        study={study}
+        tally={@tally}
+        tree={@tree}
+        stage={@stage}
+        proposed={@proposed}
+      />
       :pairs => <Pairs study={study} tally={@tally} order={@tree.leaves()} proposed={@proposed}/>
       :menus => <MenuEditor study={study} menus={@menus} proposed={@proposed}/>
       :people => <People study={study} menus={@menus}/>

@@ -1,9 +1,9 @@
 // Opens the page on a study that's small enough to work out by hand.
 import json
-import test_tabs { BrowserTab, css, open_tab, wait }
+import test_tabs { BrowserTab, css, open_tab, role, wait }
 import ../brief { Brief }
 import ../room { Room }
-import ../samples { sort_of }
+import ../samples { letters, market_sorts, sort_of }
 import ../study { Study }
 
 // Its pairs, as together/placed:  ab 3/4  ac 1/4  ad 0/3  ae 1/3  bc 0/4
@@ -16,6 +16,43 @@ pub fn shop() -> Study {
   study.add_sort(sort_of(5, "Greens:ab Tools:cd Kitchen:e", participant: "Cy"))
   study.add_sort(sort_of(5, "Orchard:ac Tins:b", participant: "Di"))
   study
+}
+
+// Its best stages have Food (Apples, Beans, Cod, Duck) and Tools (Nails, Saws) at 61%, and Greens,
+// Meat and Tools at 54%. Stamps has no home in either.
+pub fn market() -> Study {
+  topics: List<Text> = ["Apples", "Beans", "Cod", "Duck", "Nails", "Saws", "Stamps"]
+  var study = Study(Brief { title: "Market", topics })
+  for sort in market_sorts() { study.add_sort(sort) }
+  study
+}
+
+// One person has put each of these topics in a column with the next, and named those A, B and so
+// on.
+pub fn in_twos(topic_count: Size) -> Study {
+  var study =
+    Study(Brief { title: "Twos", topics: List.filled_by(topic_count, card => "Topic {card + 1}") })
+  columns = List.filled_by(
+    topic_count / 2,
+    column => "{Char(u8('A' + column))}:{letters([2 * column, 2 * column + 1])}",
+  )
+  study.add_sort(sort_of(topic_count, columns.join(" ")))
+  study
+}
+
+// The groups that are listed, and then their average match.
+pub fn findings(tab: BrowserTab) -> List<Text> {
+  tab.click(role(:tab, "Groups"))
+  topics = tab.texts(css(".group .topics"))
+  names = tab.texts(css(".group h3"))
+  List.filled_by(names.size, index => "{names[index]}: {topics[index]}")
+    + tab.texts(css(".figure strong"))
+}
+
+pub fn remove_sort(tab: BrowserTab, participant: Str) {
+  tab.click(role(:tab, "People"))
+  tab.click("Remove {participant}'s sort")
+  tab.click("Remove")
 }
 
 pub fn open_study(study: Study) -> BrowserTab { open_room(Room(study)) }
