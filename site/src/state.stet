@@ -13,7 +13,7 @@ import ./piles { Piles }
 import ./proposal { first_menu }
 import ./room { Room }
 import ./sorting { Sort }
-import ./study { Cut, Study }
+import ./study { Choice, Cut, Study }
 
 const room_key = "room"
 
@@ -167,6 +167,10 @@ pub fn resume_turn(guess: Str) -> Bool {
 
 pub fn set_cut(cut: Cut) {
   change_room(it => it.change_study(study => study.set_cut(cut)))
+}
+
+pub fn choose(choice: Choice) {
+  change_room(it => it.change_study(study => study.choose(choice)))
 }
 
 pub fn remove_sort(sort: Sort) {

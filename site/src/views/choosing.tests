@@ -1,6 +1,14 @@
 // Choosing the proposal by Best fit, a number of menus or a cut.
-import test_tabs { css, open_tab, role }
-import ./visits { choose_file, findings, market, open_study, remove_sort }
+import json
+import test_tabs { BrowserTab, css, open_tab, role }
+import ../brief { Brief }
+import ../room { Room }
+import ../samples { sort_of }
+import ../study { Study }
+import ./visits {
+  cards_in, choose_file, choose_number, download, findings, hand_over, in_twos, market, open_study,
+  remove_sort, start, unlock,
+}
 
 with test_tabs
 
@@ -8,6 +16,19 @@ const food = "Food: Apples · Beans · Cod · Duck"
 const greens = "Greens: Apples · Beans"
 const meat = "Meat: Cod · Duck"
 const tools = "Tools: Nails · Saws"
+
+fn chosen(tab: BrowserTab) -> List<Text> {
+  tab.texts(css(".chooser > :is([aria-pressed=true], .chosen)"))
+}
+
+fn notice(tab: BrowserTab) -> Text { tab.texts(css(".chooser .notice")).join("") }
+
+fn offers(tab: BrowserTab) -> List<Text> {
+  tab.click("A number of menus")
+  texts = tab.texts(role(:option))
+  tab.press("escape")
+  texts
+}
 
 test "a new study proposes the best fit, until the slider is moved" {
   tab = open_study(market())
@@ -30,6 +51,149 @@ test "Best fit follows the sorts" {
   tab = open_study(market())
   remove_sort(tab, "P1")
   expect findings(tab) == [greens, "{meat} · Stamps", tools, "68%"]
+}
+
+test "Groups and Menus each offer all three ways" {
+  tab = open_study(market())
+  tab.click(role(:tab, each("Groups", "Menus")))
+  expect chosen(tab) == ["Best fit"]
+    and offers(tab) == [
+      "1 menu · 29% match · 0 with no home",
+      "2 menus · 61% match · 1 with no home Best fit",
+      "3 menus · 54% match · 1 with no home",
+    ]
+
+  shown = tab.texts(css(".figure strong"))
+  tab.type("Cut", "25")
+  expect chosen(tab) == ["A cut at 25%"] and tab.texts(css(".figure strong")) == ["58%"]
+  choose_number(tab, 3)
+  expect chosen(tab) == ["3 menus"] and tab.texts(css(".figure strong")) == ["54%"]
+  tab.click("Best fit")
+  expect chosen(tab) == ["Best fit"] and tab.texts(css(".figure strong")) == shown
+  tab.click("A cut at 25%")
+  expect tab.texts(css(".figure strong")) == ["58%"]
+}
+
+test "Pairs and People follow the choice" {
+  tab = open_study(market())
+  choose_number(tab, 3)
+  tab.click(role(:tab, "Pairs"))
+  expect tab.texts(css(".name.tone-2")) == ["Cod", "Duck"]
+  tab.click(role(:tab, "People"))
+  expect tab.texts(css("article h3"))[2] == "P3 · 100% match"
+}
+
+test "a number that the sorts stop giving is kept until they give it again" {
+  set_time_limit(120s)
+  tab = open_study(market())
+  choose_number(tab, 3)
+  expect findings(tab) == [greens, meat, tools, "54%"] and notice(tab) == ""
+  remove_sort(tab, "P5")
+  expect findings(tab) == [food, tools, "68%"] and chosen(tab) == ["3 menus"]
+  expect notice(tab) == "These sorts don't give 3 menus, so the proposal has the nearest number, 2."
+
+  hand_over(tab)
+  start(tab, "P5")
+  for index, (name, topics) in [
+    ("Greens", "Apples Beans"), ("Meat", "Cod Duck Stamps"), ("Tools", "Nails Saws"),
+  ] {
+    tab.click("New column")
+    tab.type("Name of column {index + 1}", name)
+    for topic in topics.words() {
+      tab.press_in("Move {topic}", "space")
+      for _ in 0..=index { tab.press("right") }
+      tab.press("space")
+    }
+  }
+
+  tab.click("Finish")
+  unlock(tab)
+  expect findings(tab) == [greens, meat, tools, "54%"] and notice(tab) == ""
+}
+
+test "no number is offered that would join what nobody put together" {
+  tab = open_study(market())
+  choose_number(tab, 1)
+  expect findings(tab) == ["{food} · Nails · Saws · Stamps", "29%"]
+  for name in ["P4", "P5"] { remove_sort(tab, name) }
+  expect findings(tab) == [food, tools, "74%"] and tab.texts(css(".doubt h3")) == ["Stamps"]
+  expect offers(tab).map(offer => offer.first_bytes(7)) == ["2 menus", "3 menus"]
+  expect notice(tab) == "These sorts don't give 1 menu, so the proposal has the nearest number, 2."
+  tab.click("Best fit")
+  expect findings(tab) == [food, tools, "74%"]
+}
+
+test "of two joins with the same agreement, only the one that was made is colored" {
+  var study = Study(Brief { title: "Tie", topics: ["A", "B", "C", "D"] })
+  for columns in ["ab cd", "ab c d", "a b cd"] { study.add_sort(sort_of(4, columns)) }
+  study.add_sort(sort_of(4, "ac b d"))
+  tab = open_study(study)
+  choose_number(tab, 1)
+  expect findings(tab)[0] == "ab: A · B" and tab.attribute(css("line.cut"), "x1") == "50"
+  expect tab.count(css(".branch.tone-1")) == 1 and tab.count(css(".branch.tone-0")) == 2
+}
+
+test "with no pair together there are no menus, and no number is offered" {
+  var study = Study(Brief { title: "Apart", topics: ["A", "B", "C"] })
+  study.add_sort(sort_of(3, "a b c"))
+  study.choose(each(:best_fit, :menu_count(2)))
+  tab = open_study(study)
+  expect findings(tab) == ["–"] and tab.texts(css(".doubt .badge")) == List.filled(3, "No home")
+  expect tab.is_disabled("A number of menus") and tab.count(css("line.cut")) == 0
+  expect notice(tab)
+    == if study.choice == :best_fit {
+      ""
+    } else {
+      "These sorts don't give 2 menus, or any other number."
+    }
+}
+
+test "one person's thirteen columns are the best fit, and the only number" {
+  tab = open_study(in_twos(26))
+  expect tab.count(css(".group")) == 13 and tab.texts(css(".figure strong")) == ["100%"]
+  expect offers(tab) == ["13 menus · 100% match · 0 with no home Best fit"]
+}
+
+test "choosing leaves the designer's menus alone, and isn't a step to undo" {
+  tab = open_study(market())
+  tab.click(role(:tab, "Menus"))
+  tab.type("Name of menu 1", "Larder")
+  choose_number(tab, 1)
+  expect tab.value("Name of menu 1") == "Larder" and cards_in(tab, 2) == ["Nails", "Saws"]
+  tab.click("Undo")
+  expect cards_in(tab, 1).size == 7 and tab.is_disabled("Undo")
+}
+
+test "the choice outlasts a reload, a download and being put away" {
+  set_time_limit(120s)
+  tab = open_study(market())
+  choose_number(tab, 3)
+  tab.reload()
+  expect chosen(tab) == ["3 menus"]
+
+  other = open_tab("/", browser: "laptop")
+  choose_file(other, download(tab, "Download the study"))
+  expect chosen(other) == ["3 menus"] and findings(other) == [greens, meat, tools, "54%"]
+
+  hand_over(tab)
+  unlock(tab, passcode: "beaver")
+  for label in ["I've lost it", "Put it away"] { tab.click(label) }
+  expect json.try_decode<Room>(tab.stored(:unsent, "room") else "") is some(room)
+    and room.screen() is :desk(fresh)
+    and fresh.choice == :best_fit
+  tab.click("Bring back a locked study")
+  tab.type("Passcode", "otter")
+  for label in ["Bring it back", "Replace it"] { tab.click(label) }
+  expect chosen(tab) == ["3 menus"] and findings(tab) == [greens, meat, tools, "54%"]
+}
+
+test "a new title keeps the choice, and new topics go back to Best fit" {
+  var study = market()
+  study.choose(:menu_count(3))
+  study.revise(Brief { ..study.brief, title: "Bazaar" })
+  expect study.choice == :menu_count(3)
+  study.revise(Brief { title: "Bazaar", topics: ["A", "B", "C"] })
+  expect study.choice == :best_fit
 }
 
 // This is what the release before the choice downloaded.
@@ -67,7 +231,7 @@ test "a study from before the choice opens on its cut, whether saved, downloaded
   }
 
   expect findings(tab) == [greens, meat, tools, "54%"]
-  expect tab.attribute(css("line.cut"), "x1") == "40"
+  expect tab.attribute(css("line.cut"), "x1") == "40" and chosen(tab) == ["A cut at 60%"]
 }
 
 fn old_saved_market() -> Text { old_market.replace(`"title"`, `"stet_version":3,"title"`) }

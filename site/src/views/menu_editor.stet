@@ -21,7 +21,9 @@ pub view MenuEditor(study: Study, menus: Piles, proposed: Piles) {
           <p>"{describe_proposal(study)} Drag topics and rename menus to make them yours."</p>
         } else {
           <h2>"Your menus"</h2>
-          <p>"These stay as you've arranged them, even as more people sort."</p>
+          <p>
+            "These stay as you've arranged them, even as more people sort or the proposal changes."
+          </p>
         }
       </hgroup>
       <div class="row">

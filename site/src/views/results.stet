@@ -6,6 +6,7 @@ import ../proposal
 import ../stages { Stages }
 import ../study { Study }
 import ../tree { Tree }
+import ./chooser { Chooser }
 import ./groups { Groups }
 import ./menu_editor { MenuEditor }
 import ./pairs { Pairs }
@@ -43,6 +44,15 @@ pub view Results(study: Study) {
     view label(item) { {item.label} }
   </tabs.Tabs>
   <tabs.Panel id="results" class="results">
+    if @tab is :groups | :menus {
+      <Chooser
+        stages={@stages}
+        stage={@stage}
+        choice={study.choice}
+        cut={study.cut}
+        has_slider={@tab == :menus}
+      />
+    }
     match @tab {
       :groups => <Groups
         study={study}

@@ -49,6 +49,11 @@ pub fn findings(tab: BrowserTab) -> List<Text> {
     + tab.texts(css(".figure strong"))
 }
 
+pub fn choose_number(tab: BrowserTab, count: Int) {
+  tab.click("A number of menus")
+  tab.click(css("[role=option] b", text: count.with_noun("menu", "menus")))
+}
+
 pub fn remove_sort(tab: BrowserTab, participant: Str) {
   tab.click(role(:tab, "People"))
   tab.click("Remove {participant}'s sort")
