@@ -124,17 +124,27 @@ pub spec fn is_same_but_for(card: Card, before: Pile, after: Pile) -> Bool {
 
 pub spec fn others(cards: [Card], card: Card) -> [Card] { cards.filter(other => other != card) }
 
-// Removes a pile, and puts its cards at the end of an earlier one.
+// Removes a pile, and puts its cards at the end of another.
 pub fn Piles.merge(edit self, kept: Size, removed: Size) {
-  require kept < removed < @all.size
+  require kept < @all.size and removed < @all.size and kept != removed
+  spec merged = index_without(kept, removed)
   claim @card_count == old @card_count and @all.size == old @all.size - 1
-  claim @all[kept].cards == old @all[kept].cards + old @all[removed].cards
-  claim @all[kept].name == old @all[kept].name
+  claim @all[merged].cards == old @all[kept].cards + old @all[removed].cards
+  claim @all[merged].name == old @all[kept].name
   claim every index in 0..removed { index == kept or @all[index] == old @all[index] }
-  claim @all[removed..] == old @all[removed + 1..]
+  claim every index in removed + 1..old @all.size {
+    index == kept or @all[index - 1] == old @all[index]
+  }
+
+  claim if kept < removed { @all[removed..] == old @all[removed + 1..] }
 
   pile = @all.remove(removed)
-  @all[kept].cards.extend(pile.cards)
+  @all[index_without(kept, removed)].cards.extend(pile.cards)
+}
+
+// Where a pile is once another has been removed.
+pub fn index_without(pile: Size, removed: Size) -> Size {
+  if pile > removed { pile - 1 } else { pile }
 }
 
 proof fn in_two_piles_counts_twice(piles: [Pile], card: Card, first: Int, second: Int) {

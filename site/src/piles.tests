@@ -21,6 +21,13 @@ test "a merged pile's cards join the end of the pile that's kept" {
   expect piles.all == [Pile { cards: [1, 2, 0] }, Pile { name: "Last" }]
 }
 
+test "a pile can be merged into a later one, which moves up" {
+  var piles = Piles.spread(4)
+  piles.rename(2, "Kept")
+  piles.merge(2, 0)
+  expect cards_in(piles) == [[1], [2, 0], [3]] and piles.all[1].name == "Kept"
+}
+
 test "saved piles are refused if they lose, repeat or invent a card" {
   expect json.try_decode<Piles>(`{"card_count":2,"all":[{"cards":[1]},{"cards":[0]}]}`) is not none
   cards = each("[0]", "[0,1,1]", "[0,1,2]", "[0,1,-1]")

@@ -276,9 +276,18 @@ pub fn change_menus(shown: Piles, change: Change) {
   @renaming = renamed
 }
 
-pub fn reset_menus() {
+// This isn't a Change, since participants can't merge their columns.
+pub fn merge_menus(shown: Piles, kept: Size, removed: Size) {
+  var menus = copy shown
+  menus.merge(kept, removed)
+  step_to(menus)
+}
+
+pub fn reset_menus() { step_to(none) }
+
+fn step_to(menus: Piles?) {
   @history.record(@own_menus)
-  save_menus(none)
+  save_menus(menus)
 }
 
 pub fn undo_menus() {

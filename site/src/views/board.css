@@ -29,7 +29,7 @@
   background: color-mix(in srgb, var(--primary) 9%, var(--table));
 }
 
-.column { background: var(--wash); color: var(--ink); }
+.column { display: flex; flex-direction: column; background: var(--wash); color: var(--ink); }
 .spare { border: 1.5px dashed var(--input); }
 
 header {
@@ -61,7 +61,7 @@ input:not(:placeholder-shown, :hover, :focus) {
   color: inherit;
 }
 
-.cards { display: grid; grid-template: minmax(0, 1fr) / minmax(0, 1fr); }
+.cards { flex: 1; display: grid; grid-template: minmax(0, 1fr) / minmax(0, 1fr); }
 
 .cards :global(ul) {
   grid-area: 1 / 1;

@@ -13,8 +13,15 @@ data Face { card: Card, topic: Text }
 
 pub fn focus_name(pile: Size) { Window.focus("pile-name-{pile}") }
 
-// `noun` is what a column is called.
-pub view Board(piles: Piles, topics: [Text], trays: [Tray], noun: Str, on.change: Change) {
+// `noun` is what a column is called, and `tools` is drawn under each one's name.
+pub view Board(
+  piles: Piles,
+  topics: [Text],
+  trays: [Tray],
+  noun: Str,
+  tools: view(Size),
+  on.change: Change,
+) {
   // One more list follows the piles, and a card that's dropped in it starts a column.
   live spare = piles.all.size
   live lists = piles.all.map(pile => pile.cards.map(card => Face { card, topic: topics[card] }))
@@ -76,6 +83,7 @@ pub view Board(piles: Piles, topics: [Text], trays: [Tray], noun: Str, on.change
               <Icon name={icons.x}/>
             </button>
           </header>
+          tools(pile)
           <Cards
             board={@board}
             pile={pile}

@@ -39,7 +39,9 @@ pub view Chooser(stages: Stages, stage: Stage, choice: Choice, cut: Cut, has_sli
         </Option>
       }
     </Select>
-    <button class="cut" aria-pressed={choice == :cut} on.click={state.choose(:cut)}>"A cut at {cut}%"</button>
+    <button class="cut" aria-pressed={choice == :cut} on.click={state.choose(:cut)}>
+      "A cut at {cut}%"
+    </button>
     if has_slider {
       <input
         type="range"

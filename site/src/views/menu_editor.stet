@@ -6,6 +6,7 @@ import ../state
 import ../study { Study }
 import ./board { Board, Tray }
 import ./fit_panel { FitPanel }
+import ./menu_tools { MenuTools }
 import ./transfers
 
 const trays: List<Tray> = [
@@ -45,7 +46,9 @@ pub view MenuEditor(study: Study, menus: Piles, proposed: Piles) {
       trays={trays}
       noun="menu"
       on.change={state.change_menus(menus, value)}
-    />
+    >
+      view tools(menu) { <MenuTools menus={menus} menu={menu}/> }
+    </Board>
     <FitPanel sorts={study.sorts} menus={menus} proposed={proposed}/>
   </div>
 }
