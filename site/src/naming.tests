@@ -1,4 +1,4 @@
-import ./samples { Choices, named_sort_from }
+import ./samples { Choices, named_sort_from, sorts_of }
 
 // With six cards, every vote is a whole number of sixtieths.
 fn sixtieths(choices: Choices, column: Int, menu_size: Size) -> Int {
@@ -19,5 +19,29 @@ test "names are in the order of their exact votes, and then of the alphabet" (
     )
     expect names_for(List.filled_by(menu_size, card => card), sorts)
       == scores.sorted().filter(score => score.0 != 0).map(score => score.1)
+  }
+}
+
+test "a person counts once for a name, however they spelled it" {
+  sorts =
+    sorts_of(6, ["fruit:ab FRUIT:cd", "Fruit:abc", "Basket:abcd Pears:ef", "apples:ab", "Zest:a"])
+  expect used_names([0, 1, 2, 3], sorts).map(it => "{it.name} {it.people}")
+    == ["FRUIT 2", "apples 1", "Basket 1"]
+}
+
+test "the names that people used are in the order of a plain count, and then of the alphabet" (
+  people: List<Choices>,
+) {
+  sorts = people.map(choices => named_sort_from(choices, ["B", "A", "B"]))
+  for menu_size in 0..=6 {
+    a = people.count(choices => menu_size > 0 and sixtieths(choices, 2, menu_size) > 0)
+    b = people.count(
+      choices => menu_size > 0 and [1, 3].any(column => sixtieths(choices, column, menu_size) > 0)
+    )
+    counted = [UsedName { name: "A", people: a }, UsedName { name: "B", people: b }].filter(
+      it => it.people > 0
+    )
+    expect used_names(List.filled_by(menu_size, card => card), sorts)
+      == if b > a { counted.reversed() } else { counted }
   }
 }

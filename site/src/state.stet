@@ -283,6 +283,13 @@ pub fn merge_menus(shown: Piles, kept: Size, removed: Size) {
   step_to(menus)
 }
 
+// Unlike a typed letter, a picked name is a step of its own.
+pub fn pick_name(shown: Piles, menu: Size, name: Str) {
+  var menus = copy shown
+  menus.rename(menu, name)
+  step_to(menus)
+}
+
 pub fn reset_menus() { step_to(none) }
 
 fn step_to(menus: Piles?) {

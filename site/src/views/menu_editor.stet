@@ -47,7 +47,9 @@ pub view MenuEditor(study: Study, menus: Piles, proposed: Piles) {
       noun="menu"
       on.change={state.change_menus(menus, value)}
     >
-      view tools(menu) { <MenuTools menus={menus} menu={menu}/> }
+      view tools(menu) {
+        <MenuTools menus={menus} menu={menu} sorts={study.sorts}/>
+      }
     </Board>
     <FitPanel sorts={study.sorts} menus={menus} proposed={proposed}/>
   </div>

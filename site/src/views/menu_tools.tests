@@ -73,6 +73,53 @@ test "a menu can be merged by touch" {
   expect board(tab) == merged
 }
 
+fn names(tab: BrowserTab, menu: Int) -> List<Text> {
+  tab.click("What people called menu {menu}")
+  listed = tab.texts(role(:menuitem))
+  tab.press("escape")
+  listed
+}
+
+test "each menu lists what people called it, and picking a name is one step to undo" {
+  tab = open_menus(:best_fit)
+  expect names(tab, 1)
+    == ["Food 2 people", "Greens 2 people", "Meat 2 people", "Groceries 1 person"]
+  expect names(tab, 2) == ["Tools 4 people", "Hardware 1 person"]
+  for label in ["What people called menu 2", "Hardware 1 person"] { tab.click(label) }
+  expect tab.is_visible("Your menus") and board(tab)[1] == "Hardware: Nails Saws"
+  tab.click("Undo")
+  expect tab.is_visible("Proposed menus") and board(tab)[1] == "Tools: Nails Saws"
+}
+
+test "the names follow the board, and an empty menu says that it has none" {
+  tab = open_menus(:menu_count(3))
+  expect names(tab, 1) == ["Food 2 people", "Greens 2 people", "Groceries 1 person"]
+  for label in ["Merge menu 3", "Into Greens", "New menu"] { tab.click(label) }
+  expect names(tab, 1) == [
+    "Tools 4 people", "Food 2 people", "Greens 2 people", "Groceries 1 person", "Hardware 1 person",
+  ]
+  expect names(tab, 3) == ["Nobody named a column like this menu."]
+}
+
+test "a name that's picked with the keys isn't undone along with the typing around it" {
+  tab = open_menus(:best_fit)
+  tab.type("Name of menu 2", "Shed")
+  tab.press_in("What people called menu 2", "enter")
+  for key in ["down", "enter"] { tab.press(key) }
+  tab.type("Name of menu 2", "Garage")
+  for name in ["Hardware", "Shed", "Tools"] {
+    tab.click("Undo")
+    expect tab.value("Name of menu 2") == name
+  }
+}
+
+test "a name can be picked by touch" {
+  set_time_limit(120s)
+  tab = open_menus_on_a_phone(:best_fit)
+  for label in ["What people called menu 2", "Hardware 1 person"] { tab.tap(label) }
+  expect board(tab)[1] == "Hardware: Nails Saws"
+}
+
 test "a participant's columns have no tools" {
   expect open_menus(:best_fit).count(css(".tools")) == 2
   tab = open_room(secret_turn())
