@@ -13,13 +13,15 @@ data Face { card: Card, topic: Text }
 
 pub fn focus_name(pile: Size) { Window.focus("pile-name-{pile}") }
 
-// `noun` is what a column is called, and `tools` is drawn under each one's name.
+// `noun` is what a column is called, `tools` is drawn under each one's name, and `note` under each
+// card's topic.
 pub view Board(
   piles: Piles,
   topics: [Text],
   trays: [Tray],
   noun: Str,
   tools: view(Size),
+  note: view(Card),
   on.change: Change,
 ) {
   // One more list follows the piles, and a card that's dropped in it starts a column.
@@ -56,7 +58,7 @@ pub view Board(
           <header>
             <h3>{tray.title}</h3> <span class="count">"{piles.all[tray.pile].cards.size}"</span>
           </header>
-          <Cards board={@board} pile={tray.pile} label={tray.title} hint={tray.hint}/>
+          <Cards board={@board} pile={tray.pile} label={tray.title} hint={tray.hint} note={note}/>
         </section>
       }
     </div>
@@ -89,6 +91,7 @@ pub view Board(
             pile={pile}
             label={if column.name.is_blank() { "{noun} {number}" } else { column.name }}
             hint="Drop cards here"
+            note={note}
           />
         </section>
       }
@@ -109,10 +112,15 @@ pub view Board(
   </div>
 }
 
-view Cards(board: sortable.board<Face, Card>, pile: Size, label: Str, hint: Str) {
+view Cards(board: sortable.board<Face, Card>, pile: Size, label: Str, hint: Str, note: view(Card)) {
   <div class="cards">
     <sortable.Column board={board} index={pile} label={label} class="pile-{pile}">
-      view row(face) { <span class="topic">{face.topic}</span> }
+      view row(face) {
+        <div>
+          <span class="topic">{face.topic}</span>
+          note(face.card)
+        </div>
+      }
     </sortable.Column>
     <p class="hint">{hint}</p>
   </div>

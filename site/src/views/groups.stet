@@ -8,7 +8,7 @@ import ../state
 import ../study { Study }
 import ../tree { Tree }
 import ./dendrogram { Dendrogram }
-import ./parts { percent_text, tone }
+import ./parts { explain, percent_text, tone }
 
 pub view Groups(study: Study, tally: Tally, tree: Tree, stage: Stage, proposed: Piles) {
   live topics = study.brief.topics
@@ -76,17 +76,4 @@ view DoubtRow(doubt: Doubt, topic: Str, menus: Piles) {
     <p class="badge" class.warning={doubt.kind == :no_home}>{doubt.kind.label}</p>
     <p class="topics">{explain(doubt, menus)}</p>
   </li>
-}
-
-fn explain(doubt: Doubt, menus: Piles) -> Text {
-  pulls =
-    doubt.pulls.map(it => "{menu_name(menus, it.menu)} ({percent_text(it.agreement.percent())})")
-  drawn = if pulls.is_empty() {
-    "Not drawn to any group."
-  } else {
-    "Drawn to {pulls.join(" and ")}."
-  }
-
-  if doubt.set_aside.part == 0 { return drawn }
-  "{drawn} Set aside by {doubt.set_aside.part} of {doubt.set_aside.whole}."
 }

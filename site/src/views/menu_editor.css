@@ -15,6 +15,9 @@ header {
   justify-content: space-between;
 }
 
+.doubt-note { color: var(--muted-foreground); font-size: 0.75rem; }
+.doubt-note .badge { padding-block: 0; font-size: inherit; }
+
 @media (width < 60rem) {
   .editor { grid-template-columns: minmax(0, 1fr); }
 }

@@ -1,5 +1,7 @@
 // The proposed menus, which the designer can rearrange while watching how well they fit.
 import icons { Icon }
+import ../agreement { Tally }
+import ../doubts { Doubt }
 import ../piles { Piles }
 import ../proposal { homeless }
 import ../state
@@ -7,13 +9,16 @@ import ../study { Study }
 import ./board { Board, Tray }
 import ./fit_panel { FitPanel }
 import ./menu_tools { MenuTools }
+import ./parts { explain }
 import ./transfers
 
 const trays: List<Tray> = [
   Tray { pile: homeless, title: "No home", hint: "Every topic has a home." },
 ]
 
-pub view MenuEditor(study: Study, menus: Piles, proposed: Piles) {
+pub view MenuEditor(study: Study, tally: Tally, menus: Piles, proposed: Piles) {
+  live in_doubt = Map.of(doubts.find_doubts(menus, tally, study.sorts.size), it => (it.card, it))
+
   <div class="editor">
     <header>
       <hgroup>
@@ -50,9 +55,19 @@ pub view MenuEditor(study: Study, menus: Piles, proposed: Piles) {
       view tools(menu) {
         <MenuTools menus={menus} menu={menu} sorts={study.sorts}/>
       }
+      view note(card) {
+        if @in_doubt.get(card) is some(doubt) { <DoubtNote doubt={doubt} menus={menus}/> }
+      }
     </Board>
     <FitPanel sorts={study.sorts} menus={menus} proposed={proposed}/>
   </div>
+}
+
+view DoubtNote(doubt: Doubt, menus: Piles) {
+  <p class="doubt-note">
+    <span class="badge" class.warning={doubt.kind == :no_home}>{doubt.kind.label}</span>
+    " {explain(doubt, menus)}"
+  </p>
 }
 
 fn describe_proposal(study: Study) -> Text {

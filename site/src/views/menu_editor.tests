@@ -1,6 +1,6 @@
 import test_tabs { BrowserTab, css, open_tab, role }
 import ../proposal { homeless }
-import ./visits { cards_in, drag_card, hand_over, open_study, shop, unlock }
+import ./visits { cards_in, choose_number, drag_card, hand_over, market, open_study, shop, unlock }
 
 with test_tabs
 
@@ -93,4 +93,34 @@ test "Undo and Redo are there again after a handover" {
   expect tab.is_enabled("Redo")
   tab.click("Undo")
   expect tab.value("Name of menu 1") == "Food"
+}
+
+// Each marked topic, with its mark.
+fn marks(tab: BrowserTab) -> List<Text> {
+  tab.texts(css("li:has(.doubt-note) :is(.topic, .doubt-note)"))
+    .chunks(2)
+    .list()
+    .map(pair => pair.join(": "))
+}
+
+test "the topics to think about are marked against the menus on the board" {
+  tab = open_study(market())
+  tab.click(role(:tab, "Menus"))
+  choose_number(tab, 3)
+  expect marks(tab) == [
+    "Stamps: No home Drawn to Meat (38%) and Tools (25%). Set aside by 1 of 5.",
+    "Apples: Torn Drawn to Greens (100%) and Meat (50%).",
+    "Beans: Torn Drawn to Greens (100%) and Meat (50%).",
+    "Cod: Torn Drawn to Meat (80%) and Greens (60%).",
+    "Duck: Torn Drawn to Meat (80%) and Greens (40%).",
+  ]
+
+  for label in ["Merge menu 1", "Into Meat"] { tab.click(label) }
+  expect marks(tab) == ["Stamps: No home Drawn to Tools (25%) and Meat (19%). Set aside by 1 of 5."]
+  tab.type("Name of menu 2", "Shed")
+  expect marks(tab) == ["Stamps: No home Drawn to Shed (25%) and Meat (19%). Set aside by 1 of 5."]
+
+  // Groups is still about the proposal.
+  tab.click(role(:tab, "Groups"))
+  expect tab.count(css(".doubt")) == 5
 }

@@ -120,9 +120,10 @@ test "a name can be picked by touch" {
   expect board(tab)[1] == "Hardware: Nails Saws"
 }
 
-test "a participant's columns have no tools" {
-  expect open_menus(:best_fit).count(css(".tools")) == 2
+test "a participant's columns have no tools, and their cards no marks" {
+  help = css(".tools, .doubt-note")
+  expect open_menus(:best_fit).count(help) == 3
   tab = open_room(secret_turn())
   carry_on(tab)
-  expect tab.count(css(".column")) == 1 and tab.count(css(".tools")) == 0
+  expect tab.count(css(".column")) == 1 and tab.count(help) == 0
 }

@@ -1,7 +1,9 @@
 // Small pieces that several screens share.
 import widgets/toasts
 import ../agreement { Share }
-import ../proposal { homeless }
+import ../doubts { Doubt }
+import ../piles { Piles }
+import ../proposal { homeless, menu_name }
 
 const tone_count = 8
 
@@ -11,6 +13,19 @@ pub fn tone(menu: Size) -> Int {
 }
 
 pub fn percent_text(percent: Int?) -> Text { percent.map(it => "{it}%") else "–" }
+
+pub fn explain(doubt: Doubt, menus: Piles) -> Text {
+  pulls =
+    doubt.pulls.map(it => "{menu_name(menus, it.menu)} ({percent_text(it.agreement.percent())})")
+  drawn = if pulls.is_empty() {
+    "Not drawn to any group."
+  } else {
+    "Drawn to {pulls.join(" and ")}."
+  }
+
+  if doubt.set_aside.part == 0 { return drawn }
+  "{drawn} Set aside by {doubt.set_aside.part} of {doubt.set_aside.whole}."
+}
 
 // Tells someone that their step was taken back, and what that means for them.
 pub fn report_unsaved(consequence: Str) {

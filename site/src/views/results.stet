@@ -62,7 +62,7 @@ pub view Results(study: Study) {
         proposed={@proposed}
       />
       :pairs => <Pairs study={study} tally={@tally} order={@tree.leaves()} proposed={@proposed}/>
-      :menus => <MenuEditor study={study} menus={@menus} proposed={@proposed}/>
+      :menus => <MenuEditor study={study} tally={@tally} menus={@menus} proposed={@proposed}/>
       :people => <People study={study} menus={@menus}/>
     }
   </tabs.Panel>
