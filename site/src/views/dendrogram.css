@@ -75,15 +75,20 @@ svg { grid-area: 2 / 2 / 3 / 3; position: absolute; width: 100%; height: 100%; o
 .branch:hover { stroke-width: 4; }
 .cut { stroke: var(--foreground); stroke-width: 1.5; stroke-dasharray: 3 5; }
 
-.axis {
-  grid-area: 3 / 2;
-  display: flex;
-  justify-content: space-between;
-  padding-top: 0.4rem;
-  font-size: 0.8rem;
-  color: var(--muted-foreground);
+.ticks, .axis { font-size: 0.8rem; color: var(--muted-foreground); }
+.ticks { grid-area: 3 / 2; position: relative; height: 1.6rem; border-top: 1px solid var(--input); }
+
+.ticks span {
+  position: absolute;
+  padding-top: 0.35rem;
+  background: linear-gradient(var(--input), var(--input)) top / 1px 0.3rem no-repeat;
+  white-space: nowrap;
+  translate: -50%;
 }
+
+.axis { grid-area: 4 / 2; display: flex; justify-content: space-between; }
 
 @media (width < 42rem) {
   .leaves, label { font-size: 0.8rem; }
+  .ticks span:nth-child(even) { display: none; }
 }

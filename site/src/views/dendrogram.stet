@@ -58,6 +58,11 @@ pub view Dendrogram(
         <line class="cut" x1={x} x2={x} y1="-0.4" y2={topics.size}/>
       }
     </svg>
+    <div class="ticks">
+      for percent in [100, 75, 50, 25, 0] {
+        <span style.left="{100 - percent}%">"{percent}%"</span>
+      }
+    </div>
     <div class="axis"><span>"Always together"</span><span>"Never"</span></div>
   </div>
   if not is_cut_chosen and @last_join is some(join) {

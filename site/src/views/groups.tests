@@ -29,6 +29,17 @@ test "each branch is drawn between its clusters, at their agreement" {
   expect tab.count(css(".branch.tone-0")) == 2
 }
 
+test "the axis has its percents where the branches do" {
+  set_time_limit(120s)
+  tab = open_study(shop())
+  expect tab.texts(css(".ticks span")) == ["100%", "75%", "50%", "25%", "0%"]
+
+  // Apples and Beans meet at 75%.
+  tick = tab.bounding_box(css(".ticks span", text: "75%"))
+  branch = tab.bounding_box(css(".branch.tone-1"))
+  expect (tick.x + tick.width / 2.0 - (branch.x + branch.width)).abs() < 2.0
+}
+
 test "sliding the cut regroups the topics, and is remembered" {
   tab = open_study(shop())
   tab.type("Cut", "30")

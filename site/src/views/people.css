@@ -28,3 +28,13 @@ dt.aside { color: var(--muted-foreground); font-style: italic; font-weight: 400;
 .tiles { display: flex; flex-wrap: wrap; gap: 0.25rem; align-items: start; }
 .tile { padding: 0.1rem 0.45rem; border-radius: 4px; background: var(--wash); color: var(--ink); }
 .legend { font-weight: 600; }
+
+.menu-number {
+  margin-inline-start: -0.3rem;
+  padding-inline: 0.3rem;
+  border-radius: 3px;
+  background: var(--ink);
+  color: var(--wash);
+  font-size: 0.75rem;
+  white-space: nowrap;
+}

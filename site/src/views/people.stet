@@ -1,9 +1,9 @@
-// Each participant's sort, with its cards in the colors of the menus that they ended up in.
+// Each participant's sort, with its cards marked by the menus that they ended up in.
 import avatar { Avatar }
 import icons { Icon }
 import ../fit { Fit }
 import ../piles { Card, Piles }
-import ../proposal { menu_name }
+import ../proposal { homeless, menu_name }
 import ../sorting { Sort }
 import ../state { Question }
 import ../study { Study }
@@ -13,12 +13,12 @@ pub view People(study: Study, menus: Piles) {
   <hgroup>
     <h2>"Everyone's sorts"</h2>
     <p>
-      "Each card has the color of its menu, so a row of mixed colors is where that person disagrees."
+      "Each card has the color and number of its menu, so a mixed row is where that person disagrees."
     </p>
   </hgroup>
   <div class="tiles legend">
     for menu in 0..menus.all.size {
-      <span class="tile tone-{tone(menu)}">{menu_name(menus, menu)}</span>
+      <span class="tile tone-{tone(menu)}"><MenuNumber menu={menu}/>{menu_name(menus, menu)}</span>
     }
   </div>
   <div class="people">
@@ -65,9 +65,16 @@ view Tiles(cards: [Card], topics: [Text], menus: Piles) {
   <dd class="tiles">
     for card in cards {
       menu = menus.pile_of(card)
-      <span class="tile tone-{tone(menu)}" data-tip="{menu_name(menus, menu)}">{topics[card]}</span>
+      <span class="tile tone-{tone(menu)}" data-tip="{menu_name(menus, menu)}">
+        <MenuNumber menu={menu}/>{topics[card]}
+      </span>
     }
   </dd>
+}
+
+// The colors repeat after eight menus, and not everyone can tell those eight apart.
+view MenuNumber(menu: Size) {
+  if menu != homeless { <b class="menu-number">"{menu}"</b> " " }
 }
 
 action ask_to_remove(sort: Sort) {

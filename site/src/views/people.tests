@@ -1,5 +1,5 @@
 import test_tabs { css, role }
-import ./visits { open_study, shop }
+import ./visits { in_twos, open_study, shop }
 
 with test_tabs
 
@@ -7,9 +7,9 @@ test "a person's sort is shown in the colors of the designer's menus" {
   tab = open_study(shop())
   tab.click(role(:tab, "People"))
   expect tab.texts(css("article:last-child :is(dt, .tile)")).join(" ")
-    == "Orchard Apples Chisels Tins Beans Set aside Drills Eggcups"
-  expect tab.texts(css("article:last-child .tone-1")) == ["Apples", "Beans"]
-  expect tab.texts(css(".legend .tone-1")) == ["Food"]
+    == "Orchard 1 Apples 2 Chisels Tins 1 Beans Set aside 2 Drills Eggcups"
+  expect tab.texts(css("article:last-child .tone-1")) == ["1 Apples", "1 Beans"]
+  expect tab.texts(css(".legend .tone-1")) == ["1 Food"]
 
   tab.click(role(:tab, "Menus"))
   tab.click("Remove menu 1")
@@ -17,6 +17,13 @@ test "a person's sort is shown in the colors of the designer's menus" {
   expect tab.texts(css("article:first-child .tone-0")) == ["Apples", "Beans", "Eggcups"]
   expect tab.texts(css("article:first-child :is(h3, small)"))
     == ["Ada · 25% match", "The menus keep 1 of their pairs, split 3 and add 0."]
+}
+
+test "cards of two menus that have one color are told apart by their numbers" {
+  tab = open_study(in_twos(26))
+  tab.click(role(:tab, "People"))
+  expect tab.texts(css("article .tone-1")) == ["1 Topic 1", "1 Topic 2", "9 Topic 17", "9 Topic 18"]
+  expect tab.texts(css(".legend .tone-1")) == ["1 A", "9 I"]
 }
 
 test "a removed sort no longer counts" {
