@@ -139,6 +139,23 @@ test "a tab that still shows the example doesn't replace a real study unasked" {
   expect tab.texts(css("h1")) == ["Corner shop"]
 }
 
+test "a tab that missed the handover can't change the locked study's choice or menus" {
+  set_time_limit(120s)
+  locked = json.encode(locked_shop())
+  tab = open_study(shop())
+  tab.click("Menus")
+  (opener, target) = each(
+    ("Menus", css("button", text: "A cut at 60%")),
+    ("A number of menus", css("[role=option]:first-child")),
+    ("Merge menu 1", css("[role=menuitem]:first-child")),
+    ("What people called menu 2", css("[role=menuitem]:last-child")),
+  )
+  tab.click(opener)
+  tab.store(:unsent, "room", locked, is_heard: false)
+  tab.click(target)
+  expect tab.stored(:unsent, "room") == locked and tab.is_visible("Start sorting")
+}
+
 // Each of these is a room, and presses of which the last changes or uncovers it.
 fn ways_to_change() -> List<(Room, List<Text>)> {
   [

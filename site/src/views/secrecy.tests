@@ -3,7 +3,9 @@
 import json
 import test_tabs { BrowserTab, css, open_tab, role, wait }
 import ../study { Study }
-import ./visits { choose_file, hand_over, larder_shop, open_study, shop, start, unlock }
+import ./visits {
+  choose_file, choose_number, hand_over, larder_shop, open_study, shop, start, unlock,
+}
 
 with test_tabs
 
@@ -52,7 +54,9 @@ test "earlier sorts, and the designer's work on them, change nothing that a part
   tab.click(role(:tab, "Pairs"))
   tab.click("Apples + Beans")
   tab.click(role(:tab, "Menus"))
+  choose_number(tab, 2)
   tab.type("Name of menu 1", "Larder")
+  for label in ["What people called menu 2", "Hardware 1 person"] { tab.click(label) }
   tab.click("Remove menu 2")
   tab.click("Undo")
   hand_over(tab)
@@ -110,6 +114,17 @@ test "nor does a question that the designer left open in another tab" {
   tab = open_study(shop())
   bring_up(tab, Question.all[each(0..Question.all.size)])
   expect tab.is_visible(css("[role=alertdialog]"))
+  hand_over(open_tab("/"))
+  expect tour(tab) == expected
+}
+
+test "nor does a list of scores or names that was left open in another tab" {
+  set_time_limit(120s)
+  expected = tour_as_the_first()
+  tab = open_study(shop())
+  tab.click(role(:tab, "Menus"))
+  tab.click(each("A number of menus", "What people called menu 1", "Merge menu 1"))
+  expect tab.count(css("[role=option], [role=menuitem]")) > 0
   hand_over(open_tab("/"))
   expect tour(tab) == expected
 }
