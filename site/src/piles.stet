@@ -90,6 +90,13 @@ pub fn Piles.rename(edit self, pile: Size, name: Str) {
   @all[pile].name = name
 }
 
+pub fn Piles.unnamed(self) -> Piles {
+  claim result.card_count == @card_count and result.all.size == @all.size
+  claim every index, pile in result.all { pile == Pile { cards: @all[index].cards } }
+
+  Piles { card_count: @card_count, all: @all.map(pile => Pile { cards: pile.cards }) }
+}
+
 // Moves a card to a pile, where `position` other cards come before it, or all of them if there are
 // fewer.
 pub fn Piles.move(edit self, card: Card, pile: Size, position: Size) {

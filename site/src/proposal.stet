@@ -90,6 +90,11 @@ pub fn menu_name(menus: Piles, menu: Size) -> Text {
   if looks_blank(name) { stand_in_name(menus, menu) } else { name }
 }
 
+// Finding a name is too slow to do again for each card that shows it.
+pub fn menu_names(menus: Piles) -> List<Text> {
+  List.filled_by(menus.all.size, menu => menu_name(menus, menu))
+}
+
 fn stand_in_name(menus: Piles, menu: Size) -> Text {
   var name = "Menu {menu}", tries = 1
   while is_taken(name, menus) {

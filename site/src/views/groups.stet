@@ -2,7 +2,7 @@
 import ../agreement { Tally }
 import ../doubts { Doubt }
 import ../piles { Piles }
-import ../proposal { first_menu, menu_name }
+import ../proposal { first_menu, menu_names }
 import ../stages { Stage }
 import ../state
 import ../study { Study }
@@ -12,6 +12,7 @@ import ./parts { explain, percent_text, tone }
 
 pub view Groups(study: Study, tally: Tally, tree: Tree, stage: Stage, proposed: Piles) {
   live topics = study.brief.topics
+  live names = menu_names(proposed)
   live in_doubt = doubts.find_doubts(proposed, tally, study.sorts.size)
 
   <div class="two-panes">
@@ -51,7 +52,7 @@ pub view Groups(study: Study, tally: Tally, tree: Tree, stage: Stage, proposed: 
         for menu in first_menu..proposed.all.size {
           cards = proposed.all[menu].cards
           <li class="group tone-{tone(menu)}">
-            <h3>{menu_name(proposed, menu)}</h3>
+            <h3>{@names[menu]}</h3>
             <p class="agreement">
               "{percent_text(tally.between(cards, cards).percent())} agreement"
             </p>
@@ -63,17 +64,17 @@ pub view Groups(study: Study, tally: Tally, tree: Tree, stage: Stage, proposed: 
       if @in_doubt.is_empty() { <p class="muted">"Every topic has a clear home."</p> }
       <ul>
         for doubt in @in_doubt {
-          <DoubtRow doubt={doubt} topic={@topics[doubt.card]} menus={proposed}/>
+          <DoubtRow doubt={doubt} topic={@topics[doubt.card]} names={@names}/>
         }
       </ul>
     </section>
   </div>
 }
 
-view DoubtRow(doubt: Doubt, topic: Str, menus: Piles) {
+view DoubtRow(doubt: Doubt, topic: Str, names: [Text]) {
   <li class="doubt">
     <h3>{topic}</h3>
     <p class="badge" class.warning={doubt.kind == :no_home}>{doubt.kind.label}</p>
-    <p class="topics">{explain(doubt, menus)}</p>
+    <p class="topics">{explain(doubt, names)}</p>
   </li>
 }

@@ -3,7 +3,7 @@ import icons { Icon }
 import ../agreement { Tally }
 import ../doubts { Doubt }
 import ../piles { Piles }
-import ../proposal { homeless }
+import ../proposal { homeless, menu_names }
 import ../state
 import ../study { Study }
 import ./board { Board, Tray }
@@ -17,7 +17,13 @@ const trays: List<Tray> = [
 ]
 
 pub view MenuEditor(study: Study, tally: Tally, menus: Piles, proposed: Piles) {
-  live in_doubt = Map.of(doubts.find_doubts(menus, tally, study.sorts.size), it => (it.card, it))
+  live names = menu_names(menus)
+
+  // These two keep the marks and the matches from being worked out again as a name is typed.
+  live arranged = menus.unnamed()
+  live sorts = study.sorts
+
+  live in_doubt = Map.of(doubts.find_doubts(@arranged, tally, @sorts.size), it => (it.card, it))
 
   <div class="editor">
     <header>
@@ -53,20 +59,20 @@ pub view MenuEditor(study: Study, tally: Tally, menus: Piles, proposed: Piles) {
       on.change={state.change_menus(menus, value)}
     >
       view tools(menu) {
-        <MenuTools menus={menus} menu={menu} sorts={study.sorts}/>
+        <MenuTools menus={menus} menu={menu} sorts={@sorts}/>
       }
       view note(card) {
-        if @in_doubt.get(card) is some(doubt) { <DoubtNote doubt={doubt} menus={menus}/> }
+        if @in_doubt.get(card) is some(doubt) { <DoubtNote doubt={doubt} names={@names}/> }
       }
     </Board>
-    <FitPanel sorts={study.sorts} menus={menus} proposed={proposed}/>
+    <FitPanel sorts={@sorts} menus={@arranged} proposed={proposed}/>
   </div>
 }
 
-view DoubtNote(doubt: Doubt, menus: Piles) {
+view DoubtNote(doubt: Doubt, names: [Text]) {
   <p class="doubt-note">
     <span class="badge" class.warning={doubt.kind == :no_home}>{doubt.kind.label}</span>
-    " {explain(doubt, menus)}"
+    " {explain(doubt, names)}"
   </p>
 }
 

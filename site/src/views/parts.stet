@@ -2,8 +2,7 @@
 import widgets/toasts
 import ../agreement { Share }
 import ../doubts { Doubt }
-import ../piles { Piles }
-import ../proposal { homeless, menu_name }
+import ../proposal { homeless }
 
 const tone_count = 8
 
@@ -14,9 +13,8 @@ pub fn tone(menu: Size) -> Int {
 
 pub fn percent_text(percent: Int?) -> Text { percent.map(it => "{it}%") else "–" }
 
-pub fn explain(doubt: Doubt, menus: Piles) -> Text {
-  pulls =
-    doubt.pulls.map(it => "{menu_name(menus, it.menu)} ({percent_text(it.agreement.percent())})")
+pub fn explain(doubt: Doubt, menu_names: [Text]) -> Text {
+  pulls = doubt.pulls.map(it => "{menu_names[it.menu]} ({percent_text(it.agreement.percent())})")
   drawn = if pulls.is_empty() {
     "Not drawn to any group."
   } else {

@@ -3,13 +3,15 @@ import avatar { Avatar }
 import icons { Icon }
 import ../fit { Fit }
 import ../piles { Card, Piles }
-import ../proposal { homeless, menu_name }
+import ../proposal { homeless, menu_names }
 import ../sorting { Sort }
 import ../state { Question }
 import ../study { Study }
 import ./parts { percent_text, tone }
 
 pub view People(study: Study, menus: Piles) {
+  live names = menu_names(menus)
+
   <hgroup>
     <h2>"Everyone's sorts"</h2>
     <p>
@@ -18,17 +20,17 @@ pub view People(study: Study, menus: Piles) {
   </hgroup>
   <div class="tiles legend">
     for menu in 0..menus.all.size {
-      <span class="tile tone-{tone(menu)}"><MenuNumber menu={menu}/>{menu_name(menus, menu)}</span>
+      <span class="tile tone-{tone(menu)}"><MenuNumber menu={menu}/>{@names[menu]}</span>
     }
   </div>
   <div class="people">
     for index, sort in study.sorts key index {
-      <Person sort={sort} topics={study.brief.topics} menus={menus}/>
+      <Person sort={sort} topics={study.brief.topics} menus={menus} names={@names}/>
     }
   </div>
 }
 
-view Person(sort: Sort, topics: [Text], menus: Piles) {
+view Person(sort: Sort, topics: [Text], menus: Piles, names: [Text]) {
   live fit = Fit(menus, sort)
 
   <article class="sheet">
@@ -51,21 +53,21 @@ view Person(sort: Sort, topics: [Text], menus: Piles) {
     <dl>
       for index, column in sort.columns() key index {
         <dt>{column.name}</dt>
-        <Tiles cards={column.cards} topics={topics} menus={menus}/>
+        <Tiles cards={column.cards} topics={topics} menus={menus} names={names}/>
       }
       if not sort.set_aside().is_empty() {
         <dt class="aside">"Set aside"</dt>
-        <Tiles cards={sort.set_aside().sorted()} topics={topics} menus={menus}/>
+        <Tiles cards={sort.set_aside().sorted()} topics={topics} menus={menus} names={names}/>
       }
     </dl>
   </article>
 }
 
-view Tiles(cards: [Card], topics: [Text], menus: Piles) {
+view Tiles(cards: [Card], topics: [Text], menus: Piles, names: [Text]) {
   <dd class="tiles">
     for card in cards {
       menu = menus.pile_of(card)
-      <span class="tile tone-{tone(menu)}" data-tip="{menu_name(menus, menu)}">
+      <span class="tile tone-{tone(menu)}" data-tip="{names[menu]}">
         <MenuNumber menu={menu}/>{topics[card]}
       </span>
     }
