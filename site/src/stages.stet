@@ -1,9 +1,13 @@
 // The places where joining the tree could stop, and which of them fit the participants best.
 import ./agreement { Share }
-import ./fit { fits_along, mean_match }
+import ./fit { Fit, average_percent, fits_along, match_with, mean_match, shown_percent }
+import ./piles { Piles }
+import ./proposal { propose }
 import ./sorting { Sort }
 import ./study { Choice, Cut }
 import ./tree { Tree }
+
+part proofs/stages
 
 // The tree after some of its joins. `score` is the participants' mean match with its menus.
 pub data Stage { key join_count: Size, menu_count: Size, homeless_count: Size, score: Share }
@@ -22,25 +26,46 @@ pub fn Stages.new(tree: Tree, sorts: [Sort]) -> Stages {
     }
   }
 
+  claim every stage in result.all { stage.describes(tree.after(stage.join_count), sorts) }
+
   last = tree.levels.find_where(level => level.join.agreement.part == 0) else tree.levels.size
   people = sorts.map(sort => fits_along(tree, sort))
-  all = List.filled_by(last + 1, join_count => {
-    clusters = tree.after(join_count).all
-    Stage {
-      join_count,
-      menu_count: clusters.count(cluster => cluster.cards.size > 1),
-      homeless_count: clusters.count(cluster => cluster.cards.size == 1),
-      score: mean_match(people.map(fits => fits[join_count])),
+  var all = List<Stage>()
+  for join_count in 0..last + 1 {
+    invariant all.size == join_count
+    invariant every index, stage in all {
+      stage.join_count == index and stage.describes(tree.after(index), sorts)
     }
-  })
+
+    clusters = tree.after(join_count)
+    fits = people.map(along => along[join_count])
+    score = mean_match(fits)
+    proof fits_give_the_score(score, fits, clusters, sorts)
+    all.push(Stage {
+      join_count,
+      menu_count: clusters.all.count(cluster => cluster.cards.size > 1),
+      homeless_count: clusters.all.count(cluster => cluster.cards.size == 1),
+      score,
+    })
+  }
 
   Stages { all }
 }
 
+spec fn Stage.describes(self, clusters: Piles, sorts: [Sort]) -> Bool {
+  @menu_count == clusters.all.count(cluster => cluster.cards.size > 1)
+    and @homeless_count == clusters.all.count(cluster => cluster.cards.size == 1)
+    and is_score(@score, clusters, sorts)
+}
+
+spec fn is_score(score: Share, clusters: Piles, sorts: [Sort]) -> Bool {
+  score.part == sorts.sum(sort => match_with(clusters, sort) else 0)
+    and score.whole == 100 * sorts.count(sort => match_with(clusters, sort) is not none)
+}
+
 // The stage to propose. A number that isn't offered gives way to the nearest that is.
 pub fn Stages.chosen(self, choice: Choice, tree: Tree, cut: Cut) -> Stage {
-  // No cut or number of menus scores higher than Best fit.
-  claim @all.has(result) and not result.score.exceeds(@best_fit().score)
+  claim @all.has(result)
   claim match choice {
     :best_fit => is_best_of(result, @all)
     :menu_count(count) => if @offers().is_empty() {
@@ -68,26 +93,24 @@ pub fn Stages.best_fit(self) -> Stage {
 
 // The best stage for each number of menus that's offered, from the fewest to the most.
 pub fn Stages.offers(self) -> List<Stage> {
+  spec first_number = max(1, @all[@all.size - 1].menu_count)
   claim every index, offer in result {
-    offer.menu_count == @fewest_menus() + index and @is_best_for_its_number(offer)
+    offer.menu_count == first_number + index and @is_best_for_its_number(offer)
   }
 
   claim every offer in result { @all.has(offer) }
-  claim every stage in @all { stage.menu_count < @fewest_menus() + result.size }
+  claim every stage in @all { stage.menu_count < first_number + result.size }
+
+  fewest = max(1, @all[@all.size - 1].menu_count)
+  most = @all.map(stage => stage.menu_count).max() else panic("there's always a stage")
 
   // A join adds or removes at most one menu, so every number in between has a stage.
   var offers = List<Stage>()
-  for count in @fewest_menus()..=@most_menus() {
+  for count in fewest..=most {
     offers.push(best_of(@all.filter(stage => stage.menu_count == count)))
   }
 
   offers
-}
-
-fn Stages.fewest_menus(self) -> Size { max(1, @all[@all.size - 1].menu_count) }
-
-fn Stages.most_menus(self) -> Size {
-  @all.map(stage => stage.menu_count).max() else panic("there's always a stage")
 }
 
 spec fn Stages.is_best_for_its_number(self, offer: Stage) -> Bool {
@@ -100,11 +123,20 @@ fn best_of(stages: [Stage]) -> Stage {
   claim is_best_of(result, stages)
 
   var best = stages[0]
-  for stage in stages {
-    if stage.score.exceeds(best.score) { best = stage }
+  for index, stage in stages {
+    invariant every other in stages[..index] { best.holds_off(other) }
+
+    if stage.beats(best) { best = stage }
   }
 
   best
+}
+
+fn Stage.beats(self, other: Stage) -> Bool {
+  claim result == not other.holds_off(self)
+
+  if other.score.exceeds(@score) { return false }
+  @score.exceeds(other.score) or @join_count < other.join_count
 }
 
 spec fn is_best_of(best: Stage, stages: [Stage]) -> Bool {

@@ -12,12 +12,12 @@ pub data Level { clusters: Piles, join: Join }
 
 pub type Tree { pub readonly levels: List<Level>, pub readonly root: Piles }
   claim every level in @levels { level.clusters.card_count == @root.card_count }
+  claim every card, cluster in @after(0).all { cluster.cards == [card] }
+  claim every index, level in @levels { level.leads_to(@after(index + 1)) }
 
 pub fn Tree.new(tally: Tally) -> Tree {
   claim result.root.card_count == tally.pairs.size
-  claim every card, cluster in result.after(0).all { cluster.cards == [card] }
   claim every level in result.levels { level.has_best_join(tally) }
-  claim every index, level in result.levels { level.leads_to(result.after(index + 1)) }
   claim every level in result.levels { is_in_topic_order(level.clusters) }
   claim result.root.all.size <= 1
 
