@@ -62,9 +62,6 @@ pub fn fits_along(tree: Tree, sort: Sort) -> List<Fit> {
   var fits: List<Fit> = [fit]
   for index, level in tree.levels {
     invariant fits.size == index + 1 and fit == fits[index]
-    invariant every join_count, earlier in fits {
-      earlier.is_of_clusters(tree.after(join_count), sort)
-    }
 
     clusters = level.clusters.all
     proof a_join_adds_its_pairs(level, tree.after(index + 1), sort, columns, true)

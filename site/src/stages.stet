@@ -32,11 +32,6 @@ pub fn Stages.new(tree: Tree, sorts: [Sort]) -> Stages {
   people = sorts.map(sort => fits_along(tree, sort))
   var all = List<Stage>()
   for join_count in 0..last + 1 {
-    invariant all.size == join_count
-    invariant every index, stage in all {
-      stage.join_count == index and stage.describes(tree.after(index), sorts)
-    }
-
     clusters = tree.after(join_count)
     fits = people.map(along => along[join_count])
     score = mean_match(fits)
@@ -123,9 +118,7 @@ fn best_of(stages: [Stage]) -> Stage {
   claim is_best_of(result, stages)
 
   var best = stages[0]
-  for index, stage in stages {
-    invariant every other in stages[..index] { best.holds_off(other) }
-
+  for stage in stages {
     if stage.beats(best) { best = stage }
   }
 

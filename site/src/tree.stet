@@ -23,6 +23,8 @@ pub fn Tree.new(tally: Tally) -> Tree {
 
   var clusters = Piles.spread(tally.pairs.size), levels = List<Level>()
   while strongest(possible_joins(clusters, tally)) is some(join) {
+    invariant is_in_topic_order(clusters)
+
     levels.push(Level { clusters, join })
     clusters.merge(join.first, join.second)
   }

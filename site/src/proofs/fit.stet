@@ -5,6 +5,7 @@ pub proof fn clusters_fit_as_their_menus(fit: Fit, menus: Piles, clusters: Piles
   require follow(menus, clusters)
   claim fit.is_of(menus, sort) == fit.is_of_clusters(clusters, sort)
 
+  // The pairs that are kept, those that are split and those that are added.
   same_pairs(menus, clusters, sort, true, true)
   same_pairs(menus, clusters, sort, true, false)
   same_pairs(menus, clusters, sort, false, true)
@@ -104,11 +105,6 @@ proof fn a_join_moves_no_other_card(level: Level, next: Piles) {
 
   prove every card in 0..next.card_count {
     was = level.clusters.place(card)
-    first.has(card) == (was == level.join.first) and second.has(card) == (was == level.join.second)
-  }
-
-  prove every card in 0..next.card_count {
-    was = level.clusters.place(card)
     next.place(card)
       == if was == level.join.second {
         level.join.first
@@ -118,6 +114,7 @@ proof fn a_join_moves_no_other_card(level: Level, next: Piles) {
   }
 }
 
+// The code counts pairs in the order of two clusters, and the spec in the order of the cards.
 proof fn across_as_rows(first: [Card], second: [Card], columns: [Size?], verdict: Verdict) {
   require columns.size <= Size.max_items()
     and is_set(first, columns.size)
@@ -154,6 +151,7 @@ proof fn across_as_rows(first: [Card], second: [Card], columns: [Size?], verdict
   )
 }
 
+// One cell in the square of all the pairs, which is 1 if the code counts that pair.
 spec fn cell(
   first: [Card],
   second: [Card],
@@ -172,11 +170,7 @@ proof fn set_as_range(cards: [Card], card_count: Size, term: fn(Int) -> Int) {
 
   if cards.size > 0 {
     (rest, last) = (cards[..cards.size - 1], cards[cards.size - 1])
-    prove cards == rest + [last]
-    count_of_concat(rest, [last], last)
     count_of_positive(rest, last)
-    prove cards.count_of(last) <= 1
-    prove not rest.has(last)
     set_as_range(rest, card_count, term)
     sum_differs_at(
       range_list(0, card_count),

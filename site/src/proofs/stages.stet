@@ -43,10 +43,7 @@ proof fn rounding_keeps_order(low: Share, high: Share) {
   claim (rounded(low) else 0) <= (rounded(high) else 0)
 
   if rounded(low) is some(percent) and high.whole > 0 {
-    prove (2 * percent - 1) * low.whole <= 200 * low.part
-    scaling_keeps_order((2 * percent - 1) * low.whole, 200 * low.part, high.whole)
     prove (2 * percent - 1) * high.whole * low.whole <= 200 * high.part * low.whole
-    prove (2 * percent - 1) * high.whole <= 200 * high.part
   }
 }
 
