@@ -18,6 +18,7 @@ It's written in Stet, whose pages are experimental. It has only been tried in Ch
 - A saved study that can't be read isn't offered as a download, since it may have been locked. The page warns and shows the example. At the next change the warning goes, and the old text, with any studies that were put away, is kept where only the developer tools reach it.
 - Letters that only look alike, such as a Latin and a Cyrillic "a", may make two cards.
 - A study can only be brought back while the open one is unlocked. If that one's passcode is lost too, it has to be put away first, which needs storage that works.
+- A release from before the proposal could be chosen forgets the choice at its next save, and the study then opens on its cut.
 - Studies that are put away share the browser's storage, of about 5 MB, and leave it only by being brought back. A release from before they existed drops them at its next save, so don't roll back to one or leave one open in a tab.
 
 ## Using it
@@ -54,17 +55,17 @@ The rules are in site/src, and the screens in site/src/views. No proof covers wh
 - Proved: while the study is locked, what `Room.screen` gives the screens depends only on the title, the topics and the current turn. A turn starts with every card in the deck and no columns, in an order that owes nothing to the earlier sorts, and is cleared when it ends. The lock opens only for the passcode, or by putting the study away, which leaves only its title and topics.
 - Proved: of a covered turn, `Room.screen` gives only the participant's name. `state.uncover` is only called after a turn has begun or a passcode has matched. That nothing else uncovers a turn is only tested.
 - Checked by the compiler: only state.stet can read the browser's storage, or the designer's history of menus, or ask a question. It's tested that a question goes when another tab changes the study, or the turn is covered.
-- Tested: that state.stet gives nothing else away. A participant's screens have the same text whatever was sorted before, whatever the designer did, and whichever question was left open. The screens after a lost passcode don't depend on the sorts either. Other tabs lock too. An unfinished sort is covered after a reload, after a change in another tab, or after three minutes with no key, click, tap, drag or scroll, even if the device slept through them. A press that comes later neither keeps it uncovered nor changes it.
+- Tested: that state.stet gives nothing else away. A participant's screens have the same text whatever was sorted before, whatever the designer did, and whichever question or list of scores or names was left open. The screens after a lost passcode don't depend on the sorts either. Other tabs lock too. An unfinished sort is covered after a reload, after a change in another tab, or after three minutes with no key, click, tap, drag or scroll, even if the device slept through them. A press that comes later neither keeps it uncovered nor changes it.
 - Tested by killing Chromium (test/crash.py): after a crash, the page doesn't draw an older screen while its latest save is being put back. That relies on the order of two reads, which Stet doesn't promise.
 - Checked at run time, and tested: locking, putting a study away, and starting, finishing or discarding a turn, are taken back if they can't be saved, and the page says so. It's proved that nobody is thanked unless that check has reported a save.
 - Not kept: see the first two limits above.
 
 **A locked study is safe from anyone without its passcode, and open to whoever has it** (room.stet, state.stet).
-- Proved: without its passcode, no step of the room loses or changes a study that's locked or put away, except that finishing a turn adds its sort. A study is put away whole, and only between turns. A passcode brings back just the latest study that was put away under it, and the others stay. The right passcode opens a locked study as it was, even during a turn, and a wrong one changes nothing. Putting a study away and discarding a turn each need a yes.
+- Proved: without its passcode, no step of the room loses or changes a study that's locked or put away, or its choice of proposal, except that finishing a turn adds its sort. A study is put away whole, and only between turns. A passcode brings back just the latest study that was put away under it, and the others stay. The right passcode opens a locked study as it was, even during a turn, and a wrong one changes nothing. Putting a study away and discarding a turn each need a yes.
 - Tested: that every locked screen takes the passcode, even if storage refuses every write. That studies which are put away outlast a reload and are offered, and that bringing one back asks before it replaces any work.
 
 **A sort is kept as it was made** (piles.stet, changes.stet, study.stet, room.stet).
-- Proved: a card lands where it was put. Moving it, or adding, naming or removing a column, leaves the other cards and columns as they were. A turn can be finished just when it has a card placed and a name on each column that it uses, and that adds its columns to the study once. Locking, unlocking, other people's turns and changes to the menus keep every sort. Removing a sort removes just that one. The designer's menus and cut outlast that, a new sort and a new title.
+- Proved: a card lands where it was put. Moving it, or adding, naming or removing a column, leaves the other cards and columns as they were. A turn can be finished just when it has a card placed and a name on each column that it uses, and that adds its columns to the study once. Locking, unlocking, other people's turns and changes to the menus keep every sort. Removing a sort removes just that one. The designer's menus, cut and choice outlast that, a new sort and a new title.
 - Tested: that a drag or a key asks for the right change, that the designer's changes reach the study, that it isn't replaced without a yes, and that it reads back as it was saved.
 
 **A pair's agreement counts only people who placed both cards, and its counts are exact** (agreement.stet, fit.stet).
@@ -72,10 +73,16 @@ The rules are in site/src, and the screens in site/src/views. No proof covers wh
 - Proved: a group's agreement adds up just the counts of its pairs. A participant's match counts just the pairs that are described below, and the average is within half a point of the mean of their percents.
 - Tested: which topics are called torn or unfamiliar.
 
+**No cut or number of menus gives a higher average match than Best fit** (stages.stet, fit.stet, study.stet, and their lemmas in site/src/proofs).
+- Proved: that rule, for the average that Menus works out from the proposal, where having none counts as 0. A stage's score, which Groups and the numbers on offer show, rounds to that same average.
+- Proved: the stages end, and Best fit, the numbers on offer, the nearest of those and a cut each pick a stage, just as "Choosing the proposal" says. A stage counts its clusters of two or more as menus, and the rest as having no home. The stages are the same whoever went first.
+- Proved: choosing changes neither the sorts nor the designer's menus. A new study, or one whose topics change, is on Best fit.
+- Tested: that every cut and every number on offer has a stage, that a plain version finds the same ones, and that the menus' names and order don't depend on who went first. That the choice is saved, and that an older study opens on its cut, whether it was saved, downloaded or put away.
+
 **Every topic appears once in the proposed menus** (brief.stet, piles.stet, proposal.stet).
-- Proved: in the proposal, and after any rearranging, each topic is in exactly one place, where "No home" counts as one. No topic is blank, and no two have the same wording. Two topics share a proposed menu just when they share a cluster at the cut, and a topic has no home just when it's alone there.
+- Proved: in the proposal, and after any rearranging or merging, each topic is in exactly one place, where "No home" counts as one. No topic is blank, and no two have the same wording. Two topics share a proposed menu just when they share a cluster at the chosen stage, and a topic has no home just when it's alone there. A merge puts one menu's topics at the end of the other, in order, keeps that one's name, and leaves the rest as they were.
 - Checked at run time: a file or a saved study is refused if it loses or repeats a card. So is a file with a blank or repeated topic.
-- Tested: that a wording ignores case, every kind of space, how an accent was typed, and invisible characters. It doesn't catch letters that only look alike, or a joiner after a character that isn't ASCII, which may change how that's drawn. The menus' names and order, and that none is proposed empty or with another's name, are only tested too.
+- Tested: that a wording ignores case, every kind of space, how an accent was typed, and invisible characters. It doesn't catch letters that only look alike, or a joiner after a character that isn't ASCII, which may change how that's drawn. The menus' names and order, and that none is proposed empty or with another's name, are only tested too. So are what people called a menu, and what's one step to undo.
 
 **Ties are settled the same way each time** (tree.stet, naming.stet). The highest agreement joins first, compared as an exact fraction. A tie goes to the join that has more counts behind it, and then to the topics that are listed earlier.
 - Proved: each card starts alone, and at every level the join that's made is the one winner, by that rule, among all the pairs of its clusters. It changes no other cluster, and joining goes on until one is left. A cut stops at the first join that's below its percent. The whole tree is the same whoever went first.
@@ -84,7 +91,7 @@ The rules are in site/src, and the screens in site/src/views. No proof covers wh
 ## Where the brief was silent
 
 - Two clusters' agreement pools the counts of the pairs between them, so a pair that few people placed carries little weight beside the others. The slider starts at 60%, and stays where it was left while another way is chosen. The tree's line then marks the last join that was made, and isn't drawn if none was.
-- A topic has **no home** if it joins no group. Otherwise it's **unfamiliar** if at least half of the people set it aside, or **torn** if its agreement with another group reaches 33%.
+- A topic has **no home** if it's in no group. Otherwise it's **unfamiliar** if at least half of the people set it aside, or **torn** if its agreement with another group reaches 33%. Groups judges that by the proposal, and Menus by the board.
 - A menu takes the name of the participants' columns that are most like it. A column is **like** a menu if they share at least a third of the topics that either has.
 - **What people called it** lists the names of those columns, by how many people used each and then by the alphabet. Names that read the same are one, and a person counts once for each. Any can be picked, even if another menu has it.
 - A merge puts a menu's topics, in order, at the end of another, which keeps its name. A merge or a picked name is one step to undo, and makes the menus the designer's own. Choosing a proposal isn't a step to undo.
@@ -102,7 +109,7 @@ The rules are in site/src, and the screens in site/src/views. No proof covers wh
 It uses the look, sortable, data_table, undo, uploads, icons, avatar, dialog, toasts, tabs, menus and tooltips. These were left:
 
 - **tree_view** draws an outline, which can't show the agreement at which two branches meet. The tree is an SVG.
-- **data_table** lists the pairs, but doesn't draw their heat map, which is a triangle with its labels on the slope.
+- **data_table** lists the pairs, but doesn't draw their heat map, which is a triangle with its labels on the slope. The numbers of menus and what people called one are things to pick, so they're a select and a menu.
 - **zoomable** would shrink a large tree or heat map to fit. They scroll instead, so their labels stay readable.
 - **panes** fill a fixed area, and these screens scroll and stack on a phone.
 - **combobox** could suggest column names, but that would lead the participants.
