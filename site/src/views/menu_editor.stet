@@ -79,7 +79,7 @@ view DoubtNote(doubt: Doubt, names: [Text]) {
 fn describe_proposal(study: Study) -> Text {
   match study.choice {
     :best_fit => "These are the groups that fit people best."
-    :menu_count(_) => "These are the groups that fit people best, for this number of menus."
+    :menu_count(_) => "These fit people best for their number."
     :cut => "These are the groups at {study.cut}% agreement."
   }
 }
