@@ -37,6 +37,21 @@ The page opens on an example, whose people are made up.
 
 Between turns, a wrong passcode offers **I've lost it**, which puts the study away under its passcode and opens its title and topics afresh. **Bring back a locked study**, in More or in the notice on a study with no sorts, takes that passcode and replaces the open study, asking just when Open would. If several share a passcode, the latest comes back first.
 
+A question that follows the passcode takes its dialog's place, so only one shows at a time.
+
+## Changing a sort after Finish
+
+Between turns, **Reopen the last sort** brings back the sort that was just finished. It takes the designer's passcode each time, since otherwise the next person could see that sort. The results stay locked.
+
+- Its participant gets their columns, names and cards in the order that they left them. Cards that were left in the deck come back as set aside.
+- It's then a turn like any other. Finishing it replaces the earlier sort, in the same place on People, and it can be reopened again.
+- Until then the earlier sort stays in the study, so it stands if the turn is discarded in any way. The question says so.
+- It can be reopened until someone else starts a turn, or the study is unlocked or put away. A reload, or discarding the changes, doesn't end that.
+- Reopening, or finishing again, is taken back if it can't be saved, and the page says so.
+- The results follow the changed sort. The designer's own menus and choice of proposal stay as they are.
+
+However often a sort is reopened, it counts once, as it was last finished. Reopening a sort never loses it, or changes anyone else's.
+
 ## Choosing the proposal
 
 Groups and Menus both offer three ways. A *stage* is the tree before any join, or after each join in turn, and the stages end before a join at which nobody put a pair together. A stage's *score* is the unrounded mean of the match percents that are shown for the participants, or 0 if nobody has one.
