@@ -1,8 +1,9 @@
-import json
-import test_tabs { BrowserTab, css, open_blank_tab, role }
+import test_tabs { BrowserTab, css, role }
 import ../room { Room }
 import ../study { Choice, Study }
-import ./visits { carry_on, choose_number, market, open_room, open_study, secret_turn }
+import ./visits {
+  carry_on, choose_number, market, open_room, open_room_on_a_phone, open_study, secret_turn,
+}
 
 with test_tabs
 
@@ -19,11 +20,7 @@ fn open_menus(choice: Choice) -> BrowserTab {
 }
 
 fn open_menus_on_a_phone(choice: Choice) -> BrowserTab {
-  tab = open_blank_tab()
-  tab.add_touch_screen()
-  tab.resize(360, 740)
-  tab.visit("/")
-  tab.store(:unsent, "room", json.encode(Room(market_on(choice))))
+  tab = open_room_on_a_phone(Room(market_on(choice)))
   tab.tap(role(:tab, "Menus"))
   tab
 }

@@ -61,6 +61,9 @@ pub view PasscodeDialog(request: Request, on.close) {
     if is_right { on.close() } else { @has_missed = true }
   }
 
+  // One dialog shows at a time. This one makes way for that question, and comes back after a no.
+  if ask_to_put_away.running { return }
+
   <dialog.Dialog aria-label={request.heading} on.close={on.close()}>
     <form class="stack" on.submit={try_guess()}>
       <h2>{request.heading}</h2>

@@ -1,9 +1,9 @@
 import json
-import test_tabs { css, open_tab, wait }
+import test_tabs { BrowserTab, css, open_tab, wait }
 import ../room { Room }
 import ./visits {
-  between_turns, carry_on, download, hand_over, larder_shop, open_room, open_study, secret_turn,
-  shop, start, unlock,
+  between_turns, carry_on, download, hand_over, larder_shop, open_room, open_room_on_a_phone,
+  open_study, secret_turn, shop, start, unlock,
 }
 
 with test_tabs
@@ -109,4 +109,42 @@ test "a tab that missed the start of a turn asks before it's discarded" {
   unlock(tab)
   tab.click("Keep the turn")
   expect tab.is_visible("Still there, Ines?")
+}
+
+fn dialog_titles(tab: BrowserTab) -> List<Text> { tab.texts(css("dialog h2")) }
+
+test "on a phone, the passcode makes way for putting the study away, and a no goes back to it" {
+  set_time_limit(120s)
+  tab = open_room_on_a_phone(between_turns())
+  unlock(tab, passcode: "beaver")
+  always(
+    () => tab.count(css("dialog")) <= 1,
+    () => {
+      tab.tap("I've lost it")
+      expect dialog_titles(tab) == ["Put this study away?"]
+      if each(false, true) { tab.tap("Cancel") } else { tab.press("escape") }
+    },
+  )
+  expect dialog_titles(tab) == ["Back to the results"] and tab.is_focused("Passcode")
+  expect tab.is_visible("I've lost it")
+
+  tab.tap("Cancel")
+  expect dialog_titles(tab).is_empty() and tab.is_focused("I'm the designer")
+}
+
+test "the other questions after a passcode are alone too, and a no goes back to the page" {
+  set_time_limit(120s)
+  var put_away = between_turns()
+  expect put_away.put_study_away()
+  (room, opener, title, no) = each(
+    (secret_turn(), "I'm the designer", "Discard the unfinished turn?", "Keep the turn"),
+    (put_away, "Bring back a locked study", "Replace “Corner shop”?", "Keep it"),
+  )
+  tab = open_room_on_a_phone(room)
+  tab.tap(opener)
+  tab.type("Passcode", "otter")
+  always(() => tab.count(css("dialog")) <= 1, () => tab.press("enter"))
+  expect dialog_titles(tab) == [title]
+  tab.tap(no)
+  expect dialog_titles(tab).is_empty()
 }

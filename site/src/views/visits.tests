@@ -1,6 +1,6 @@
 // Opens the page on a study that's small enough to work out by hand.
 import json
-import test_tabs { BrowserTab, css, open_tab, role, wait }
+import test_tabs { BrowserTab, css, open_blank_tab, open_tab, role, wait }
 import ../brief { Brief }
 import ../room { Room }
 import ../samples { letters, market_sorts, sort_of }
@@ -66,6 +66,15 @@ pub fn open_room(room: Room) -> BrowserTab {
   tab = open_tab("/")
   tab.store(:unsent, "room", json.encode(room))
   tab.reload()
+  tab
+}
+
+pub fn open_room_on_a_phone(room: Room) -> BrowserTab {
+  tab = open_blank_tab()
+  tab.add_touch_screen()
+  tab.resize(360, 740)
+  tab.visit("/")
+  tab.store(:unsent, "room", json.encode(room))
   tab
 }
 
