@@ -79,6 +79,15 @@ pub fn Piles.add_pile(edit self) {
   @all.push(Pile {})
 }
 
+// Puts an empty pile before the one at this index.
+pub fn Piles.insert_pile(edit self, pile: Size) {
+  require pile <= @all.size
+  claim @card_count == old @card_count
+  claim @all == old @all[..pile] + [Pile {}] + old @all[pile..]
+
+  @all.insert(pile, Pile {})
+}
+
 pub fn Piles.rename(edit self, pile: Size, name: Str) {
   require pile < @all.size
   claim @card_count == old @card_count and @all.size == old @all.size

@@ -78,6 +78,17 @@ pub fn Turn.to_sort(self) -> Sort {
   Sort { participant: @participant, piles }
 }
 
+// Lays a sort out again as it was left, with nothing in the deck.
+pub fn Sort.to_turn(self) -> Turn {
+  claim result.piles.card_count == @piles.card_count and result.participant == @participant
+  claim result.piles.all[aside] == @piles.all[aside] and result.cards_left() == 0
+  claim result.piles.all[first_column..] == @piles.all[1..]
+
+  var piles = copy @piles
+  piles.insert_pile(deck)
+  Turn { participant: @participant, piles }
+}
+
 // The index of the pile that a card was placed in, or none if it was set aside.
 pub fn Sort.column_of(self, card: Card) -> Size? {
   require card < @piles.card_count

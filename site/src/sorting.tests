@@ -1,3 +1,5 @@
+import ./samples
+
 fn turn_after(changes: [Change]) -> Turn {
   var turn = Turn("Ada", 4, 1)
   for change in changes { turn.change(change) }
@@ -44,4 +46,26 @@ test "a sort sets aside what was left in the deck, and has no empty columns" {
   expect sort.columns() == [Pile { name: "Fruit", cards: [3] }]
   expect sort.set_aside().sorted() == [0, 1, 2]
   expect sort.column_of(3) is not none and sort.column_of(0) is none
+}
+
+test "a sort is laid out again as it was left, but with the deck's cards set aside" {
+  turn = turn_after([
+    :add_column,
+    :rename(2, "Empty"),
+    :start_column(0),
+    :move(3, 3, 0),
+    :rename(3, "Fruit"),
+    :move(2, aside, 0),
+  ])
+  expect turn.to_sort().to_turn().piles.all == [
+    Pile { cards: [2, 1] },
+    Pile {},
+    Pile { name: "Empty" },
+    Pile { name: "Fruit", cards: [3, 0] },
+  ]
+}
+
+test "a sort that's laid out again and left alone ends just the same" (choices: samples.Choices) {
+  sort = samples.named_sort_from(choices, ["C", "A", "B"])
+  expect sort.to_turn().to_sort() == sort
 }
