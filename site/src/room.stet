@@ -15,12 +15,16 @@ pub type Room {
   // The room is locked while it has a passcode.
   passcode: Text? = none,
   turn: Turn? = none,
+  // Whether the study's last sort was just finished, and so can be reopened. Any turn is then that
+  // sort's, and the sort itself stays in the study until the turn is finished.
+  is_last_sort_fresh: Bool = false,
   // The studies whose passcodes were said to be lost, oldest first.
   put_away: List<LockedStudy> = [],
 }
   claim if @turn is some(turn) {
     @passcode is not none and turn.piles.card_count == @study.brief.topics.size
   }
+  claim if @is_last_sort_fresh { @passcode is not none and not @study.sorts.is_empty() }
   // Without the passcode, a room only opens on a study that has nothing to see.
   claim every method except [unlock, discard_and_unlock] {
     if old @is_locked() and not @is_locked() { @study.sorts.is_empty() and @study.menus is none }
@@ -29,7 +33,7 @@ pub type Room {
   claim every method {
     if old @is_locked() and @is_locked() { @passcode == old @passcode }
   }
-  // Without its passcode, a locked study is never lost or changed, but for gaining a finished sort.
+  // Without its passcode, a locked study is never lost or changed, but by finishing a turn.
   claim every method except [unlock, discard_and_unlock, bring_back, finish_turn] {
     every locked in old @locked_studies() { @locked_studies().has(locked) }
   }
@@ -46,6 +50,8 @@ pub type Screen = desk(Study) | welcome(Brief) | sorting(Brief, Turn) | cover(pa
 pub fn Room.new(study: Study) -> Room { Room { study } }
 
 fn Room.is_locked(self) -> Bool { @passcode is not none }
+
+fn Room.is_reopened(self) -> Bool { @is_last_sort_fresh and @turn is not none }
 
 spec fn Room.locked_studies(self) -> [LockedStudy] {
   if @passcode is some(passcode) {
@@ -108,6 +114,7 @@ pub fn Room.unlock(edit self, guess: Str) -> Bool {
 
   if not @has_passcode(guess) or @turn is not none { return false }
   @passcode = none
+  @is_last_sort_fresh = false
   true
 }
 
@@ -121,6 +128,7 @@ pub fn Room.discard_and_unlock(edit self, guess: Str) {
   if not @has_passcode(guess) { return }
   @turn = none
   @passcode = none
+  @is_last_sort_fresh = false
 }
 
 // This is the way out for a designer who has forgotten the passcode. Anyone can say so, so the
@@ -137,6 +145,7 @@ pub fn Room.put_study_away(edit self) -> Bool {
   passcode = @passcode.take() else return false
   @put_away.push(LockedStudy { study: @study, passcode })
   @study = Study(@study.brief)
+  @is_last_sort_fresh = false
   true
 }
 
@@ -183,6 +192,21 @@ pub fn Room.begin_turn(edit self, participant: Str, seed: Int) -> Bool {
 
   if not @is_locked() or @turn is not none { return false }
   @turn = Turn(participant, @study.brief.topics.size, seed)
+  @is_last_sort_fresh = false
+  true
+}
+
+// This shows a finished sort, and whoever asks may be the next person. So it takes the passcode.
+pub fn Room.reopen_sort(edit self, guess: Str) -> Bool {
+  claim result == (old @passcode == guess and old @is_last_sort_fresh and old @turn is none)
+  claim if result {
+    @is_reopened() and @study.sorts.last() is some(sort) and @turn == sort.to_turn()
+  } else {
+    self == old self
+  }
+
+  if not @has_passcode(guess) or not @is_last_sort_fresh or @turn is not none { return false }
+  @turn = @study.sorts[@study.sorts.size - 1].to_turn()
   true
 }
 
@@ -206,24 +230,29 @@ pub fn Room.abandon_turn(edit self) -> Bool {
   @turn.take() is not none
 }
 
-// A finished turn is saved once, and leaves the table.
+// A finished turn is saved once, and leaves the table. A reopened one takes its earlier sort's
+// place.
 pub fn Room.finish_turn(edit self) -> Bool {
   claim result == (old @turn is some(turn) and turn.obstacle() is none)
   claim @study.brief == old @study.brief
     and @study.menus == old @study.menus
     and @study.cut == old @study.cut
     and @study.choice == old @study.choice
+  spec others = old @study.sorts[..@study.sorts.size - Int(@is_reopened())]
   claim if result {
     @turn is none
+      and @is_last_sort_fresh
       and old @turn is some(turn)
-      and @study.sorts == old @study.sorts + [turn.to_sort()]
+      and @study.sorts == others + [turn.to_sort()]
   } else {
     self == old self
   }
 
   turn = @turn else return false
   if turn.obstacle() is not none { return false }
-  @study.add_sort(turn.to_sort())
+  sort = turn.to_sort()
+  if @is_reopened() { @study.replace_last_sort(sort) } else { @study.add_sort(sort) }
   @turn = none
+  @is_last_sort_fresh = true
   true
 }

@@ -28,7 +28,7 @@ pub type Study {
     menus.card_count == @brief.topics.size and menus.all.size >= first_menu
   }
   // No other method touches these, including any that's added later.
-  claim every method except [revise, add_sort, remove_sort] { @sorts == old @sorts }
+  claim every method except [revise, add_sort, replace_last_sort, remove_sort] { @sorts == old @sorts }
   claim every method except [revise] { @brief == old @brief }
   claim every method except [revise, set_cut] { @cut == old @cut }
   claim every method except [revise, set_cut, choose] { @choice == old @choice }
@@ -60,6 +60,13 @@ pub fn Study.add_sort(edit self, sort: Sort) {
   claim @brief == old @brief and @sorts == old @sorts + [sort]
 
   @sorts.push(sort)
+}
+
+pub fn Study.replace_last_sort(edit self, sort: Sort) {
+  require sort.piles.card_count == @brief.topics.size and not @sorts.is_empty()
+  claim @sorts == old @sorts[..@sorts.size - 1] + [sort]
+
+  @sorts[@sorts.size - 1] = sort
 }
 
 pub fn Study.remove_sort(edit self, sort: Sort) {
