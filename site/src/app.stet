@@ -28,7 +28,7 @@ view Page() {
 
   match state.screen {
     :desk(study) => <Desk study={study}/>
-    :welcome(brief) => <Welcome brief={brief}/>
+    :welcome(brief, can_reopen) => <Welcome brief={brief} can_reopen={can_reopen}/>
     :cover(participant) => <Paused participant={participant}/>
     :sorting(brief, turn) => <Sorting brief={brief} turn={turn}/>
   }

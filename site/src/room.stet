@@ -45,7 +45,11 @@ pub type Room {
 
 pub Room is Json { is_saved = true }
 
-pub type Screen = desk(Study) | welcome(Brief) | sorting(Brief, Turn) | cover(participant: Text)
+pub type Screen =
+  | desk(Study)
+  | welcome(Brief, can_reopen: Bool)
+  | sorting(Brief, Turn)
+  | cover(participant: Text)
 
 pub fn Room.new(study: Study) -> Room { Room { study } }
 
@@ -71,6 +75,7 @@ pub fn Room.has_passcode(self, guess: Str) -> Bool {
 pub fn Room.screen(self, is_attended: Bool = false) -> Screen {
   claim (result is :desk(_)) == not @is_locked()
   claim if result is :desk(study) { study == @study }
+  claim if @is_locked() and @turn is none { result == :welcome(@study.brief, @is_last_sort_fresh) }
   claim if @turn is some(turn) {
     if is_attended {
       result == :sorting(@study.brief, turn)
@@ -80,14 +85,15 @@ pub fn Room.screen(self, is_attended: Bool = false) -> Screen {
   }
 
   if not @is_locked() { return :desk(@study) }
-  turn = @turn else return :welcome(@study.brief)
+  turn = @turn else return :welcome(@study.brief, @is_last_sort_fresh)
   if is_attended { :sorting(@study.brief, turn) } else { :cover(turn.participant) }
 }
 
-// What a participant is shown would be the same whatever anyone before them had done.
+// What a participant is shown would be the same however anyone before them had sorted.
 pub proof fn earlier_sorts_never_show(a: Room, b: Room, is_attended: Bool) {
   require a.is_locked() and b.is_locked()
   require a.study.brief == b.study.brief and a.turn == b.turn
+  require a.is_last_sort_fresh == b.is_last_sort_fresh
   claim a.screen(is_attended: is_attended) == b.screen(is_attended: is_attended)
 }
 

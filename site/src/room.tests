@@ -15,7 +15,7 @@ fn room_after_one_turn() -> Room {
 test "a finished turn is saved once, and the next person is welcomed" {
   var room = room_after_one_turn()
   expect not room.finish_turn()
-  expect room.study.sorts.size == 1 and room.screen() == :welcome(shop())
+  expect room.study.sorts.size == 1 and room.screen() == :welcome(shop(), can_reopen: true)
 }
 
 test "a turn with an unnamed column isn't finished" {

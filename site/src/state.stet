@@ -242,6 +242,17 @@ pub fn begin_turn(participant: Str) -> Outcome {
   outcome
 }
 
+// Returns none if that isn't the passcode. A tab that's behind only catches up, since the last sort
+// may now be someone else's.
+pub fn reopen_sort(guess: Str) -> Outcome? {
+  was_up_to_date = catch_up()
+  if not @room.value.has_passcode(guess) { return none }
+  if not was_up_to_date { return :refused }
+  outcome = change_hands(it => it.reopen_sort(guess))
+  if outcome == :saved { uncover() }
+  outcome
+}
+
 pub fn change_turn(change: Change) {
   if notice_activity() { change_room(it => it.change_turn(change)) }
 }

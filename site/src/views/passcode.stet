@@ -43,6 +43,7 @@ pub view LockDialog(on.close) {
 pub table Request | heading: Str                             | accept: Str {
   unlock          | "Back to the results"                    | "Unlock"
   carry_on        | "Ask the designer to uncover your cards" | "Carry on"
+  reopen          | "Ask the designer to reopen your sort"   | "Reopen it"
   bring_back      | "Bring back a locked study"              | "Bring it back"
 }
 
@@ -54,6 +55,7 @@ pub view PasscodeDialog(request: Request, on.close) {
     is_right = match request {
       :unlock => try_to_unlock(@guess.trim())
       :carry_on => state.resume_turn(@guess.trim())
+      :reopen => try_to_reopen(@guess.trim())
       :bring_back => try_to_bring_back(@guess.trim())
     }
 
@@ -74,7 +76,7 @@ pub view PasscodeDialog(request: Request, on.close) {
       if @has_missed {
         <p class="row">
           <span class="danger" role="alert">"That isn't the passcode."</span>
-          if state.screen is :welcome(_) {
+          if request == :unlock and state.screen is :welcome(_, _) {
             <button type="button" class="link" on.click={ask_to_put_away()}>"I've lost it"</button>
           }
         </p>
@@ -132,6 +134,15 @@ action ask_to_put_away() {
       report_unsaved("That couldn't be saved, so the study wasn't put away, and is still locked.")
     }
   })
+}
+
+fn try_to_reopen(guess: Str) -> Bool {
+  outcome = state.reopen_sort(guess) else return false
+  if outcome == :unsaved {
+    report_unsaved("Your sort can't be reopened, but it still counts.")
+  }
+
+  true
 }
 
 fn try_to_bring_back(guess: Str) -> Bool {

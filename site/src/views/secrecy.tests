@@ -129,9 +129,28 @@ test "nor does a list of scores or names that was left open in another tab" {
   expect tour(tab) == expected
 }
 
-test "nor does the turn just before, whether it was finished or discarded" {
+// After a finished turn, the three screens before Jo starts have one more button.
+fn tour_as_the_second() -> List<(Text, List<Text>, Int)> {
+  var seen = tour_as_the_first()
+  for edit screen in seen[..3] {
+    lines = screen.1.map(line => {
+      if line.starts_with("[I'm the designer") {
+        "{line.replace("I'm the designer", "Reopen the last sort")} {line}"
+      } else {
+        line
+      }
+    })
+
+    screen = (screen.0, lines.sorted(), screen.2 + 1)
+  }
+
+  seen
+}
+
+test "nor does the turn just before, but for the offer to reopen it if it was finished" {
   set_time_limit(120s)
-  expected = tour_as_the_first()
+  is_finished = each(true, false)
+  expected = if is_finished { tour_as_the_second() } else { tour_as_the_first() }
   tab = open_study(Study(shop().brief))
   hand_over(tab)
   start(tab, "Ines")
@@ -139,7 +158,8 @@ test "nor does the turn just before, whether it was finished or discarded" {
   tab.type("Name of column 1", "Larder")
   tab.press_in("Move Apples", "space")
   for key in ["right", "space"] { tab.press(key) }
-  for label in each(["Finish", "Set aside and finish"], ["Quit", "Discard"]) { tab.click(label) }
+  tab.click(if is_finished { "Finish" } else { "Quit" })
+  tab.click(if is_finished { "Set aside and finish" } else { "Discard" })
 
   // The thanks stay for a moment.
   if tab.is_visible("Thank you! Your sort is in. Please pass the device on.") {

@@ -112,6 +112,12 @@ pub fn carry_on(tab: BrowserTab, passcode: Str = "otter") {
   tab.click("Carry on")
 }
 
+pub fn reopen(tab: BrowserTab, passcode: Str = "otter") {
+  tab.click("Reopen the last sort")
+  tab.type("Passcode", passcode)
+  tab.click("Reopen it")
+}
+
 // Drags a card to the pile with this index, and lets it settle.
 pub fn drag_card(tab: BrowserTab, topic: Str, pile: Int) {
   tab.drag(css(".topic", text: topic), css(".pile-{pile}"))

@@ -4,6 +4,7 @@ ol { margin: 0; font-size: 1.05rem; }
 li::marker { color: var(--primary-text); font-weight: 700; }
 form { display: flex; flex-direction: row; gap: 0.5rem; }
 form button { align-self: end; white-space: nowrap; }
+.row { justify-content: center; }
 
 .fan { display: flex; margin-bottom: 0.75rem; }
 .fan span { width: min(8.5rem, 29vw); font-size: min(1.35rem, 4.6vw); }

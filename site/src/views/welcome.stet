@@ -2,9 +2,9 @@
 import ../brief { Brief, looks_blank }
 import ../state
 import ./parts { report_unsaved }
-import ./passcode { DesignerButton }
+import ./passcode { DesignerButton, PasscodeDialog }
 
-pub view Welcome(brief: Brief) {
+pub view Welcome(brief: Brief, can_reopen: Bool) {
   var name = ""
 
   fn try_to_start() {
@@ -35,6 +35,18 @@ pub view Welcome(brief: Brief) {
       <button class="primary" disabled={looks_blank(@name)}>"Start sorting"</button>
     </form>
     <p class="muted">"There are no wrong answers, and other participants won't see yours."</p>
-    <DesignerButton/>
+    <div class="row">
+      if can_reopen { <ReopenButton/> }
+      <DesignerButton/>
+    </div>
   </main>
+}
+
+view ReopenButton() {
+  var is_reopening = false
+
+  <button class="small" on.click={@is_reopening = true}>"Reopen the last sort"</button>
+  if @is_reopening {
+    <PasscodeDialog request={:reopen} on.close={@is_reopening = false}/>
+  }
 }

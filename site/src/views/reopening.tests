@@ -1,0 +1,247 @@
+// Changing a sort after Finish.
+import json
+import test_tabs { BrowserTab, css, open_tab, role, wait }
+import ../changes { Change }
+import ../room { Room }
+import ../samples { sort_of }
+import ../sorting { aside, deck }
+import ../study { Study }
+import ./visits { carry_on, findings, hand_over, market, open_room, reopen, start, unlock }
+
+with test_tabs
+
+const offer = "Reopen the last sort"
+const thanks = "Thank you! Your sort is in. Please pass the device on."
+
+const first_sort: List<Text> = [
+  "Fresh: Beans Apples",
+  "Butcher: Cod",
+  "DIY: Saws Nails Stamps",
+  "Set aside: Duck",
+]
+
+const changed_sort: List<Text> = [
+  "Fresh: Beans Apples",
+  "Butcher: Cod Duck",
+  "Tools: Saws Nails",
+  "Set aside: Stamps",
+]
+
+// Ines has made her first sort, with Duck left in the deck, and only has to finish.
+fn before_finish(take room: Room) -> Room {
+  room.lock("otter")
+  expect room.begin_turn("Ines", 1)
+  columns: List<(Text, List<Size>)> = [("Fresh", [1, 0]), ("Butcher", [2]), ("DIY", [5, 4, 6])]
+  for index, (name, cards) in columns {
+    room.change_turn(:add_column)
+    room.change_turn(:rename(2 + index, name))
+    for position, card in cards { room.change_turn(:move(card, 2 + index, position)) }
+  }
+
+  room
+}
+
+fn after_finish() -> Room {
+  var room = before_finish(Room(market()))
+  expect room.finish_turn()
+  room
+}
+
+fn finish_first_sort(room: Room) -> BrowserTab {
+  tab = open_room(before_finish(room))
+  carry_on(tab)
+  for label in ["Finish", "Set aside and finish", "Dismiss"] { tab.click(label) }
+  tab
+}
+
+fn move_card(tab: BrowserTab, topic: Str, keys: Str) {
+  tab.press_in("Move {topic}", "space")
+  for key in keys.words() { tab.press(key) }
+  tab.press("space")
+}
+
+fn move_duck(tab: BrowserTab) { move_card(tab, "Duck", "right right right down") }
+
+fn make_other_changes(tab: BrowserTab) {
+  move_card(tab, "Stamps", "left left left left")
+  tab.type("Name of column 3", "Tools")
+}
+
+fn make_changes(tab: BrowserTab) {
+  move_duck(tab)
+  make_other_changes(tab)
+}
+
+fn topics_in(tab: BrowserTab, pile: Int) -> Text { tab.texts(css(".pile-{pile} .topic")).join(" ") }
+
+// Each column's name and its topics in order, and then those that are set aside.
+fn table_of(tab: BrowserTab) -> List<Text> {
+  List.filled_by(
+    tab.count(css(".column")),
+    index => "{tab.value("Name of column {index + 1}")}: {topics_in(tab, 2 + index)}",
+  ) + ["Set aside: {topics_in(tab, aside)}"]
+}
+
+// Best fit and its average, two pairs' counts, who sorted, and the last one's match.
+fn results(tab: BrowserTab) -> List<Text> {
+  var seen = findings(tab)
+  tab.click(role(:tab, "Pairs"))
+  rows = tab.texts(css("tbody tr"))
+  for pair in ["Cod + Duck", "Nails + Stamps"] { seen += rows.filter(row => row.starts_with(pair)) }
+  tab.click(role(:tab, "People"))
+  seen.push(tab.texts(css("article h3")).map(heading => "{heading.cut(' ').0}").join(" "))
+  seen + tab.texts(css("article:last-child h3"))
+}
+
+const first_results: List<Text> = [
+  "Food: Apples · Beans · Cod · Duck",
+  "Tools: Nails · Saws · Stamps",
+  "59%",
+  "Cod + Duck 4 5 80%",
+  "Nails + Stamps 2 5 40%",
+  "P1 P2 P3 P4 P5 Ines",
+  "Ines · 67% match",
+]
+
+const changed_results: List<Text> = [
+  "Greens: Apples · Beans",
+  "Meat: Cod · Duck",
+  "Tools: Nails · Saws",
+  "62%",
+  "Cod + Duck 5 6 83%",
+  "Nails + Stamps 1 4 25%",
+  "P1 P2 P3 P4 P5 Ines",
+  "Ines · 100% match",
+]
+
+test "a sort comes back as it was left, and counts once if it's finished with no change" {
+  set_time_limit(120s)
+  tab = finish_first_sort(Room(market()))
+  reopen(tab)
+  expect tab.texts(css("h1")) == ["Which belong together, Ines?"]
+  expect table_of(tab) == first_sort and tab.is_visible("7 of 7 sorted")
+  tab.click("Finish")
+  expect tab.is_visible(thanks)
+  unlock(tab)
+  expect results(tab) == first_results
+}
+
+test "the results follow a changed sort" {
+  set_time_limit(120s)
+  tab = finish_first_sort(Room(market()))
+  reopen(tab)
+  make_changes(tab)
+  expect table_of(tab) == changed_sort
+  tab.click("Finish")
+  unlock(tab)
+  expect results(tab) == changed_results
+  for label in ["Menus", "What people called menu 3"] { tab.click(label) }
+  expect tab.texts(role(:menuitem)) == ["Tools 5 people", "Hardware 1 person"]
+}
+
+test "a sort can be reopened after a reload, and then again" {
+  set_time_limit(120s)
+  tab = finish_first_sort(Room(market()))
+  tab.reload()
+  reopen(tab)
+  move_duck(tab)
+  tab.click("Finish")
+  reopen(tab)
+  expect table_of(tab)[1] == "Butcher: Cod Duck"
+  make_other_changes(tab)
+  tab.click("Finish")
+  unlock(tab)
+  expect results(tab) == changed_results
+}
+
+test "the designer's menus and choice outlast a changed sort" {
+  set_time_limit(120s)
+  var study = market()
+  study.choose(:menu_count(3))
+  study.set_menus(sort_of(7, "Larder:abcd Shed:ef").piles)
+  tab = finish_first_sort(Room(study))
+  reopen(tab)
+  make_changes(tab)
+  tab.click("Finish")
+  unlock(tab)
+  tab.click(role(:tab, "Menus"))
+  expect tab.texts(css(".chooser > .chosen")) == ["3 menus"]
+  expect [1, 2].map(menu => tab.value("Name of menu {menu}")) == ["Larder", "Shed"]
+  expect [0, 1, 2].map(pile => topics_in(tab, pile))
+    == ["Stamps", "Apples Beans Cod Duck", "Nails Saws"]
+  expect tab.texts(css(".figure strong, .fit:last-child b")) == ["58%", "43%"]
+}
+
+test "unlocking ends the offer, and a namesake who sorts alike changes only her own sort" {
+  set_time_limit(120s)
+  first = finish_first_sort(Room(market()))
+  unlock(first)
+  hand_over(first)
+  expect first.is_visible("Start sorting") and not first.is_visible(offer)
+
+  saved = first.stored(:unsent, "room") else panic("the room is saved")
+  tab = finish_first_sort(json.decode<Room>(saved))
+  reopen(tab)
+  make_changes(tab)
+  tab.click("Finish")
+  unlock(tab)
+  tab.click(role(:tab, "People"))
+  expect tab.count(css("article")) == 7
+  expect tab.texts(css("article:nth-child(6) dt")) == ["Fresh", "Butcher", "DIY", "Set aside"]
+  expect tab.texts(css("article:nth-child(7) dt")) == ["Fresh", "Butcher", "Tools", "Set aside"]
+}
+
+test "so does someone else's turn, even if it's discarded" {
+  tab = open_room(after_finish())
+  expect tab.is_visible(offer)
+  start(tab, "Jo")
+  for label in ["Quit", "Discard"] { tab.click(label) }
+  expect tab.is_visible("Start sorting") and not tab.is_visible(offer)
+}
+
+test "the next person can't reopen a sort without the passcode" {
+  tab = open_room(after_finish())
+  always(() => not tab.screen().contains("Butcher"), () => reopen(tab, passcode: "beaver"))
+  expect tab.is_visible("That isn't the passcode.") and not tab.is_visible("I've lost it")
+  expect tab.stored(:unsent, "room") == json.encode(after_finish())
+  tab.type("Passcode", "otter")
+  tab.press("enter")
+  expect tab.screen().contains("Butcher")
+}
+
+test "a reopened turn is covered like any other, and still replaces its sort" {
+  set_time_limit(120s)
+  (tab, other) = (open_room(after_finish()), open_tab("/"))
+  reopen(tab)
+  make_changes(tab)
+  expect other.is_visible("Still there, Ines?")
+  if each(false, true) { tab.reload() } else { wait(3m) }
+  expect tab.is_visible("Still there, Ines?") and not tab.screen().contains("Butcher")
+  carry_on(tab)
+  tab.click("Finish")
+  unlock(other)
+  expect results(other) == changed_results
+}
+
+test "a tab that missed the next person's turn doesn't reopen or uncover theirs" {
+  var later = after_finish()
+  expect later.begin_turn("Jo", 2)
+  for change in [Change.start_column(0), :rename(2, "Secret")] { later.change_turn(change) }
+  if each(false, true) { expect later.finish_turn() }
+
+  tab = open_room(after_finish())
+  tab.store(:unsent, "room", json.encode(later), is_heard: false)
+  always(() => not tab.screen().contains("Secret"), () => reopen(tab))
+  expect tab.stored(:unsent, "room") == json.encode(later)
+}
+
+test "a reopening that can't be saved is taken back, and can be tried again" {
+  tab = open_room(after_finish())
+  tab.set_storage_full(true)
+  always(() => tab.is_visible("Start sorting"), () => reopen(tab))
+  expect tab.screen().contains("Your sort can't be reopened, but it still counts.")
+
+  tab.set_storage_full(false)
+  reopen(tab)
+  expect table_of(tab) == first_sort
+}
