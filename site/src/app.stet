@@ -29,8 +29,8 @@ view Page() {
   match state.screen {
     :desk(study) => <Desk study={study}/>
     :welcome(brief, can_reopen) => <Welcome brief={brief} can_reopen={can_reopen}/>
-    :cover(participant) => <Paused participant={participant}/>
-    :sorting(brief, turn) => <Sorting brief={brief} turn={turn}/>
+    :cover(participant, _) => <Paused participant={participant}/>
+    :sorting(brief, turn, _) => <Sorting brief={brief} turn={turn}/>
   }
   <dialog.ConfirmDialog/>
   <toasts.ToastList/>

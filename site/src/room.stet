@@ -48,8 +48,8 @@ pub Room is Json { is_saved = true }
 pub type Screen =
   | desk(Study)
   | welcome(Brief, can_reopen: Bool)
-  | sorting(Brief, Turn)
-  | cover(participant: Text)
+  | sorting(Brief, Turn, is_reopened: Bool)
+  | cover(participant: Text, is_reopened: Bool)
 
 pub fn Room.new(study: Study) -> Room { Room { study } }
 
@@ -78,15 +78,15 @@ pub fn Room.screen(self, is_attended: Bool = false) -> Screen {
   claim if @is_locked() and @turn is none { result == :welcome(@study.brief, @is_last_sort_fresh) }
   claim if @turn is some(turn) {
     if is_attended {
-      result == :sorting(@study.brief, turn)
+      result == :sorting(@study.brief, turn, @is_reopened())
     } else {
-      result == :cover(turn.participant)
+      result == :cover(turn.participant, @is_reopened())
     }
   }
 
   if not @is_locked() { return :desk(@study) }
   turn = @turn else return :welcome(@study.brief, @is_last_sort_fresh)
-  if is_attended { :sorting(@study.brief, turn) } else { :cover(turn.participant) }
+  if is_attended { :sorting(@study.brief, turn, @is_reopened()) } else { :cover(turn.participant, @is_reopened()) }
 }
 
 // What a participant is shown would be the same however anyone before them had sorted.

@@ -22,7 +22,7 @@ test "a turn with an unnamed column isn't finished" {
   var room = room_after_one_turn()
   expect room.begin_turn("Bo", 2)
   room.change_turn(:start_column(0))
-  expect not room.finish_turn() and room.screen(is_attended: true) is :sorting(_, _)
+  expect not room.finish_turn() and room.screen(is_attended: true) is :sorting(_, _, _)
 }
 
 test "a participant can't get in by guessing, or by locking it again" {

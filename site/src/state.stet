@@ -26,6 +26,7 @@ live room = storage.slot(
 
 pub live screen = @room.value.screen(is_attended: @is_attended)
 live is_locked = @screen is not :desk(_)
+pub live is_turn_reopened = @screen is :sorting(_, _, true) | :cover(_, true)
 pub live is_unreadable = @room.is_unreadable
 
 // What this tab knew was about the room before. A turn in this one may be someone else's.
@@ -130,7 +131,7 @@ task notice_absence {
   restart on @screen, @attended_until
 
   deadline = @attended_until else return
-  if @screen is :sorting(_, _) {
+  if @screen is :sorting(_, _, _) {
     // A timer stands still while the device sleeps, and the date can be set back, so either counts.
     await race(() => await sleep(longest_pause), () => await wait_for_date(deadline))
   }

@@ -109,9 +109,15 @@ fn try_to_unlock(guess: Str) -> Bool {
 action ask_to_discard_turn(passcode: Text) {
   skip if running
 
+  consequence = if state.is_turn_reopened {
+    "This one's changes won't count, but the finished sort will stay in the study."
+  } else {
+    "This one won't count in the study."
+  }
+
   question = Question {
     title: "Discard the unfinished turn?",
-    detail: "The results can't be opened during a turn. This one won't count in the study.",
+    detail: "The results can't be opened during a turn. {consequence}",
     accept: "Discard and unlock",
     decline: "Keep the turn",
     is_destructive: true,

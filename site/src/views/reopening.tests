@@ -4,7 +4,7 @@ import test_tabs { BrowserTab, css, open_tab, role, wait }
 import ../changes { Change }
 import ../room { Room }
 import ../samples { sort_of }
-import ../sorting { aside, deck }
+import ../sorting { aside }
 import ../study { Study }
 import ./visits { carry_on, findings, hand_over, market, open_room, reopen, start, unlock }
 
@@ -244,4 +244,84 @@ test "a reopening that can't be saved is taken back, and can be tried again" {
   tab.set_storage_full(false)
   reopen(tab)
   expect table_of(tab) == first_sort
+}
+
+const stays = "finished sort will stay in the study."
+
+fn question(tab: BrowserTab) -> Text { tab.texts(css("[role=alertdialog]")).join("") }
+
+test "the finished sort stands if the changes are discarded, by her or by the designer" {
+  set_time_limit(120s)
+  tab = finish_first_sort(Room(market()))
+  reopen(tab)
+  make_changes(tab)
+  tab.click("Quit")
+  expect question(tab).contains(stays)
+  tab.click("Discard")
+  reopen(tab)
+  expect table_of(tab) == first_sort
+
+  make_changes(tab)
+  unlock(tab)
+  expect question(tab).contains(stays)
+  tab.click("Discard and unlock")
+  expect results(tab) == first_results
+  hand_over(tab)
+  expect not tab.is_visible(offer)
+}
+
+test "or by someone else, who finds the turn covered" {
+  tab = open_room(after_finish())
+  reopen(tab)
+  tab.click("Remove column 1")
+  tab.reload()
+  tab.click("I'm someone else")
+  expect question(tab).contains(stays)
+  tab.click("Discard")
+  expect tab.is_visible(offer) and tab.stored(:unsent, "room") == json.encode(after_finish())
+}
+
+test "the questions still say that the next person's own turn won't count" {
+  tab = open_room(after_finish())
+  start(tab, "Ines")
+  if each(false, true) { tab.click("Quit") } else { unlock(tab) }
+  expect question(tab).contains("won't count in the study.") and not question(tab).contains(stays)
+}
+
+test "a tab that missed the reopening tells the designer that the sort will stay" {
+  var reopened = after_finish()
+  expect reopened.reopen_sort("otter")
+  tab = open_room(after_finish())
+  tab.store(:unsent, "room", json.encode(reopened), is_heard: false)
+  unlock(tab)
+  expect question(tab).contains(stays)
+}
+
+test "changes that can't be saved aren't in, and leave the finished sort" {
+  set_time_limit(120s)
+  tab = finish_first_sort(Room(market()))
+  reopen(tab)
+  make_changes(tab)
+  tab.set_storage_full(true)
+  always(() => not tab.is_visible(thanks), () => tab.click("Finish"))
+  expect tab.screen().contains("Your changes aren't in yet") and table_of(tab) == changed_sort
+  tab.click("Dismiss")
+  unlock(tab)
+  tab.click("Discard and unlock")
+  expect results(tab) == first_results
+}
+
+test "a step that storage refused leaves the turn reopened, so its sort still counts once" {
+  tab = open_room(after_finish())
+  reopen(tab)
+  tab.type("Name of column 3", "Tools")
+  tab.set_storage_full(true)
+  for label in ["Finish", "Quit", "Discard"] { tab.click(label) }
+  expect tab.screen().contains("The changes weren't discarded")
+
+  tab.set_storage_full(false)
+  tab.click("Finish")
+  unlock(tab)
+  tab.click(role(:tab, "People"))
+  expect tab.count(css("article")) == 6 and tab.texts(css("article:last-child dt")).has("Tools")
 }

@@ -112,6 +112,8 @@ action finish(cards_left: Size) {
 fn hand_in() {
   match state.finish_turn() {
     :saved => say_thanks()
+    :unsaved if state.is_turn_reopened =>
+      report_unsaved("Your changes aren't in yet, so keep the device and tell the designer.")
     :unsaved => report_unsaved("Your sort isn't in yet, so keep the device and tell the designer.")
     :refused => {}
   }
@@ -124,16 +126,19 @@ fn say_thanks() {
 action ask_to_quit() {
   skip if running
 
-  question = Question {
-    title: "Discard this sort?",
-    detail: "It won't count in the study.",
-    accept: "Discard",
-    is_destructive: true,
+  (title, detail, failure) = if state.is_turn_reopened {
+    (
+      "Discard these changes?",
+      "The finished sort will stay in the study.",
+      "The changes weren't discarded",
+    )
+  } else {
+    ("Discard this sort?", "It won't count in the study.", "The sort wasn't discarded")
   }
 
-  await state.ask(question, () => {
+  await state.ask(Question { title, detail, accept: "Discard", is_destructive: true }, () => {
     if state.abandon_turn() == :unsaved {
-      report_unsaved("The sort wasn't discarded, so please tell the designer.")
+      report_unsaved("{failure}, so please tell the designer.")
     }
   })
 }
