@@ -37,6 +37,26 @@ pub type Room {
   claim every method except [unlock, discard_and_unlock, bring_back, finish_turn] {
     every locked in old @locked_studies() { @locked_studies().has(locked) }
   }
+  // A reopened sort is never lost or counted twice, and nobody else's changes, however its turn
+  // goes.
+  claim every method {
+    if old @is_reopened() {
+      @study.sorts.size == old @study.sorts.size and every index in 0..@study.sorts.size - 1 {
+        @study.sorts[index] == old @study.sorts[index]
+      }
+    }
+  }
+  // Only `reopen_sort`, which takes the passcode, lays out a finished sort or lets it be replaced.
+  claim every method except [reopen_sort] {
+    if @is_reopened() { old @is_reopened() }
+  }
+  claim every method except [reopen_sort] {
+    if old @turn is none and @turn is some(turn) { turn.is_untouched() }
+  }
+  // Only finishing a sort lets it be reopened. That lasts until a new turn starts or the lock goes.
+  claim every method except [begin_turn, finish_turn] {
+    @is_last_sort_fresh == (old @is_last_sort_fresh and @is_locked())
+  }
   // No other method touches these, including any that's added later.
   claim every method except [change_study, finish_turn, put_study_away, bring_back] {
     @study == old @study
@@ -86,7 +106,11 @@ pub fn Room.screen(self, is_attended: Bool = false) -> Screen {
 
   if not @is_locked() { return :desk(@study) }
   turn = @turn else return :welcome(@study.brief, @is_last_sort_fresh)
-  if is_attended { :sorting(@study.brief, turn, @is_reopened()) } else { :cover(turn.participant, @is_reopened()) }
+  if is_attended {
+    :sorting(@study.brief, turn, @is_reopened())
+  } else {
+    :cover(turn.participant, @is_reopened())
+  }
 }
 
 // What a participant is shown would be the same however anyone before them had sorted.
@@ -192,6 +216,7 @@ pub fn Room.begin_turn(edit self, participant: Str, seed: Int) -> Bool {
   claim @study == old @study
   claim result == (old @is_locked() and old @turn is none)
   claim if result { @turn is some(turn) and turn.is_untouched() } else { self == old self }
+  claim if result { not @is_last_sort_fresh }
 
   // Not even the order of the deck depends on the earlier sorts.
   claim if result { @turn == Turn(participant, @study.brief.topics.size, seed) }

@@ -89,6 +89,9 @@ pub fn Sort.to_turn(self) -> Turn {
   Turn { participant: @participant, piles }
 }
 
+// A sort that's reopened and left alone ends just as it was.
+pub proof fn reopening_alone_changes_nothing(sort: Sort) { claim sort.to_turn().to_sort() == sort }
+
 // The index of the pile that a card was placed in, or none if it was set aside.
 pub fn Sort.column_of(self, card: Card) -> Size? {
   require card < @piles.card_count

@@ -28,7 +28,9 @@ pub type Study {
     menus.card_count == @brief.topics.size and menus.all.size >= first_menu
   }
   // No other method touches these, including any that's added later.
-  claim every method except [revise, add_sort, replace_last_sort, remove_sort] { @sorts == old @sorts }
+  claim every method except [revise, add_sort, replace_last_sort, remove_sort] {
+    @sorts == old @sorts
+  }
   claim every method except [revise] { @brief == old @brief }
   claim every method except [revise, set_cut] { @cut == old @cut }
   claim every method except [revise, set_cut, choose] { @choice == old @choice }
