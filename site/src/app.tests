@@ -4,7 +4,7 @@ import ./brief { Brief, most_topics }
 import ./room { Room }
 import ./sorting { Turn, first_column }
 import ./study { Study }
-import ./views/visits { cards_in, hand_over, open_study, shop }
+import ./views/visits { cards_in, hand_over, open_room, open_study, reopen, shop, unlock }
 
 with test_tabs
 
@@ -67,6 +67,30 @@ test "the largest study is drawn in full" {
   tab.click(role(:tab, "Menus"))
   tab.type("Name of menu 1", "Renamed it")
   expect tab.count(css(".topic")) == 120 and tab.count(css(".fit")) == 50
+}
+
+test "the largest study's last sort can be reopened and changed" {
+  set_time_limit(120s)
+  var room = Room(largest_study())
+  room.lock("otter")
+  expect room.begin_turn("Ines", 1)
+  for column in 0..10 {
+    room.change_turn(:add_column)
+    room.change_turn(:rename(first_column + column, "Column {column}"))
+  }
+
+  for card in 0..most_topics { room.change_turn(:move(card, first_column + card % 10, 0)) }
+  expect room.finish_turn()
+
+  tab = open_room(room)
+  reopen(tab)
+  expect tab.count(css(".column .topic")) == 120
+  tab.type("Name of column 1", "Renamed it")
+  tab.click("Finish")
+  unlock(tab)
+  tab.click(role(:tab, "People"))
+  expect tab.count(css("article")) == 51
+    and tab.texts(css("article:last-child dt"))[0] == "Renamed it"
 }
 
 test "random use breaks nothing, for the designer or a participant" {

@@ -325,3 +325,28 @@ test "a step that storage refused leaves the turn reopened, so its sort still co
   tab.click(role(:tab, "People"))
   expect tab.count(css("article")) == 6 and tab.texts(css("article:last-child dt")).has("Tools")
 }
+
+test "a sort that's reopened and finished in two tabs at once counts once" {
+  (tab, other) = (open_room(after_finish()), open_tab("/"))
+  other.click(offer)
+  reopen(tab)
+  expect not other.is_visible("Reopen it")
+  carry_on(other)
+
+  // The first tab finishes, and the second hasn't heard when it does too.
+  var finished = after_finish()
+  expect finished.reopen_sort("otter")
+  finished.change_turn(:rename(4, "Tools"))
+  expect finished.finish_turn()
+  other.store(:unsent, "room", json.encode(finished), is_heard: false)
+  other.click("Finish")
+  expect other.is_visible(offer) and other.stored(:unsent, "room") == json.encode(finished)
+}
+
+test "a study that was locked before sorts could be reopened has none to reopen" {
+  tab = open_room(after_finish())
+  expect tab.is_visible(offer)
+  tab.store(:unsent, "room", json.encode(after_finish()).replace(`"is_last_sort_fresh":true,`, ""))
+  tab.reload()
+  expect tab.is_visible("Start sorting") and not tab.is_visible(offer)
+}
