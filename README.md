@@ -19,6 +19,7 @@ It's written in Stet, whose pages are experimental. It has only been tried in Ch
 - Letters that only look alike, such as a Latin and a Cyrillic "a", may make two cards.
 - A study can only be brought back while the open one is unlocked. If that one's passcode is lost too, it has to be put away first, which needs storage that works.
 - A release from before the proposal could be chosen forgets the choice at its next save, and the study then opens on its cut.
+- A release from before sorts could be reopened takes a reopened turn for a new one, and would count it as a second sort. So don't roll back to one during such a turn, or leave one open in a tab.
 - Studies that are put away share the browser's storage, of about 5 MB, and leave it only by being brought back. A release from before they existed drops them at its next save, so don't roll back to one or leave one open in a tab.
 
 ## Using it
@@ -35,22 +36,20 @@ The page opens on an example, whose people are made up.
 
 **More** downloads the pairs as CSV, or the whole study, which **Open** reads back.
 
-Between turns, a wrong passcode offers **I've lost it**, which puts the study away under its passcode and opens its title and topics afresh. **Bring back a locked study**, in More or in the notice on a study with no sorts, takes that passcode and replaces the open study, asking just when Open would. If several share a passcode, the latest comes back first.
+Between turns, a wrong passcode for the results offers **I've lost it**, which puts the study away under its passcode and opens its title and topics afresh. **Bring back a locked study**, in More or in the notice on a study with no sorts, takes that passcode and replaces the open study, asking just when Open would. If several share a passcode, the latest comes back first.
 
 A question that follows the passcode takes its dialog's place, so only one shows at a time.
 
 ## Changing a sort after Finish
 
-Between turns, **Reopen the last sort** brings back the sort that was just finished. It takes the designer's passcode each time, since otherwise the next person could see that sort. The results stay locked.
+Between turns, **Reopen the last sort** brings back the sort that was just finished. It takes the designer's passcode each time, since otherwise the next person could see that sort. The button doesn't say whose it is, and the results stay locked.
 
-- Its participant gets their columns, names and cards in the order that they left them. Cards that were left in the deck come back as set aside.
+- Its participant gets their columns, names and cards in the order that they left them, even a column that's empty. Cards that were left in the deck come back as set aside.
 - It's then a turn like any other. Finishing it replaces the earlier sort, in the same place on People, and it can be reopened again.
 - Until then the earlier sort stays in the study, so it stands if the turn is discarded in any way. The question says so.
 - It can be reopened until someone else starts a turn, or the study is unlocked or put away. A reload, or discarding the changes, doesn't end that.
 - Reopening, or finishing again, is taken back if it can't be saved, and the page says so.
 - The results follow the changed sort. The designer's own menus and choice of proposal stay as they are.
-
-However often a sort is reopened, it counts once, as it was last finished. Reopening a sort never loses it, or changes anyone else's.
 
 ## Choosing the proposal
 
@@ -67,21 +66,26 @@ The choice is saved, downloaded and put away with the study, and never changes t
 The rules are in site/src, and the screens in site/src/views. No proof covers what a screen draws or downloads, or that it passes the right values to a rule. Page tests read back the figures, lists and drawings of a study that was worked out by hand. A proof is about calls that return, so that nothing panics is only tested, by random use and on the largest study.
 
 **Participants never see an earlier person's sort** (room.stet, state.stet).
-- Proved: while the study is locked, what `Room.screen` gives the screens depends only on the title, the topics and the current turn. A turn starts with every card in the deck and no columns, in an order that owes nothing to the earlier sorts, and is cleared when it ends. The lock opens only for the passcode, or by putting the study away, which leaves only its title and topics.
-- Proved: of a covered turn, `Room.screen` gives only the participant's name. `state.uncover` is only called after a turn has begun or a passcode has matched. That nothing else uncovers a turn is only tested.
+- Proved: while the study is locked, what `Room.screen` gives the screens depends only on the title, the topics, the current turn and whether a sort was just finished. A new turn starts with every card in the deck and no columns, in an order that owes nothing to the earlier sorts, and is cleared when it ends. The only other way to start one is to reopen the last sort, which takes the passcode. It's up to the designer to give that just for the person who made it. The lock opens only for the passcode, or by putting the study away, which leaves only its title and topics.
+- Proved: of a covered turn, `Room.screen` gives only the participant's name, and whether it was reopened. `state.uncover` is only called after a turn has begun or a passcode has matched. That nothing else uncovers a turn is only tested.
 - Checked by the compiler: only state.stet can read the browser's storage, or the designer's history of menus, or ask a question. It's tested that a question goes when another tab changes the study, or the turn is covered.
-- Tested: that state.stet gives nothing else away. A participant's screens have the same text whatever was sorted before, whatever the designer did, and whichever question or list of scores or names was left open. The screens after a lost passcode don't depend on the sorts either. Other tabs lock too. An unfinished sort is covered after a reload, after a change in another tab, or after three minutes with no key, click, tap, drag or scroll, even if the device slept through them. A press that comes later neither keeps it uncovered nor changes it.
+- Tested: that state.stet gives nothing else away. A participant's screens have the same text whatever was sorted before, whatever the designer did, and whichever question or list of scores or names was left open, but for the button that reopens the last sort. The screens after a lost passcode don't depend on the sorts either. Other tabs lock too. An unfinished sort is covered after a reload, after a change in another tab, or after three minutes with no key, click, tap, drag or scroll, even if the device slept through them. A press that comes later neither keeps it uncovered nor changes it.
 - Tested by killing Chromium (test/crash.py): after a crash, the page doesn't draw an older screen while its latest save is being put back. That relies on the order of two reads, which Stet doesn't promise.
-- Checked at run time, and tested: locking, putting a study away, and starting, finishing or discarding a turn, are taken back if they can't be saved, and the page says so. It's proved that nobody is thanked unless that check has reported a save.
+- Checked at run time, and tested: locking, putting a study away, and starting, reopening, finishing or discarding a turn, are taken back if they can't be saved, and the page says so. It's proved that nobody is thanked unless that check has reported a save.
 - Not kept: see the first two limits above.
 
 **A locked study is safe from anyone without its passcode, and open to whoever has it** (room.stet, state.stet).
-- Proved: without its passcode, no step of the room loses or changes a study that's locked or put away, or its choice of proposal, except that finishing a turn adds its sort. A study is put away whole, and only between turns. A passcode brings back just the latest study that was put away under it, and the others stay. The right passcode opens a locked study as it was, even during a turn, and a wrong one changes nothing. Putting a study away and discarding a turn each need a yes.
+- Proved: without its passcode, no step of the room loses or changes a study that's locked or put away, or its choice of proposal, except that finishing a turn adds its sort, or replaces the one that the passcode reopened. A study is put away whole, and only between turns. A passcode brings back just the latest study that was put away under it, and the others stay. The right passcode opens a locked study as it was, even during a turn, and a wrong one changes nothing. Putting a study away and discarding a turn each need a yes.
 - Tested: that every locked screen takes the passcode, even if storage refuses every write. That studies which are put away outlast a reload and are offered, and that bringing one back asks before it replaces any work.
 
 **A sort is kept as it was made** (piles.stet, changes.stet, study.stet, room.stet).
-- Proved: a card lands where it was put. Moving it, or adding, naming or removing a column, leaves the other cards and columns as they were. A turn can be finished just when it has a card placed and a name on each column that it uses, and that adds its columns to the study once. Locking, unlocking, other people's turns and changes to the menus keep every sort. Removing a sort removes just that one. The designer's menus, cut and choice outlast that, a new sort and a new title.
+- Proved: a card lands where it was put. Moving it, or adding, naming or removing a column, leaves the other cards and columns as they were. A turn can be finished just when it has a card placed and a name on each column that it uses, and a new one then adds its columns to the study once. Locking, unlocking, other people's turns and changes to the menus keep every sort. Removing a sort removes just that one. The designer's menus, cut and choice outlast that, a new sort and a new title.
 - Tested: that a drag or a key asks for the right change, that the designer's changes reach the study, that it isn't replaced without a yes, and that it reads back as it was saved.
+
+**However often a sort is reopened, it counts once, as it was last finished. Reopening never loses it, or changes anyone else's** (room.stet, sorting.stet).
+- Proved: reopening a sort, changing its turn and discarding that all leave the study as it was. Finishing that turn puts its sort in the last one's place, and keeps the other sorts, the designer's menus and their choice. A reopened turn has the sort's participant, columns, names and cards in order, with nothing in the deck, and ends in the same sort if it's left alone.
+- Proved: between turns, the passcode reopens the last sort just from when it's finished until a new turn starts or the lock goes.
+- Tested: that this outlasts a reload, that the results follow the changed sort, and what the questions say. That a tab which is behind neither reopens someone else's sort nor finishes one twice. That a plain list ends with the same sorts, after random steps.
 
 **A pair's agreement counts only people who placed both cards, and its counts are exact** (agreement.stet, fit.stet).
 - Proved: a pair's two counts are just the number of people who put both cards in one column, and the number who placed both. Someone who sets either card aside changes neither, and nor does the order of the turns. A percent is within half a point of its fraction. The rows for the table and the CSV have each pair once, with its own figures.
@@ -114,7 +118,7 @@ The rules are in site/src, and the screens in site/src/views. No proof covers wh
 - To finish, a participant has to place a card and name each column that they've used. Cards left in the deck count as set aside.
 - Changing the topics erases the sorts and the menus, after asking, since people sorted the old cards. Only the example is replaced with no question, and only if it has no title, sort or menus of yours.
 - The browser asks before a reload loses what's been typed in a study's form, or a change that wasn't saved. A handover in another tab closes that form without asking.
-- Sorts can't be collected while the browser's storage is full or turned off. The designer can still unlock a study, even during a turn, or bring one back, and download it. A change that wasn't saved stays in its tab, until a reload or another tab's save. So a reload then locks the study again, or puts it away again, and a turn that the designer discarded comes back covered.
+- Sorts can't be collected while the browser's storage is full or turned off. The designer can still unlock a study, even during a turn, or bring one back, and download it. A change that wasn't saved stays in its tab, until a reload or another tab's save. So a reload then locks the study again, or puts it away again, and a turn that the designer discarded comes back covered. A sort that could be reopened before that unlocking can be again.
 - A mouse that only moves doesn't restart a turn's three minutes. A key or a click in a dialog over the sorting screen does.
 - A step is dropped if another tab has changed the study and this one hadn't shown that yet. The tab catches up instead.
 - If an earlier release saved a study with blank or repeated topics, its topics are numbered, as in "1. A" and "2. A", so that its sorts aren't lost.
