@@ -63,49 +63,69 @@ The choice is saved, downloaded and put away with the study, and never changes t
 
 ## The rules that it keeps
 
-The rules are in site/src, and the screens in site/src/views. No proof covers what a screen draws or downloads, or that it passes the right values to a rule. Page tests read back the figures, lists and drawings of a study that was worked out by hand. A proof is about calls that return, so that nothing panics is only tested, by random use and on the largest study.
+The rules are in site/src, and the screens in site/src/views. The proofs are about the rules, and they all leave out these things, which are only tested:
 
-**Participants never see an earlier person's sort** (room.stet, state.stet).
-- Proved: while the study is locked, what `Room.screen` gives the screens depends only on the title, the topics, the current turn and whether a sort was just finished. A new turn starts with every card in the deck and no columns, in an order that owes nothing to the earlier sorts, and is cleared when it ends. The only other way to start one is to reopen the last sort, which takes the passcode. It's up to the designer to give that just for the person who made it. The lock opens only for the passcode, or by putting the study away, which leaves only its title and topics.
-- Proved: of a covered turn, `Room.screen` gives only the participant's name, and whether it was reopened. `state.uncover` is only called after a turn has begun or a passcode has matched. That nothing else uncovers a turn is only tested.
-- Checked by the compiler: only state.stet can read the browser's storage, or the designer's history of menus, or ask a question. It's tested that a question goes when another tab changes the study, or the turn is covered.
-- Tested: that state.stet gives nothing else away. A participant's screens have the same text whatever was sorted before, whatever the designer did, and whichever question or list of scores or names was left open, but for the button that reopens the last sort. The screens after a lost passcode don't depend on the sorts either. Other tabs lock too. An unfinished sort is covered after a reload, after a change in another tab, or after three minutes with no key, click, tap, drag or scroll, even if the device slept through them. A press that comes later neither keeps it uncovered nor changes it.
+- **The screens:** what they draw or download, and that a press reaches the right rule with the right values. Page tests read back the figures, lists and drawings of a study that was worked out by hand.
+- **Saving:** that a study reads back as it was saved, and what happens after a reload, a crash, a failed save or a change in another tab.
+- **Wording:** which topics or names count as blank, or as the same. Case, spacing, how an accent was typed and invisible characters are ignored. Letters that only look alike aren't caught, and nor is a joiner after a character that isn't ASCII, which may change how that's drawn.
+- **Panics:** that none happens, under random use and on the largest study.
+
+**Participants never see an earlier person's sort** (room.stet, state.stet). The first two limits above are the exceptions.
+- Proved: while the study is locked, the screens are given only its title and topics, the current turn, and whether a sort was just finished. Of a covered turn, they're given only the participant's name, and whether it was reopened.
+- Proved: a new turn starts with every card in the deck and no columns, in an order that owes nothing to the earlier sorts. A turn is cleared when it ends.
+- Proved: reopening the last sort takes the passcode. It's up to the designer to give that just for the person who made it.
+- Proved: the lock opens only for the passcode, or by putting the study away, which leaves only its title and topics.
+- Proved: the step that uncovers a turn is only taken when the turn begins, or for the passcode. That nothing else uncovers one is only tested.
+- Checked by the compiler: only state.stet can read the browser's storage or the designer's earlier menus, or ask a question.
+- Checked at run time: locking, putting a study away, and starting, reopening, finishing or discarding a turn are taken back if they can't be saved, and the page says so. It's proved that nobody is thanked unless that check has reported a save.
+- Tested: that the deck is shuffled afresh for each turn, and that nothing else gives a sort away. Apart from the button that reopens the last sort, a participant's screens read the same whatever was sorted before, and whatever the designer did or left open. So do the screens after a lost passcode. Other tabs lock too, and a question goes when another tab changes the study or the turn is covered.
+- Tested: that an unfinished sort is covered after a reload, a change in another tab, or three minutes with no key, click, tap, drag or scroll, even if the device slept through them. A later press neither keeps it uncovered nor changes it.
 - Tested by killing Chromium (test/crash.py): after a crash, the page doesn't draw an older screen while its latest save is being put back. That relies on the order of two reads, which Stet doesn't promise.
-- Checked at run time, and tested: locking, putting a study away, and starting, reopening, finishing or discarding a turn, are taken back if they can't be saved, and the page says so. It's proved that nobody is thanked unless that check has reported a save.
-- Not kept: see the first two limits above.
 
 **A locked study is safe from anyone without its passcode, and open to whoever has it** (room.stet, state.stet).
-- Proved: without its passcode, no step of the room loses or changes a study that's locked or put away, or its choice of proposal, except that finishing a turn adds its sort, or replaces the one that the passcode reopened. A study is put away whole, and only between turns. A passcode brings back just the latest study that was put away under it, and the others stay. The right passcode opens a locked study as it was, even during a turn, and a wrong one changes nothing. Putting a study away and discarding a turn each need a yes.
-- Tested: that every locked screen takes the passcode, even if storage refuses every write. That studies which are put away outlast a reload and are offered, and that bringing one back asks before it replaces any work.
+- Proved: without its passcode, no step loses or changes a study that's locked or put away. The one exception is finishing a turn, which adds its sort or replaces the one that was reopened.
+- Proved: the right passcode opens a locked study as it was, and a wrong one changes nothing. During a turn, opening it discards that turn.
+- Proved: a study is put away whole, and only between turns. A passcode brings back the latest study that was put away under it, and the others stay.
+- Proved: putting a study away and discarding a turn each come after a yes. That the right question was asked is only tested.
+- Tested: that every locked screen takes the passcode, even if nothing can be saved. That studies which are put away are offered, and that bringing one back asks before it replaces any work.
 
 **A sort is kept as it was made** (piles.stet, changes.stet, study.stet, room.stet).
-- Proved: a card lands where it was put. Moving it, or adding, naming or removing a column, leaves the other cards and columns as they were. A turn can be finished just when it has a card placed and a name on each column that it uses, and a new one then adds its columns to the study once. Locking, unlocking, other people's turns and changes to the menus keep every sort. Removing a sort removes just that one. The designer's menus, cut and choice outlast that, a new sort and a new title.
-- Tested: that a drag or a key asks for the right change, that the designer's changes reach the study, that it isn't replaced without a yes, and that it reads back as it was saved.
+- Proved: a card lands where it was put. Moving it, or adding, naming or removing a column, leaves the other cards and columns as they were.
+- Proved: a turn can be finished just when a card is placed and each column with cards has a name. Finishing a new turn adds its sort to the study once.
+- Proved: locking, unlocking, other people's turns and changes to the menus keep every sort. The designer's menus, cut and choice outlast a new sort, a removed sort and a new title.
+- Removing a sort removes just that one. It's proved that one sort goes and the others stay, but not which goes if two are identical, name and all.
+- Tested: that a study isn't replaced without a yes.
 
 **However often a sort is reopened, it counts once, as it was last finished. Reopening never loses it, or changes anyone else's** (room.stet, sorting.stet).
-- Proved: reopening a sort, changing its turn and discarding that all leave the study as it was. Finishing that turn puts its sort in the last one's place, and keeps the other sorts, the designer's menus and their choice. A reopened turn has the sort's participant, columns, names and cards in order, with nothing in the deck, and ends in the same sort if it's left alone.
-- Proved: between turns, the passcode reopens the last sort just from when it's finished until a new turn starts or the lock goes.
-- Tested: that this outlasts a reload, that the results follow the changed sort, and what the questions say. That a tab which is behind neither reopens someone else's sort nor finishes one twice. That a plain list ends with the same sorts, after random steps.
+- Proved: reopening a sort, changing it and discarding the changes all leave the study as it was. Finishing it again replaces the last sort, and keeps the other sorts, the designer's menus and their choice.
+- Proved: a reopened sort has its participant, columns, names and cards in order, with nothing in the deck. If it's finished with no change, it's the same sort.
+- Proved: between turns, the passcode reopens the last sort from when it's finished until a new turn starts or the study is unlocked or put away, and at no other time.
+- Tested: that the results follow the changed sort, and that a tab which is behind neither reopens someone else's sort nor finishes one twice. That random steps end with the same sorts as a simple model.
 
 **A pair's agreement counts only people who placed both cards, and its counts are exact** (agreement.stet, fit.stet).
-- Proved: a pair's two counts are just the number of people who put both cards in one column, and the number who placed both. Someone who sets either card aside changes neither, and nor does the order of the turns. A percent is within half a point of its fraction. The rows for the table and the CSV have each pair once, with its own figures.
-- Proved: a group's agreement adds up just the counts of its pairs. A participant's match counts just the pairs that are described below, and the average is within half a point of the mean of their percents.
+- Proved: a pair's two counts are the number of people who put both cards in one column, and the number who placed both. Someone who sets either card aside changes neither, and nor does the order of the turns. The rows for the table and the CSV have each pair once, with its own figures.
+- Proved: a group's agreement pools the counts of its pairs. A participant's match is the pairs that both they and the menus put together, out of those that either does, among the cards that they placed.
+- Proved: a percent is within half a point of its fraction, and the average match is within half a point of the mean of the participants' percents.
 - Tested: which topics are called torn or unfamiliar.
 
 **No cut or number of menus gives a higher average match than Best fit** (stages.stet, fit.stet, study.stet, and their lemmas in site/src/proofs).
-- Proved: that rule, for the average that Menus works out from the proposal, where having none counts as 0. A stage's score, which Groups and the numbers on offer show, rounds to that same average.
-- Proved: the stages end, and Best fit, the numbers on offer, the nearest of those and a cut each pick a stage, just as "Choosing the proposal" says. A stage counts its clusters of two or more as menus, and the rest as having no home. The stages are the same whoever went first.
+- Proved: that rule, where having no average counts as 0. Groups, Menus and the numbers on offer are all given the same average for the same proposal.
+- Proved: the stages end where "Choosing the proposal" says, and each of its three ways picks the stage that it describes, including the nearest number when the chosen one isn't offered. The stages are the same whoever went first.
+- Proved: a stage counts its clusters of two or more as menus, and its other topics as having no home.
 - Proved: choosing changes neither the sorts nor the designer's menus. A new study, or one whose topics change, is on Best fit.
-- Tested: that every cut and every number on offer has a stage, that a plain version finds the same ones, and that the menus' names and order don't depend on who went first. That the choice is saved, and that an older study opens on its cut, whether it was saved, downloaded or put away.
+- Tested: that every cut and every number on offer has a stage, and that a simple model finds the same ones. That a study from before there was a choice opens on its cut.
 
 **Every topic appears once in the proposed menus** (brief.stet, piles.stet, proposal.stet).
-- Proved: in the proposal, and after any rearranging or merging, each topic is in exactly one place, where "No home" counts as one. No topic is blank, and no two have the same wording. Two topics share a proposed menu just when they share a cluster at the chosen stage, and a topic has no home just when it's alone there. A merge puts one menu's topics at the end of the other, in order, keeps that one's name, and leaves the rest as they were.
+- Proved: in the proposal, and after any rearranging or merging, each topic is in exactly one place, where "No home" counts as one. No topic is blank, and no two have the same wording.
+- Proved: two topics share a proposed menu just when they share a cluster at the chosen stage. A topic has no home just when it's alone there.
+- Proved: a merge puts one menu's topics, in order, at the end of another, which keeps its name. The other menus stay as they were.
 - Checked at run time: a file or a saved study is refused if it loses or repeats a card. So is a file with a blank or repeated topic.
-- Tested: that a wording ignores case, every kind of space, how an accent was typed, and invisible characters. It doesn't catch letters that only look alike, or a joiner after a character that isn't ASCII, which may change how that's drawn. The menus' names and order, and that none is proposed empty or with another's name, are only tested too. So are what people called a menu, and what's one step to undo.
+- Tested: the menus' names and order, and that those don't depend on who went first. That no menu is proposed empty or with another's name. What people called a menu, and what's one step to undo.
 
 **Ties are settled the same way each time** (tree.stet, naming.stet). The highest agreement joins first, compared as an exact fraction. A tie goes to the join that has more counts behind it, and then to the topics that are listed earlier.
-- Proved: each card starts alone, and at every level the join that's made is the one winner, by that rule, among all the pairs of its clusters. It changes no other cluster, and joining goes on until one is left. A cut stops at the first join that's below its percent. The whole tree is the same whoever went first.
-- Tested: that a plain version finds the same groups, that agreement never rises toward the root, and that names go by their exact votes, and then by the alphabet.
+- Proved: each card starts alone, and each join is the one winner by that rule among all the pairs of clusters. It changes no other cluster, and joining goes on until one is left. The whole tree is the same whoever went first.
+- Proved: a cut stops at the first join whose unrounded agreement is below its percent.
+- Tested: that a simple model finds the same groups, and that agreement never rises toward the root. That a menu takes the name whose columns are most like it, and that tied names go by the alphabet, though only names with no accents are tried.
 
 ## Where the brief was silent
 
