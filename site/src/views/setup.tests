@@ -2,7 +2,7 @@ import json
 import test_tabs { BrowserTab, css, open_tab, role }
 import ../room { Room }
 import ../study { Study }
-import ./visits { open_study, shop }
+import ./visits { market, open_study, shop }
 
 with test_tabs
 
@@ -156,4 +156,55 @@ test "saving leaves a field that wasn't edited as it is, whatever it holds and w
   tab.type(field, typed)
   tab.click("Save")
   expect tab.stored(:unsent, "room") == json.encode(Room(Study(expected)))
+}
+
+fn create_library(tab: BrowserTab) {
+  tab.click("New study")
+  tab.type(title_field, "Library")
+  tab.type(topics_field, "Loans\nHours\nEvents\nRooms")
+  for label in ["Create the study", "Replace it"] { tab.click(label) }
+}
+
+fn cards(tab: BrowserTab) -> Text { tab.texts(css("h1, .unsorted li")).join(" ") }
+
+test "an Edit form's topics aren't saved over another study without a yes" {
+  tab = open_study(Study(market().brief))
+  start_editing(tab)
+  typed = tab.value(topics_field) + "\nEggs"
+  tab.type(topics_field, typed)
+  other = open_tab("/")
+  create_library(other)
+
+  tab.click("Save")
+  expect tab.is_visible("Save over “Library”?")
+  tab.click("Keep it")
+  library = "Library Loans Hours Events Rooms"
+  expect cards(tab) == library and cards(other) == library
+  other.reload()
+  expect cards(other) == library and tab.value(topics_field) == typed
+
+  for label in ["Save", "Save over it"] { tab.click(label) }
+  expect cards(tab) == "Library Apples Beans Cod Duck Nails Saws Stamps Eggs"
+  expect not tab.is_visible(role(:dialog))
+}
+
+test "nor is its title" {
+  tab = open_study(market())
+  start_editing(tab)
+  tab.type(title_field, "Farm shop")
+  other = open_tab("/")
+  for label in ["More", "Open the example", "Replace it"] { other.click(label) }
+  tab.click("Save")
+  expect tab.is_visible("Save over “Harbor Zoo website”?")
+  tab.click("Keep it")
+  expect tab.texts(css("h1, .summary")) == ["Harbor Zoo website", "23 topics, sorted by 8 people"]
+}
+
+test "a sort that's removed in another tab adds no question to Save" {
+  tab = open_study(market())
+  start_editing(tab)
+  tab.type(title_field, "Farm shop")
+  visits.remove_sort(open_tab("/"), "P5")
+  tab.click("Save")
+  expect tab.texts(css("h1, .summary")) == ["Farm shop", "7 topics, sorted by 4 people"]
 }
