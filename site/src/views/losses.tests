@@ -5,7 +5,8 @@ import ./visits { choose_file, hand_over, open_study, shop, start }
 import ../example
 import ../room
 import ../samples
-import ../brief
+import ../brief { Brief }
+import ../study { Study }
 
 with test_tabs
 
@@ -35,7 +36,7 @@ test "whatever was added to the example, and whatever replaces it" {
   own_sort = samples.sort_of(study.brief.topics.size, "Mine:ab")
   match work {
     :nothing => {}
-    :title => study.revise(brief.Brief { ..study.brief, title: "Mine" })
+    :title => study.revise(Brief { ..study.brief, title: "Mine" })
     :menus => study.set_menus(own_sort.piles)
     :sort => study.add_sort(own_sort)
   }
@@ -112,4 +113,76 @@ test "a form stays open if its save is dropped because the tab was behind" {
   expect tab.value(topics_field) == "A\nB\nC"
   tab.click(accept)
   expect is_asking(tab)
+}
+
+type Form = title | topics | new_study
+type Meanwhile = nothing | fewer_sorts | own_menus | new_title | new_topics | new_order | example
+
+// What another tab makes of the shop.
+fn shop_after(meanwhile: Meanwhile) -> Study {
+  var study = shop()
+  match meanwhile {
+    :nothing => {}
+    :fewer_sorts => study.remove_sort(shop().sorts[0])
+    :own_menus => study.set_menus(shop().sorts[0].piles)
+    :new_title => study.revise(Brief { ..study.brief, title: "Theirs" })
+    :new_topics => study.revise(Brief { ..study.brief, topics: ["X", "Y", "Z"] })
+    :new_order => study.revise(Brief { ..study.brief, topics: study.brief.topics.reversed() })
+    :example => study = example.example_study()
+  }
+
+  study
+}
+
+test "whatever a form would change, and whatever another tab did while it was open" {
+  set_time_limit(120s)
+  form = Form.all[each(0..Form.all.size)]
+  theirs = shop_after(Meanwhile.all[each(0..Meanwhile.all.size)])
+
+  tab = open_study(shop())
+  (accept, expected) = match form {
+    :title => {
+      edit_field(tab, title_field, "Mine")
+      ("Save", Brief { ..theirs.brief, title: "Mine" })
+    }
+    :topics => {
+      edit_field(tab, topics_field, "A\nB\nC")
+      ("Save", Brief { ..theirs.brief, topics: ["A", "B", "C"] })
+    }
+    :new_study => {
+      tab.click("New study")
+      tab.type(title_field, "Mine")
+      tab.type(topics_field, "A\nB\nC")
+      ("Create the study", Brief { title: "Mine", topics: ["A", "B", "C"] })
+    }
+  }
+
+  saved = json.encode(room.Room(theirs))
+  tab.store(:unsent, "room", saved)
+  typed = [title_field, topics_field].map(field => tab.value(field))
+  tab.click(accept)
+
+  is_another = theirs.brief != shop().brief
+  erases_sorts = form != :title and not theirs.sorts.is_empty()
+  expect is_asking(tab) == (is_another or erases_sorts)
+  if is_asking(tab) {
+    question = tab.texts(css("[role=alertdialog]"))[0].lower_ascii()
+    if is_another { expect question.contains(theirs.brief.title.lower_ascii()) }
+    if erases_sorts {
+      expect question.contains("sorts") and question.contains("erase")
+    }
+
+    if form == :title { expect not question.contains("erase") }
+
+    tab.press("escape")
+    expect tab.stored(:unsent, "room") == saved
+    expect [title_field, topics_field].map(field => tab.value(field)) == typed
+    tab.click(accept)
+    tab.click(css("[role=alertdialog] button:last-child"))
+  }
+
+  revised = json.decode<room.Room>(tab.stored(:unsent, "room") else "").screen()
+  expect revised is :desk(study)
+    and study.brief == expected
+    and study.sorts == if form == :title { theirs.sorts } else { [] }
 }
