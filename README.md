@@ -94,7 +94,7 @@ The rules are in site/src, and the screens in site/src/views. The proofs are abo
 - Proved: a turn can be finished just when a card is placed and each column with cards has a name. Finishing a new turn adds its sort to the study once.
 - Proved: locking, unlocking, other people's turns and changes to the menus keep every sort. The designer's menus, cut and choice outlast a new sort, a removed sort and a new title.
 - Removing a sort removes just that one. It's proved that one sort goes and the others stay, but not which goes if two are identical, name and all.
-- Tested: that a study isn't replaced without a yes.
+- Tested: that a study isn't replaced without a yes, and that without one a form never changes a title or topics that it wasn't opened on.
 
 **However often a sort is reopened, it counts once, as it was last finished. Reopening never loses it, or changes anyone else's** (room.stet, sorting.stet).
 - Proved: reopening a sort, changing it and discarding the changes all leave the study as it was. Finishing it again replaces the last sort, and keeps the other sorts, the designer's menus and their choice.
@@ -137,6 +137,7 @@ The rules are in site/src, and the screens in site/src/views. The proofs are abo
 - A participant's **match** is the pairs that both they and the menus put together, out of those that either does. Cards that they set aside don't count, and topics with no home aren't together.
 - To finish, a participant has to place a card and name each column that they've used. Cards left in the deck count as set aside.
 - Changing the topics erases the sorts and the menus, after asking, since people sorted the old cards. Only the example is replaced with no question, and only if it has no title, sort or menus of yours.
+- If another tab changes the title or topics while a study's form is open, saving that form asks first, even over the example. The one question names the study that's open now, and says if its sorts would be erased. A no keeps what was typed, and a yes to the Edit form saves just the fields that were edited.
 - The browser asks before a reload loses what's been typed in a study's form, or a change that wasn't saved. A handover in another tab closes that form without asking.
 - Sorts can't be collected while the browser's storage is full or turned off. The designer can still unlock a study, even during a turn, or bring one back, and download it. A change that wasn't saved stays in its tab, until a reload or another tab's save. So a reload then locks the study again, or puts it away again, and a turn that the designer discarded comes back covered. A sort that could be reopened before that unlocking can be again.
 - A mouse that only moves doesn't restart a turn's three minutes. A key or a click in a dialog over the sorting screen does.

@@ -13,6 +13,10 @@ pub table Purpose | heading: Str     | accept: Str {
 }
 
 pub view SetupDialog(study: Study, purpose: Purpose, on.close) {
+  // Another tab can change the study while the form is open.
+  var opened_on = study.brief
+  live is_outdated = study.brief != @opened_on
+
   var first_lines = if purpose == :revise { study.brief.topics.join("\n") } else { "" }
   var first_title: Text = if purpose == :revise { study.brief.title } else { "" }
   var title = @first_title
@@ -34,14 +38,14 @@ pub view SetupDialog(study: Study, purpose: Purpose, on.close) {
     if purpose == :create {
       await ask_to_replace(study, () => {
         if state.replace_study(Study(new_brief)) { _ = on.close() }
-      })
+      }, is_outdated: @is_outdated)
     } else {
       // A field that wasn't edited may not read back as it was, or another tab may have changed it.
       if @title == @first_title { new_brief.title = study.brief.title }
       if @list.topics == read_topics(@first_lines).topics { new_brief.topics = study.brief.topics }
       await ask_to_revise(study, new_brief, () => {
         if state.revise(new_brief) { _ = on.close() }
-      })
+      }, is_outdated: @is_outdated)
     }
   }
 
@@ -99,9 +103,11 @@ fn advice(title: Str, list: TopicList) -> Text {
   text
 }
 
-// These two ask first, unless all that would be lost is the example.
-pub fn ask_to_replace(study: Study, go_on: fn()) {
-  if study.brief == example.example_brief() and not has_own_results(study) { return go_on() }
+// These two ask first, unless all that would be lost is the example. They always ask for a form
+// that's outdated, which means that it was opened on another title or other topics.
+pub fn ask_to_replace(study: Study, go_on: fn(), is_outdated: Bool = false) {
+  is_just_the_example = study.brief == example.example_brief() and not has_own_results(study)
+  if is_just_the_example and not is_outdated { return go_on() }
   question = Question {
     title: "Replace “{study.brief.title}”?",
     detail: "Only one study can be open at a time, so its topics, sorts and menus will be erased. To keep a copy, download it from the More menu first.",
@@ -113,7 +119,8 @@ pub fn ask_to_replace(study: Study, go_on: fn()) {
   await state.ask(question, go_on)
 }
 
-fn ask_to_revise(study: Study, new_brief: Brief, go_on: fn()) {
+fn ask_to_revise(study: Study, new_brief: Brief, go_on: fn(), is_outdated: Bool = false) {
+  if is_outdated { return await state.ask(saving_over(study, new_brief), go_on) }
   if new_brief.topics == study.brief.topics or not has_own_results(study) { return go_on() }
 
   question = Question {
@@ -125,6 +132,22 @@ fn ask_to_revise(study: Study, new_brief: Brief, go_on: fn()) {
   }
 
   await state.ask(question, go_on)
+}
+
+fn saving_over(study: Study, new_brief: Brief) -> Question {
+  var detail = "Another tab has changed the study since you opened this form. Each field that you've edited will replace what it has now."
+  has_results = not study.sorts.is_empty() or study.menus is not none
+  if has_results and new_brief.topics != study.brief.topics {
+    detail += " Its sorts will be erased, and the menus with them."
+  }
+
+  Question {
+    title: "Save over “{study.brief.title}”?",
+    detail,
+    accept: "Save over it",
+    decline: "Keep it",
+    is_destructive: true,
+  }
 }
 
 fn has_own_results(study: Study) -> Bool {

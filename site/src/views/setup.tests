@@ -145,7 +145,8 @@ test "saving leaves a field that wasn't edited as it is, whatever it holds and w
   saved = Brief { title: odd, topics: ["Apples", "Beans", odd] }
 
   // It's there before the form opens, or else another tab saves it afterward.
-  tab = open_study(Study(each(saved, shop().brief)))
+  opened_on = each(saved, shop().brief)
+  tab = open_study(Study(opened_on))
   start_editing(tab)
   tab.store(:unsent, "room", json.encode(Room(Study(saved))))
 
@@ -155,6 +156,7 @@ test "saving leaves a field that wasn't edited as it is, whatever it holds and w
   )
   tab.type(field, typed)
   tab.click("Save")
+  if opened_on != saved { tab.click("Save over it") }
   expect tab.stored(:unsent, "room") == json.encode(Room(Study(expected)))
 }
 
