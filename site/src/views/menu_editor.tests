@@ -54,6 +54,43 @@ test "a typed name is one step to undo, and so is going back to the proposal" {
   expect tab.value("Name of menu 1") == "Larder"
 }
 
+// The first menu's name, the topics with no home and the average match.
+fn board(tab: BrowserTab) -> List<Text> {
+  [tab.value("Name of menu 1"), cards_in(tab, homeless).join(" ")]
+    + tab.texts(css(".figure strong"))
+}
+
+test "going back to the proposal discards the designer's menus only after a yes" {
+  set_time_limit(120s)
+  tab = open_study(market())
+  tab.click(role(:tab, "Menus"))
+  tab.type("Name of menu 1", "Larder")
+  drag_card(tab, "Stamps", 2)
+  expect board(tab) == ["Larder", "", "58%"]
+
+  tab.click("Back to the proposal")
+  expect tab.is_visible("Discard your own menus?")
+  tab.click("Keep them")
+  tab.reload()
+  tab.click(role(:tab, "Menus"))
+  expect board(tab) == ["Larder", "", "58%"]
+
+  for label in ["Back to the proposal", "Discard them"] { tab.click(label) }
+  expect board(tab) == ["Food", "Stamps", "61%"] and tab.value("Name of menu 2") == "Tools"
+  tab.click("Undo")
+  expect board(tab) == ["Larder", "", "58%"] and tab.is_disabled("Undo")
+}
+
+test "a no to going back leaves Undo and Redo as they were" {
+  tab = open_menus()
+  tab.type("Name of menu 1", "Larder")
+  tab.type("Name of menu 2", "Shed")
+  for label in ["Undo", "Back to the proposal", "Keep them", "Redo"] { tab.click(label) }
+  expect tab.value("Name of menu 2") == "Shed" and tab.is_disabled("Redo")
+  for label in ["Undo", "Undo"] { tab.click(label) }
+  expect tab.is_visible("Proposed menus") and tab.is_disabled("Undo")
+}
+
 test "the designer's menus outlast a new cut and a reload" {
   tab = open_menus()
   tab.click("Remove menu 1")
