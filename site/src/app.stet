@@ -1,3 +1,4 @@
+import extra/undo { History }
 import widgets/dialog
 import widgets/toasts
 import ./calendar { Calendar, DeviceCalendar }
@@ -14,6 +15,15 @@ claim before state.put_study_away() { dialog.confirm returned true }
 claim before state.remove_sort(_) { dialog.confirm returned true }
 claim before state.abandon_turn() { dialog.confirm returned true }
 claim before state.discard_and_unlock(_) { dialog.confirm returned true }
+
+// A reload empties Undo. So the designer's own menus only give way to the proposal after a yes, or
+// by stepping through their own history.
+claim before state.save_menus(menus) {
+  menus is not none
+    or dialog.confirm returned true
+    or History.undo returned true
+    or History.redo returned true
+}
 
 // A turn is only shown to the person who has just begun it, or for the passcode.
 claim before state.uncover() {
