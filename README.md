@@ -31,7 +31,7 @@ The page opens on an example, whose people are made up.
 3. **I'm the designer** brings back the results. During a turn, it asks whether to discard that.
    - **Groups** has the tree of clusters, each join's counts, the proposal's groups and average match, and the topics to think about.
    - **Pairs** has every pair's counts, and what each person did with it.
-   - **Menus** has the proposal. Rearrange it, merge one menu into another or pick what people called one, and watch its match with each participant change. The topics to think about are marked against the menus on the board.
+   - **Menus** has the proposal. Rearrange it, merge one menu into another or pick what people called one, and watch its match with each participant change. The topics to think about are marked against the menus on the board. **Back to the proposal** discards your own menus, after asking, and is one step to undo.
    - **People** has everyone's sort, with each card in the color of its menu and marked with its number.
 
 **More** downloads the pairs as CSV, or the whole study, which **Open** reads back.
@@ -93,6 +93,7 @@ The rules are in site/src, and the screens in site/src/views. The proofs are abo
 - Proved: a card lands where it was put. Moving it, or adding, naming or removing a column, leaves the other cards and columns as they were.
 - Proved: a turn can be finished just when a card is placed and each column with cards has a name. Finishing a new turn adds its sort to the study once.
 - Proved: locking, unlocking, other people's turns and changes to the menus keep every sort. The designer's menus, cut and choice outlast a new sort, a removed sort and a new title.
+- Proved: the designer's own menus only give way to the proposal after a yes, or by Undo or Redo. That the right question was asked, and that a no changes nothing, are only tested. So is the question before the topics change or the study is replaced, which erases the menus too.
 - Removing a sort removes just that one. It's proved that one sort goes and the others stay, but not which goes if two are identical, name and all.
 - Tested: that a study isn't replaced without a yes, and that without one a form never changes a title or topics that it wasn't opened on.
 

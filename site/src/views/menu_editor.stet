@@ -4,7 +4,7 @@ import ../agreement { Tally }
 import ../doubts { Doubt }
 import ../piles { Piles }
 import ../proposal { homeless, menu_names }
-import ../state
+import ../state { Question }
 import ../study { Study }
 import ./board { Board, Tray }
 import ./fit_panel { FitPanel }
@@ -45,7 +45,7 @@ pub view MenuEditor(study: Study, tally: Tally, menus: Piles, proposed: Piles) {
         <button class="ghost" disabled={not state.can_redo} on.click={state.redo_menus()}>
           <Icon name={icons.redo_2}/>"Redo"
         </button>
-        <button class="ghost" disabled={study.menus is none} on.click={state.reset_menus()}>
+        <button class="ghost" disabled={study.menus is none} on.click={ask_to_reset()}>
           "Back to the proposal"
         </button>
         <button on.click={transfers.copy_menus(menus, study.brief.topics)}>"Copy as text"</button>
@@ -74,6 +74,20 @@ view DoubtNote(doubt: Doubt, names: [Text]) {
     <span class="badge" class.warning={doubt.kind == :no_home}>{doubt.kind.label}</span>
     " {explain(doubt, names)}"
   </p>
+}
+
+action ask_to_reset() {
+  skip if running
+
+  question = Question {
+    title: "Discard your own menus?",
+    detail: "The proposal will take their place. Undo can bring them back, but not after a reload.",
+    accept: "Discard them",
+    decline: "Keep them",
+    is_destructive: true,
+  }
+
+  await state.ask(question, () => state.reset_menus())
 }
 
 fn describe_proposal(study: Study) -> Text {

@@ -44,7 +44,7 @@ test "a topic can be moved with the keys" {
 test "a typed name is one step to undo, and so is going back to the proposal" {
   tab = open_menus()
   tab.type("Name of menu 1", "Larder")
-  tab.click("Back to the proposal")
+  for label in ["Back to the proposal", "Discard them"] { tab.click(label) }
   expect tab.value("Name of menu 1") == "Food"
   tab.click("Undo")
   expect tab.value("Name of menu 1") == "Larder"
