@@ -39,6 +39,17 @@ test "a column that's just like the menu outvotes one that only overlaps it" {
   expect proposed(4, ["All:abcd", "Fruit:ab Tools:cd"]) == ["No home:", "Fruit:ab", "Tools:cd"]
 }
 
+test "a name goes to the menu with more votes for it, whichever comes first" {
+  (strong, weak) = each(("ab", "cd"), ("cd", "ab"))
+  sorts = ["Greens", "Produce", "Veg"].map(name => "Food:{strong} {name}:{weak}")
+  expect proposed(4, ["Food:abcd", "Food:abcd", sorts[0], sorts[1], sorts[2]]).sorted()
+    == ["Food:{strong}", "Greens:{weak}", "No home:"]
+}
+
+test "if their votes tie, it goes to the earlier menu" {
+  expect proposed(4, ["Food:ab Food:cd", "Food:ab Food:cd"]) == ["No home:", "Food:ab", "Menu 2:cd"]
+}
+
 test "two menus don't get the same name" {
   expect proposed(4, ["Stuff:ab stuff:cd"]) == ["No home:", "Stuff:ab", "Menu 2:cd"]
 }

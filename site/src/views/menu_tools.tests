@@ -1,8 +1,11 @@
 import test_tabs { BrowserTab, css, role }
+import ../brief { Brief }
 import ../room { Room }
+import ../samples { sorts_of }
 import ../study { Choice, Study }
 import ./visits {
-  carry_on, choose_number, market, open_room, open_room_on_a_phone, open_study, secret_turn,
+  carry_on, choose_number, findings, market, open_room, open_room_on_a_phone, open_study,
+  secret_turn,
 }
 
 with test_tabs
@@ -123,4 +126,24 @@ test "a participant's columns have no tools, and their cards no marks" {
   tab = open_room(secret_turn())
   carry_on(tab)
   expect tab.count(css(".column")) == 1 and tab.count(help) == 0
+}
+
+// All five put Cod and Duck under Food, and only two put Apples and Beans there.
+test "a name goes to the menu that it fits best, on every screen" {
+  topics: List<Text> = ["Apples", "Beans", "Cod", "Duck"]
+  var study = Study(Brief { title: "Food", topics })
+  written = ["Food:abcd", "Food:abcd", "Food:cd Greens:ab", "Food:cd Produce:ab", "Food:cd Veg:ab"]
+  for sort in sorts_of(4, written) { study.add_sort(sort) }
+
+  tab = open_study(study)
+  expect findings(tab) == ["Greens: Apples · Beans", "Food: Cod · Duck", "73%"]
+  tab.click(role(:tab, "People"))
+  expect tab.texts(css(".legend .tile")) == ["No home", "1 Greens", "2 Food"]
+  tab.click(role(:tab, "Menus"))
+  expect board(tab) == ["Greens: Apples Beans", "Food: Cod Duck"]
+  tab.click("Copy as text")
+  expect tab.copied() == "Greens\n- Apples\n- Beans\n\nFood\n- Cod\n- Duck\n"
+  tab.click("What people called menu 1")
+  expect tab.texts(role(:menuitem))
+    == ["Food 2 people", "Greens 1 person", "Produce 1 person", "Veg 1 person"]
 }
