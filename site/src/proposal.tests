@@ -1,4 +1,5 @@
 import ./agreement { Tally }
+import ./piles { Pile }
 import ./samples { Choices, letters, sort_from, sorts_of }
 
 fn propose_at_cut(sorts: [Sort], card_count: Size, percent: Int) -> Piles {
@@ -91,4 +92,69 @@ test "ties come out the same, whatever the order of the people, their columns an
   second = each("Red:ac Green:bd", "Green:db Red:ca")
   expect proposed(4, each([first, second], [second, first]), percent: 50)
     == ["No home:", "Fruit:ab", "Tools:cd"]
+}
+
+// There are few names, so that menus often want the same one. These are in alphabetical order.
+const few_names: List<Text> = ["Food", "Greens", "Tools"]
+type NameIndex = Int where 0 <= it <= 2
+type Person = (Choices, [NameIndex; 3])
+
+// With six cards, every vote is a whole number of sixtieths.
+fn votes_for(name: Str, cards: [Card], people: [Person]) -> Int {
+  var votes = 0
+  for (choices, picks) in people {
+    for index, pick in picks {
+      shared = cards.count(card => choices[card] == index + 1)
+      either = cards.size + choices.count(column => column == index + 1) - shared
+      if few_names[pick] == name and 3 * shared >= either { votes += 60 * shared / either }
+    }
+  }
+
+  votes
+}
+
+// The menus at each stage of the tree.
+fn proposals(people: [Person]) -> List<List<Pile>> {
+  sorts = people.map(
+    ((choices, picks)) => samples.named_sort_from(choices, picks.map(pick => few_names[pick]))
+  )
+  tree = Tree(Tally(sorts, 6))
+  List.filled_by(6, join_count => propose(tree, join_count, sorts).all[first_menu..].list())
+}
+
+test "no menu loses a name to one with fewer votes for it, unless it got one with as many" (
+  people: List<Person>,
+) {
+  for menus in proposals(people) {
+    for taker in menus {
+      for other in menus {
+        wanted = votes_for(taker.name, other.cards, people)
+        if wanted > votes_for(taker.name, taker.cards, people) {
+          expect votes_for(other.name, other.cards, people) >= wanted
+        }
+      }
+    }
+  }
+}
+
+test "the names are those of a model that pairs off the most votes each time" (
+  people: List<Person>,
+) {
+  for menus in proposals(people) {
+    var names = List.filled_by(menus.size, index => "Menu {index + 1}")
+    for _ in menus {
+      var best = (0, 0, "")
+      for index, menu in menus {
+        for name in few_names {
+          votes = votes_for(name, menu.cards, people)
+          is_free = not few_names.has(names[index]) and not names.has(name)
+          if is_free and votes > best.0 { best = (votes, index, name) }
+        }
+      }
+
+      if best.0 > 0 { names[best.1] = best.2 }
+    }
+
+    expect menus.map(menu => menu.name) == names
+  }
 }
