@@ -123,16 +123,20 @@ The rules are in site/src, and the screens in site/src/views. The proofs are abo
 - Checked at run time: a file or a saved study is refused if it loses or repeats a card. So is a file with a blank or repeated topic.
 - Tested: the menus' names and order, and that those don't depend on who went first. That no menu is proposed empty or with another's name. What people called a menu, and what's one step to undo.
 
+**No proposed menu takes a name from another that had more votes for it, unless that one got a name with at least as many** (naming.stet).
+- Proved: that rule, of the step that pairs menus with names once their votes are counted. That step gives no menu two names, and no name to two menus.
+- Tested: counting the votes, and putting each name on its menu. That the rule holds of the whole proposal, and that a simple model gives the same names.
+
 **Ties are settled the same way each time** (tree.stet, naming.stet). The highest agreement joins first, compared as an exact fraction. A tie goes to the join that has more counts behind it, and then to the topics that are listed earlier.
 - Proved: each card starts alone, and each join is the one winner by that rule among all the pairs of clusters. It changes no other cluster, and joining goes on until one is left. The whole tree is the same whoever went first.
 - Proved: a cut stops at the first join whose unrounded agreement is below its percent.
-- Tested: that a simple model finds the same groups, and that agreement never rises toward the root. That a menu takes the name whose columns are most like it, and that tied names go by the alphabet, though only names with no accents are tried.
+- Tested: that a simple model finds the same groups, and that agreement never rises toward the root. That a tied name goes to the earlier menu, and that a menu's tied names go by the alphabet, though only names with no accents are tried.
 
 ## Where the brief was silent
 
 - Two clusters' agreement pools the counts of the pairs between them, so a pair that few people placed carries little weight beside the others. The slider starts at 60%, and stays where it was left while another way is chosen. The tree's line then marks the last join that was made, and isn't drawn if none was.
 - A topic has **no home** if it's in no group. Otherwise it's **unfamiliar** if at least half of the people set it aside, or **torn** if its agreement with another group reaches 33%. Groups judges that by the proposal, and Menus by the board.
-- A menu takes the name of the participants' columns that are most like it. A column is **like** a menu if they share at least a third of the topics that either has.
+- A column is **like** a menu if they share at least a third of the topics that either has, and that share is its **vote** for its own name. The proposal's names are settled across all its menus at once. The menu and name with the most votes go together first, then the most among those that are left. A tie goes to the earlier menu, and then by the alphabet. A menu with no name left gets a stand-in, such as "Menu 2".
 - **What people called it** lists the names of those columns, by how many people used each and then by the alphabet. Names that read the same are one, and a person counts once for each. Any can be picked, even if another menu has it.
 - A merge puts a menu's topics, in order, at the end of another, which keeps its name. A merge or a picked name is one step to undo, and makes the menus the designer's own. Choosing a proposal isn't a step to undo.
 - A participant's **match** is the pairs that both they and the menus put together, out of those that either does. Cards that they set aside don't count, and topics with no home aren't together.

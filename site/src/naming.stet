@@ -7,15 +7,29 @@ import ./piles { Card, Pile }
 import ./sorting { Sort }
 
 // A sum of fractions. It isn't rounded, so a tie is a true tie.
-data Votes { part: Integer = Integer.from_int(0), whole: Integer = Integer.from_int(1) }
+type Votes { part: Integer = Integer.from_int(0), whole: Integer = Integer.from_int(1) }
+  claim @whole.value() > 0
 
 fn Votes.add(edit self, share: Share) {
+  require share.whole > 0
+
   @part = @part.mul_int(share.whole).add(@whole.mul_int(share.part))
   @whole = @whole.mul_int(share.whole)
 }
 
 fn Votes.exceeds(self, other: Votes) -> Bool {
+  claim result == @is_over(other)
+
   @part.mul(other.whole).compare(other.part.mul(@whole)) > 0
+}
+
+spec fn Votes.is_over(self, other: Votes) -> Bool {
+  @part.value() * other.whole.value() > other.part.value() * @whole.value()
+}
+
+// Sorting by votes relies on this.
+proof fn votes_are_ordered(a: Votes, b: Votes, c: Votes) {
+  claim if a.is_over(c) { a.is_over(b) or b.is_over(c) }
 }
 
 // `people` has the index of each sort that used the name.
@@ -23,16 +37,91 @@ data Suggestion { name: Text, votes: Votes = Votes {}, people: Set<Size> = Set()
 
 const least_vote = Share { part: 1, whole: 3 }
 
-// The names of the columns that are like these cards, best first, with ties in alphabetical order.
-pub fn names_for(cards: [Card], sorts: [Sort]) -> List<Text> {
-  var ranked = suggestions_for(cards, sorts)
+// One menu's votes for one name. `words` is the name's wording.
+data Bid { menu: Size, name: Text, words: Text, votes: Votes }
+
+fn Bid.clashes_with(self, other: Bid) -> Bool { @menu == other.menu or @words == other.words }
+
+// Each menu's name, or none if no name is left for it. None of them reads as `reserved`.
+pub fn names_for(menus: [Pile], sorts: [Sort], reserved: Str) -> List<Text?> {
+  claim result.size == menus.size
+
+  var bids = List<Bid>()
+  for menu, pile in menus {
+    for it in suggestions_for(pile.cards, sorts) {
+      bids.push(Bid { menu, name: it.name, words: wording(it.name), votes: it.votes })
+    }
+  }
+
+  reserved_words = wording(reserved)
+  winners = settle(bids.filter(bid => bid.words != reserved_words))
+  List.filled_by(menus.size, menu => winners.first_where(bid => bid.menu == menu)?.name)
+}
+
+// The bid with the most votes wins first, and then the most among the menus and names that are
+// left. A tie goes to the earlier bid.
+fn settle(bids: [Bid]) -> List<Bid> {
+  claim every winner in result { bids.has(winner) }
+
+  // No menu gets two names, and no name goes to two menus.
+  claim every later, winner in result {
+    every earlier in result[..later] { not earlier.clashes_with(winner) }
+  }
+
+  // A menu only goes without a name if it got another with at least as many votes, or that name
+  // went to a menu with at least as many.
+  claim if can_compare(bids) { are_met(bids, result) }
+
+  var ranked = bids.list(), winners = List<Bid>()
+  prove every a in bids {
+    every b in bids {
+      every c in bids {
+        not a.votes.is_over(c.votes) or a.votes.is_over(b.votes) or b.votes.is_over(c.votes)
+      }
+    }
+  } by {
+    votes_are_ordered(a.votes, b.votes, c.votes)
+  }
+
+  prove if can_compare(bids) {
+    is_strict_weak_order(ranked, (a, b) => a.votes.exceeds(b.votes))
+  }
+
   ranked.sort_with((a, b) => a.votes.exceeds(b.votes))
-  ranked.map(it => it.name)
+  prove if can_compare(bids) {
+    every later, bid in ranked {
+      every earlier in ranked[..later] { not bid.votes.is_over(earlier.votes) }
+    }
+  }
+
+  for index, bid in ranked {
+    invariant every winner in winners { ranked[..index].has(winner) }
+    invariant if can_compare(bids) { are_met(ranked[..index], winners) }
+
+    if not winners.any(winner => winner.clashes_with(bid)) { winners.push(bid) }
+  }
+
+  winners
+}
+
+spec fn are_met(bids: [Bid], winners: [Bid]) -> Bool {
+  every bid in bids {
+    any winner in winners {
+      winner.clashes_with(bid) and not bid.votes.is_over(winner.votes)
+    }
+  }
+}
+
+// Comparing votes takes memory, so a proof has to suppose that it doesn't run out.
+spec fn can_compare(bids: [Bid]) -> Bool {
+  every a in bids {
+    every b in bids { a.votes.exceeds(b.votes) returns _ }
+  }
 }
 
 pub data UsedName { key name: Text, people: Size }
 
-// The same names, with those that most people used first.
+// The names of the columns that are like these cards, with those that most people used first.
 pub fn used_names(cards: [Card], sorts: [Sort]) -> List<UsedName> {
   suggestions_for(cards, sorts)
     .map(it => UsedName { name: it.name, people: it.people.size })

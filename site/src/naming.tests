@@ -7,6 +7,11 @@ fn sixtieths(choices: Choices, column: Int, menu_size: Size) -> Int {
   if 3 * shared < either { 0 } else { 60 * shared / either }
 }
 
+// Menus that have the same cards take those cards' names in order.
+fn ranked_names(cards: List<Card>, sorts: [Sort]) -> List<Text> {
+  names_for(List.filled(4, Pile { cards }), sorts, "No home").filter_map(name => name)
+}
+
 test "names are in the order of their exact votes, and then of the alphabet" (
   people: List<Choices>,
 ) {
@@ -17,9 +22,14 @@ test "names are in the order of their exact votes, and then of the alphabet" (
       3,
       index => (-people.sum(choices => sixtieths(choices, index + 1, menu_size)), names[index]),
     )
-    expect names_for(List.filled_by(menu_size, card => card), sorts)
+    expect ranked_names(List.filled_by(menu_size, card => card), sorts)
       == scores.sorted().filter(score => score.0 != 0).map(score => score.1)
   }
+}
+
+test "three thirds of a vote tie with a whole one" {
+  third = "Apples:abcdef"
+  expect ranked_names([0, 1], sorts_of(6, [third, third, third, "Pears:ab"])) == ["Apples", "Pears"]
 }
 
 test "a person counts once for a name, however they spelled it" {

@@ -29,9 +29,10 @@ pub fn propose(tree: Tree, join_count: Size, sorts: [Sort]) -> Piles {
     }
 
     cards = clusters.all[clusters.pile_of(card)].cards
-    if cards.size > 1 and card == cards[0] { add_menu(edit menus, cards, sorts) }
+    if cards.size > 1 and card == cards[0] { add_menu(edit menus, cards) }
   }
 
+  name_menus(edit menus, sorts)
   menus
 }
 
@@ -63,7 +64,7 @@ pub proof fn no_topic_reads_twice(topics: Topics, menus: Piles, card: Card) {
   }
 }
 
-fn add_menu(edit menus: Piles, cards: [Card], sorts: [Sort]) {
+fn add_menu(edit menus: Piles, cards: [Card]) {
   claim menus.card_count == old menus.card_count and menus.all.size == old menus.all.size + 1
   claim every card in 0..menus.card_count {
     menus.place(card) == if cards.has(card) { old menus.all.size } else { (old menus).place(card) }
@@ -71,8 +72,6 @@ fn add_menu(edit menus: Piles, cards: [Card], sorts: [Sort]) {
 
   menu = menus.all.size
   menus.add_pile()
-  name = naming.names_for(cards, sorts).first_where(it => not is_taken(it, menus))
-  menus.rename(menu, name else stand_in_name(menus, menu))
   for position, card in cards {
     invariant every other in 0..menus.card_count {
       menus.place(other)
@@ -81,6 +80,17 @@ fn add_menu(edit menus: Piles, cards: [Card], sorts: [Sort]) {
 
     menus.move(card, menu, position)
   }
+}
+
+// The stand-ins come last, so that none takes a name that people voted for.
+fn name_menus(edit menus: Piles, sorts: [Sort]) {
+  require menus.all.size >= first_menu
+  claim menus.card_count == old menus.card_count and menus.all.size == old menus.all.size
+  claim every card in 0..menus.card_count { menus.place(card) == (old menus).place(card) }
+
+  names = naming.names_for(menus.all[first_menu..], sorts, homeless_name)
+  for index, name in names { menus.rename(first_menu + index, name else "") }
+  for menu in first_menu..menus.all.size { menus.rename(menu, menu_name(menus, menu)) }
 }
 
 // What to call a menu, even if the designer hasn't named it.

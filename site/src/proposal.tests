@@ -30,12 +30,6 @@ test "a name's spellings vote together, and a tie is settled by the alphabet" {
   expect proposed(2, ["Pears:ab", "apples:ab"])[1] == "apples:ab"
 }
 
-test "three thirds of a vote tie with a whole one" {
-  third = "Apples:abcdef"
-  expect naming.names_for([0, 1], sorts_of(6, [third, third, third, "Pears:ab"]))
-    == ["Apples", "Pears"]
-}
-
 test "a column that's just like the menu outvotes one that only overlaps it" {
   expect proposed(4, ["All:abcd", "Fruit:ab Tools:cd"]) == ["No home:", "Fruit:ab", "Tools:cd"]
 }
@@ -58,6 +52,10 @@ test "two menus don't get the same name" {
 test "nor does a participant's name for one clash with the page's own" {
   expect proposed(4, ["Menu\u{a0}2:ab Menu\u{a0}2:cd"])[2] == "Menu 2 (2):cd"
   expect proposed(3, ["No\u{a0}home:ab"]) == ["No home:c", "Menu 1:ab"]
+}
+
+test "a stand-in doesn't take a name that people gave to a later menu" {
+  expect proposed(4, [":ab Menu\u{a0}1:cd"]) == ["No home:", "Menu 1 (2):ab", "Menu\u{a0}1:cd"]
 }
 
 const awkward_names: List<Text> = [
