@@ -1,10 +1,9 @@
 import json
 import test_tabs { css, open_blank_tab, open_tab, role, wait }
-import ./brief { Brief, most_topics }
+import ./brief { most_topics }
 import ./room { Room }
-import ./sorting { Turn, first_column }
-import ./study { Study }
-import ./views/visits { cards_in, hand_over, open_room, open_study, reopen, shop, unlock }
+import ./sorting { first_column }
+import ./views/visits { cards_in, hand_over, largest_study, open_room, open_study, reopen, shop, unlock }
 
 with test_tabs
 
@@ -38,24 +37,6 @@ test "each tab follows a smaller study that's opened in another window" {
   expect tab.screen().contains("Zoo map")
   tab.store(:unsent, "room", json.encode(Room(shop())))
   expect tab.screen().contains("Eggcups") and not tab.screen().contains("Zoo map")
-}
-
-// Fifty people sort the cards into ten columns, and each misplaces a different few.
-fn largest_study() -> Study {
-  topics = List.filled_by(most_topics, number => "Topic {number}")
-  var study = Study(Brief { title: "Large", topics })
-  for person in 0..50 {
-    var turn = Turn("Person {person}", most_topics, person)
-    for _ in 0..10 { turn.change(:add_column) }
-    for card in 0..most_topics {
-      column = (card + Int((card + person) % 11 == 0)) % 10
-      turn.change(:move(card, first_column + column, 0))
-    }
-
-    study.add_sort(turn.to_sort())
-  }
-
-  study
 }
 
 test "the largest study is drawn in full" {

@@ -1,7 +1,8 @@
-import test_tabs { css, role }
+import test_tabs { BrowserTab, css, role, wait }
+import ../example { example_study }
 import ../samples { sort_of }
 import ../study { Study }
-import ./visits { open_study, shop }
+import ./visits { largest_study, open_study, shop }
 
 with test_tabs
 
@@ -69,4 +70,64 @@ test "someone who isn't counted is shown with the card that they set aside" {
   expect tab.texts(css(".deed small"))[3] == "Set aside Eggcups"
   tab.click("Drills + Eggcups")
   expect tab.texts(css(".deed small"))[3] == "Set both aside"
+}
+
+fn open_pairs(study: Study, width: Int, height: Int) -> BrowserTab {
+  tab = open_study(study)
+  tab.resize(width, height)
+  tab.click(role(:tab, "Pairs"))
+  tab
+}
+
+// Scrolls the page until the target's top is at `y`, or as near as it goes.
+fn scroll_to(tab: BrowserTab, target: Str, y: F64) {
+  tab.hover(target)
+  tab.scroll_by(target, 0.0, tab.bounding_box(target).y - y)
+  wait(1s)
+}
+
+fn is_in_view(tab: BrowserTab, target: Str, height: Int) -> Bool {
+  tab.bounding_boxes(target).all(box => box.y >= 0.0 and box.y + box.height <= F64(height))
+}
+
+fn shows_details(tab: BrowserTab, height: Int) -> Bool {
+  is_in_view(tab, css("#pair, .pair .figure"), height)
+}
+
+// Picks a square, and says whether it stayed where it was.
+fn stays_when_picked(tab: BrowserTab, square: Str) -> Bool {
+  before = tab.bounding_box(square)
+  tab.click(square)
+  wait(1s)
+  tab.bounding_box(square) == before and tab.bounding_box(css(".square.picked")) == before
+}
+
+fn reaches_last_person(tab: BrowserTab, height: Int) -> Bool {
+  tab.scroll_by(css(".pair .list"), 0.0, 10_000.0)
+  wait(1s)
+  (list, last) = (tab.bounding_box(css(".pair")), tab.bounding_box(css(".pair li:last-child")))
+  last.y + last.height <= list.y + list.height
+    and is_in_view(tab, css(".pair li:last-child"), height)
+}
+
+const last_row: Str = ".step:last-child .square:nth-child(2)"
+
+test "a square in the last row stays where it is when it's picked, with its details in view" {
+  set_time_limit(120s)
+  tab = open_pairs(each(example_study(), largest_study(people: 30)), 1366, 650)
+  scroll_to(tab, css(last_row), 325.0)
+  expect tab.bounding_box(css(last_row)).y.round() == 325.0
+  expect stays_when_picked(tab, css(last_row))
+  expect shows_details(tab, 650) and reaches_last_person(tab, 650)
+}
+
+test "on a phone, picking a square brings its details into view" {
+  set_time_limit(120s)
+  tab = open_pairs(example_study(), 390, 800)
+  square = css(".step:nth-child(2) .square")
+  scroll_to(tab, square, 400.0)
+  expect not shows_details(tab, 800)
+  tab.click(square)
+  wait(1s)
+  expect shows_details(tab, 800)
 }

@@ -1,9 +1,10 @@
 // Opens the page on a study that's small enough to work out by hand.
 import json
 import test_tabs { BrowserTab, css, open_blank_tab, open_tab, role, wait }
-import ../brief { Brief }
+import ../brief { Brief, most_topics }
 import ../room { Room }
 import ../samples { letters, market_sorts, sort_of }
+import ../sorting { Turn, first_column }
 import ../study { Study }
 
 // Its pairs, as together/placed:  ab 3/4  ac 1/4  ad 0/3  ae 1/3  bc 0/4
@@ -37,6 +38,24 @@ pub fn in_twos(topic_count: Size) -> Study {
     column => "{Char(u8('A' + column))}:{letters([2 * column, 2 * column + 1])}",
   )
   study.add_sort(sort_of(topic_count, columns.join(" ")))
+  study
+}
+
+// People sort the cards into ten columns, and each misplaces a different few.
+pub fn largest_study(people: Size = 50) -> Study {
+  topics = List.filled_by(most_topics, number => "Topic {number}")
+  var study = Study(Brief { title: "Large", topics })
+  for person in 0..people {
+    var turn = Turn("Person {person}", most_topics, person)
+    for _ in 0..10 { turn.change(:add_column) }
+    for card in 0..most_topics {
+      column = (card + Int((card + person) % 11 == 0)) % 10
+      turn.change(:move(card, first_column + column, 0))
+    }
+
+    study.add_sort(turn.to_sort())
+  }
+
   study
 }
 
