@@ -110,6 +110,7 @@ fn reaches_last_person(tab: BrowserTab, height: Int) -> Bool {
     and is_in_view(tab, css(".pair li:last-child"), height)
 }
 
+const first_row: Str = ".step:nth-child(2) .square"
 const last_row: Str = ".step:last-child .square:nth-child(2)"
 
 test "a square in the last row stays where it is when it's picked, with its details in view" {
@@ -121,10 +122,41 @@ test "a square in the last row stays where it is when it's picked, with its deta
   expect shows_details(tab, 650) and reaches_last_person(tab, 650)
 }
 
+// The windows are the narrowest that has the details beside the map, and a wide one.
+test "so does any square, wherever it is in the window and however long the list is" {
+  set_time_limit(120s)
+  (width, height) = each((960, 500), (1920, 1080))
+  var study = each(example_study(), Study(shop().brief))
+  for person in 0..30 {
+    study.add_sort(sort_of(study.brief.topics.size, "Food:ab Tools:cd", participant: "P{person}"))
+  }
+
+  tab = open_pairs(study, width, height)
+  for y in [2.0, F64(height) - 30.0] {
+    for square in [css(first_row), css(last_row)] {
+      scroll_to(tab, square, y)
+      expect stays_when_picked(tab, square) and shows_details(tab, height)
+    }
+  }
+
+  expect reaches_last_person(tab, height)
+}
+
+test "picking from the table brings the details into view, in any window" {
+  set_time_limit(120s)
+  (width, height) = each((390, 800), (1366, 650))
+  tab = open_pairs(example_study(), width, height)
+  pair = css("tbody tr:last-child button")
+  scroll_to(tab, pair, 0.0)
+  tab.click(pair)
+  wait(1s)
+  expect tab.texts(css("#pair")) == tab.texts(pair) and shows_details(tab, height)
+}
+
 test "on a phone, picking a square brings its details into view" {
   set_time_limit(120s)
   tab = open_pairs(example_study(), 390, 800)
-  square = css(".step:nth-child(2) .square")
+  square = css(first_row)
   scroll_to(tab, square, 400.0)
   expect not shows_details(tab, 800)
   tab.click(square)
