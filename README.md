@@ -30,7 +30,7 @@ The page opens on an example, whose people are made up.
 2. **Collect sorts** locks the results behind a passcode. Each participant drags a shuffled deck into columns, names them, and sets aside what they don't know. Taps and the keys work too. A turn that's left for three minutes is covered, and carrying on takes the passcode.
 3. **I'm the designer** brings back the results. During a turn, it asks whether to discard that.
    - **Groups** has the tree of clusters, each join's counts, the proposal's groups and average match, and the topics to think about.
-   - **Pairs** has every pair's counts, and what each person did with it.
+   - **Pairs** has every pair's counts, and what each person did with it. In a wide window those details stay in view beside the heat map and the table, and their list scrolls, so picking a pair moves nothing. In a narrow one, picking brings them into view.
    - **Menus** has the proposal. Rearrange it, merge one menu into another or pick what people called one, and watch its match with each participant change. The topics to think about are marked against the menus on the board. **Back to the proposal** discards your own menus, after asking, and is one step to undo.
    - **People** has everyone's sort, with each card in the color of its menu and marked with its number.
 

@@ -18,12 +18,14 @@ pub view Pairs(study: Study, tally: Tally, order: List<Card>, proposed: Piles) {
     else => (order[0], order[1])
   }
 
+  // The focus only scrolls the page where the details are below the map, since beside it they're
+  // always in view.
   fn show_pair(pair: (Card, Card)) {
     @chosen = pair
     Window.focus("pair")
   }
 
-  <div class="two-panes">
+  <div class="two-panes pairs">
     <section class="sheet">
       <h2>"How often each pair landed together"</h2>
       <p class="muted">
@@ -39,8 +41,8 @@ pub view Pairs(study: Study, tally: Tally, order: List<Card>, proposed: Piles) {
       />
     </section>
     <PairDetail study={study} tally={tally} a={@picked.0} b={@picked.1}/>
+    <PairTable tally={tally} topics={study.brief.topics} on.pick={show_pair(value)}/>
   </div>
-  <PairTable tally={tally} topics={study.brief.topics} on.pick={show_pair(value)}/>
 }
 
 view PairDetail(study: Study, tally: Tally, a: Card, b: Card) {
@@ -59,7 +61,7 @@ view PairDetail(study: Study, tally: Tally, a: Card, b: Card) {
         }
       </span>
     </p>
-    <ul class="list">
+    <ul class="list" tabindex="0" aria-label="What each person did with the pair">
       for index, sort in study.sorts.sorted_by(it => Int(verdict(it, a, b))) key index {
         <li>
           <Avatar name={sort.participant}/>

@@ -102,9 +102,13 @@ fn stays_when_picked(tab: BrowserTab, square: Str) -> Bool {
   tab.bounding_box(square) == before and tab.bounding_box(css(".square.picked")) == before
 }
 
+// One turn of the wheel scrolls the list, and the next scrolls the page.
 fn reaches_last_person(tab: BrowserTab, height: Int) -> Bool {
-  tab.scroll_by(css(".pair .list"), 0.0, 10_000.0)
-  wait(1s)
+  for _ in 0..2 {
+    tab.scroll_by(css(".pair .list"), 0.0, 10_000.0)
+    wait(1s)
+  }
+
   (list, last) = (tab.bounding_box(css(".pair")), tab.bounding_box(css(".pair li:last-child")))
   last.y + last.height <= list.y + list.height
     and is_in_view(tab, css(".pair li:last-child"), height)
