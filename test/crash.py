@@ -4,20 +4,11 @@
 A killed browser loses its latest saves, and Stet puts them back a moment after the page opens. A
 page test can't kill its browser.
 """
-import contextlib
-import functools
-import http.server
 import json
-import os
-import shutil
-import signal
-import subprocess
-import sys
 import tempfile
-import threading
 import time
 
-CHROMIUM = os.environ.get("CHROME_PATH") or shutil.which("chromium")
+from chromium import hand_over, open_then_kill, serve_or_skip, start_turn
 
 # A screen is known by its main button.
 RECORD_SCREENS = """
@@ -27,78 +18,6 @@ RECORD_SCREENS = """
     if (button && button != screens.at(-1)) screens.push(button);
   }).observe(document, { childList: true, subtree: true });
 """
-
-
-class Tab:
-    """Drives a page by Chromium's DevTools protocol."""
-
-    def __init__(self, browser, url):
-        self.browser, self.calls, self.session = browser, 0, {}
-        target = self.call("Target.createTarget", url="about:blank")
-        self.session = self.call("Target.attachToTarget", flatten=True, **target)
-        self.call("Page.enable")
-        self.call("Page.addScriptToEvaluateOnNewDocument", source=RECORD_SCREENS)
-        self.call("Page.navigate", url=url)
-
-    def call(self, method, **params):
-        self.calls += 1
-        request = {"id": self.calls, "method": method, "params": params, **self.session}
-        self.browser.stdin.write(json.dumps(request).encode() + b"\0")
-        self.browser.stdin.flush()
-        while True:
-            reply = json.loads(b"".join(iter(self.read_byte, b"\0")))
-            if reply.get("id") == self.calls:
-                return reply["result"]
-
-    def read_byte(self):
-        return self.browser.stdout.read(1) or sys.exit("Chromium has gone.")
-
-    def evaluate(self, script):
-        reply = self.call("Runtime.evaluate", expression=script, returnByValue=True)
-        return reply["result"].get("value")
-
-    def wait_for(self, script):
-        deadline = time.monotonic() + 60
-        while not self.evaluate(f"Boolean({script})"):
-            assert time.monotonic() < deadline, f"This never came true: {script}"
-            time.sleep(0.05)
-
-    def click(self, label):
-        button = f"""[...document.querySelectorAll("button:enabled")]
-            .find(it => it.textContent.trim() == {json.dumps(label)})"""
-        self.wait_for(button)
-        self.evaluate(f"{button}.click()")
-
-    def type(self, text):
-        self.wait_for('document.activeElement.matches("input")')
-        self.call("Input.insertText", text=text)
-
-
-@contextlib.contextmanager
-def open_then_kill(profile, url):
-    command = [CHROMIUM, "--headless", "--no-sandbox", "--disable-background-networking",
-               "--remote-debugging-pipe", f"--user-data-dir={profile}", "about:blank"]
-    # Chromium takes its commands on descriptor 3, and answers on 4.
-    browser = subprocess.Popen(
-        ["sh", "-c", 'exec "$@" 3<&0 4>&1 </dev/null >/dev/null 2>&1', "sh", *command],
-        stdin=subprocess.PIPE, stdout=subprocess.PIPE, start_new_session=True)
-    try:
-        yield Tab(browser, url)
-    finally:
-        os.killpg(browser.pid, signal.SIGKILL)
-        browser.wait()
-
-
-def hand_over(tab):
-    tab.click("Collect sorts")
-    tab.type("otter")
-    tab.click("Lock and hand over")
-
-
-def start_turn(tab, name):
-    tab.wait_for('screens.at(-1) == "Start sorting"')
-    tab.type(name)
-    tab.click("Start sorting")
 
 
 def first_turn(tab):
@@ -115,31 +34,18 @@ def second_turn(tab):
 
 def check(url, steps, expected):
     with tempfile.TemporaryDirectory(ignore_cleanup_errors=True) as profile:
-        with open_then_kill(profile, url) as tab:
+        with open_then_kill(profile, url, RECORD_SCREENS) as tab:
             steps(tab)
             time.sleep(3)  # By now Stet has made its copy, but Chromium hasn't saved its own.
 
-        with open_then_kill(profile, url) as tab:
+        with open_then_kill(profile, url, RECORD_SCREENS) as tab:
             tab.wait_for(f"window.screens?.at(-1) == {json.dumps(expected)}")
             screens = tab.evaluate("screens")
             assert screens == [expected], f"After {steps.__name__} and a crash, it drew {screens}"
 
 
-class QuietHandler(http.server.SimpleHTTPRequestHandler):
-    def log_message(self, *_):
-        pass
-
-
 def main():
-    if not CHROMIUM:
-        with open(os.environ["SKIP_FILE"], "w") as reason:
-            reason.write("Chromium wasn't found.")
-        return
-
-    handler = functools.partial(QuietHandler, directory=os.environ["SITE"])
-    server = http.server.ThreadingHTTPServer(("127.0.0.1", 0), handler)
-    threading.Thread(target=server.serve_forever, daemon=True).start()
-    url = f"http://127.0.0.1:{server.server_port}/"
+    url = serve_or_skip()
     check(url, second_turn, "I'm Jo, carry on")
     check(url, first_turn, "I'm Ines, carry on")
     check(url, hand_over, "Start sorting")
