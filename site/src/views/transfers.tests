@@ -1,5 +1,9 @@
 import csv
 import test_tabs { css, open_tab, role }
+import unicode
+import ../brief { Brief }
+import ../samples { sort_of }
+import ../study { Study }
 import ./visits { choose_file, download, open_study, shop }
 
 with test_tabs
@@ -41,4 +45,30 @@ test "the menus are copied as they're shown, with every topic" {
   tab.click("Copy as text")
   expect tab.copied()
     == "Food\n- Apples\n- Beans\n\nMenu 2\n- Chisels\n- Drills\n\nNo home\n- Eggcups\n"
+}
+
+test "what's saved, downloaded or copied gains no characters for being in Arabic" {
+  (apples, beans, fish, name) = ("تفاح", "فول", "سمك", "علي")
+  var study = Study(Brief { title: "سوق", topics: [apples, beans, fish] })
+  for columns in ["طعام:ab B:c", "طعام:ab B:c", "A:a B:bc"] {
+    study.add_sort(sort_of(3, columns, participant: name))
+  }
+
+  tab = open_study(study)
+  expect download(tab, "Download the study") == json.encode(study)
+  expect download(tab, "Download the pairs as CSV").lines()[1..]
+    == ["{apples},{beans},2,3", "{apples},{fish},0,3", "{beans},{fish},1,3"]
+  for label in ["Menus", "Copy as text"] { tab.click(label) }
+  expect tab.copied() == "طعام\n- {apples}\n- {beans}\n\nNo home\n- {fish}\n"
+
+  for label in ["What people called menu 1", "A 1 person"] { tab.click(label) }
+  tab.click("What people called menu 1")
+  tab.click(css("[role=menuitem]:first-child"))
+  expect tab.value("Name of menu 1") == "طعام"
+
+  // Nor does text that's selected on the page.
+  for screen in ["Groups", "Pairs", "Menus", "People"] {
+    tab.click(role(:tab, screen))
+    for char in tab.texts(css("main"))[0].chars { expect not unicode.is_default_ignorable(char) }
+  }
 }

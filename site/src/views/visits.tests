@@ -105,7 +105,7 @@ pub fn choose_file(tab: BrowserTab, text: Str) {
 pub fn download(tab: BrowserTab, item: Str) -> Text {
   tab.click("More")
   tab.click(item)
-  tab.downloads()[0].text()
+  tab.downloads().last()?.text() else panic("nothing was downloaded")
 }
 
 pub fn hand_over(tab: BrowserTab, passcode: Str = "otter") {
