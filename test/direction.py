@@ -6,7 +6,7 @@ The page's text is in the right order whatever is drawn, and a page test can't m
 import json
 import tempfile
 
-from chromium import open_then_kill, serve_or_skip
+from chromium import Tab, hand_over, open_then_kill, serve_or_skip, start_turn
 
 # `read` gives each run of text under a match, as it's written and as it's drawn, with no spaces. An
 # Arabic or Hebrew word counts as one letter, since its own letters should run from right to left.
@@ -68,9 +68,7 @@ def hover(tab, selector):
     tab.call("Input.dispatchMouseEvent", type="mouseMoved", x=box["x"] + 5, y=box["y"] + 5)
 
 
-def open_study(tab, opened):
-    tab.call("Emulation.setDeviceMetricsOverride",
-             width=1400, height=1200, deviceScaleFactor=1, mobile=False)
+def choose_file(tab, opened):
     tab.wait_for(find("input[type=file]"))
     tab.evaluate(f"""{{
         const chosen = new DataTransfer(), input = {find("input[type=file]")};
@@ -78,7 +76,17 @@ def open_study(tab, opened):
         input.files = chosen.files;
         input.dispatchEvent(new Event("change", {{ bubbles: true }}));
     }}""")
-    tab.wait_for(f"{find('h1')}.textContent == {json.dumps(opened['brief']['title'])}")
+
+
+def wait_for_title(tab, title):
+    tab.wait_for(f"{find('h1')}.textContent == {json.dumps(title)}")
+
+
+def open_study(tab, opened):
+    tab.call("Emulation.setDeviceMetricsOverride",
+             width=1400, height=1200, deviceScaleFactor=1, mobile=False)
+    choose_file(tab, opened)
+    wait_for_title(tab, opened["brief"]["title"])
 
 
 def read(tab, selector):
@@ -114,9 +122,88 @@ def arabic_topics(tab):
     expect_drawn(tab, "[role=tooltip]", f"{apples} + {beans}: 2 of 3")
 
 
+def every_screen(tab, words):
+    """Whatever someone could have typed is one of these words, and nothing may be out of order."""
+    title, other_title, first, second, third, food, tools, *topics = words
+    faults = set()
+
+    def look(awaited="body", tab=tab):
+        read(tab, awaited)
+        faults.update(f"{written} is drawn as {drawn}"
+                      for written, drawn in read(tab, "body") if written != drawn)
+
+    # The last topic is torn, and someone sets aside each of the first two.
+    opened = study(title, topics, [
+        (first, {food: [0, 1, 2, 5], tools: [3, 4]}),
+        (second, {food: [1, 2], tools: [3, 4, 5]}),
+        (third, {food: [0, 2], tools: [3, 4]}),
+    ])
+    open_study(tab, opened)
+    press(tab, "summary")
+    look("details li")
+
+    tab.click("Pairs")
+    look(".heatmap")
+    for row in range(1, 16):
+        press(tab, f"tbody tr:nth-child({row}) button")
+        look()
+    hover(tab, ".square")
+    look("[role=tooltip]")
+
+    tab.click("Menus")
+    look(".doubt-note")
+    for menu in ["What people called it", "Merge"]:
+        tab.click(menu)
+        look("[role=menuitem]")
+
+    tab.click("People")
+    look("article")
+    press(tab, "article button")
+    look("[role=alertdialog]")
+    tab.click("Cancel")
+
+    tab.click("More")
+    press(tab, "[role=menuitem]")
+    tab.wait_for(find("textarea"))
+    tab.evaluate(f"{find('textarea')}.focus()")
+    tab.call("Input.insertText", text="\n".join(["", *topics, ""]))
+    look(".advice")
+
+    other = Tab(tab.browser, tab.evaluate("location.href"), READER)
+    choose_file(other, study(other_title, topics, []))
+    look("[role=alertdialog]", other)
+    other.click("Replace it")
+    tab.call("Page.bringToFront")
+    wait_for_title(tab, other_title)
+    tab.click("Save")
+    look("[role=alertdialog]")
+    press(tab, "[role=alertdialog] button:last-child")
+
+    hand_over(tab)
+    look(".fan")
+    start_turn(tab, first)
+    look(".board")
+    tab.call("Page.reload")
+    look(".centered")
+    assert not faults, "\n".join(["Out of order:", *sorted(faults)])
+
+
+ARABIC = "سوق مكتبة علي ليلى عمر طعام أدوات تفاح فول سمك مسمار منشار طابع".split()
+HEBREW = "שוק ספרייה דנה יוסי נועה אוכל כלים תפוח שעועית דג מסמר מסור בול".split()
+
+
+def arabic_everywhere(tab):
+    every_screen(tab, ARABIC)
+
+
+# Pasted text can open a right-to-left embedding, and never close it.
+def pasted_hebrew_everywhere(tab):
+    every_screen(tab, [f"\u202b{word}" for word in HEBREW])
+
+
 def main():
     url = serve_or_skip()
-    for check in [an_arabic_name, arabic_topics]:
+    for check in [an_arabic_name, arabic_topics, arabic_everywhere, pasted_hebrew_everywhere]:
         with tempfile.TemporaryDirectory(ignore_cleanup_errors=True) as profile:
             with open_then_kill(profile, url, READER) as tab:
                 check(tab)
