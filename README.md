@@ -132,6 +132,10 @@ The rules are in site/src, and the screens in site/src/views. The proofs are abo
 - Proved: a cut stops at the first join whose unrounded agreement is below its percent.
 - Tested: that a simple model finds the same groups, and that agreement never rises toward the root. That a tied name goes to the earlier menu, and that a menu's tied names go by the alphabet, though only names with no accents are tried.
 
+**The page's own words and figures keep their order beside Arabic or Hebrew** (views/typed.stet). Among them, a title, topic or name runs in its own direction, and a list of those runs from left to right.
+- Tested in Chromium (test/direction.py): that each screen, the heat map's tips, and each menu or question that has a title or a name, are drawn in the order that they're written.
+- Tested: that what's saved, downloaded or copied gains no characters. Only the text of a tip or a question has invisible marks round such a name.
+
 ## Where the brief was silent
 
 - Two clusters' agreement pools the counts of the pairs between them, so a pair that few people placed carries little weight beside the others. The slider starts at 60%, and stays where it was left while another way is chosen. The tree's line then marks the last join that was made, and isn't drawn if none was.

@@ -3,7 +3,9 @@ import test_tabs { css, open_blank_tab, open_tab, role, wait }
 import ./brief { most_topics }
 import ./room { Room }
 import ./sorting { first_column }
-import ./views/visits { cards_in, hand_over, largest_study, open_room, open_study, reopen, shop, unlock }
+import ./views/visits {
+  cards_in, hand_over, largest_study, open_room, open_study, reopen, shop, unlock,
+}
 
 with test_tabs
 

@@ -79,19 +79,20 @@ view JoinList(tree: Tree, topics: [Text]) {
     <summary>"Every join's counts"</summary>
     <ol>
       for index, level in tree.levels key index {
-        first = cluster_text(level.clusters.all[level.join.first], topics)
-        second = cluster_text(level.clusters.all[level.join.second], topics)
         <li>
-          "{first} + {second}" <span class="muted">" · {counts_text(level.join.agreement)}"</span>
+          <ClusterName cluster={level.clusters.all[level.join.first]} topics={topics}/>
+          " + "
+          <ClusterName cluster={level.clusters.all[level.join.second]} topics={topics}/>
+          <span class="muted">" · {counts_text(level.join.agreement)}"</span>
         </li>
       }
     </ol>
   </details>
 }
 
-fn cluster_text(cluster: Pile, topics: [Text]) -> Text {
-  first = topics[cluster.cards[0]]
-  if cluster.cards.size == 1 { first } else { "{first} and {cluster.cards.size - 1} more" }
+view ClusterName(cluster: Pile, topics: [Text]) {
+  <bdi>{topics[cluster.cards[0]]}</bdi>
+  if cluster.cards.size > 1 { " and {cluster.cards.size - 1} more" }
 }
 
 fn counts_text(agreement: Share) -> Text {

@@ -33,7 +33,7 @@ pub view FitPanel(sorts: [Sort], menus: Piles, proposed: Piles) {
 view FitRow(name: Str, share: Share, proposed: Int?) {
   <li class="fit">
     <span>
-      "{name} "
+      <bdi>{name}</bdi> " "
       <small class="muted">"{share.part} of {share.whole.with_noun("pair", "pairs")} "</small>
     </span>
     <span>

@@ -8,7 +8,8 @@ import ../state
 import ../study { Study }
 import ../tree { Tree }
 import ./dendrogram { Dendrogram }
-import ./parts { explain, percent_text, tone }
+import ./parts { Explanation, percent_text, tone }
+import ./typed { Joined }
 
 pub view Groups(study: Study, tally: Tally, tree: Tree, stage: Stage, proposed: Piles) {
   live topics = study.brief.topics
@@ -56,7 +57,7 @@ pub view Groups(study: Study, tally: Tally, tree: Tree, stage: Stage, proposed: 
             <p class="agreement">
               "{percent_text(tally.between(cards, cards).percent())} agreement"
             </p>
-            <p class="topics">{cards.map(card => @topics[card]).join(" · ")}</p>
+            <p class="topics"><Joined texts={cards.map(card => @topics[card])} separator=" · "/></p>
           </li>
         }
       </ul>
@@ -75,6 +76,6 @@ view DoubtRow(doubt: Doubt, topic: Str, names: [Text]) {
   <li class="doubt">
     <h3>{topic}</h3>
     <p class="badge" class.warning={doubt.kind == :no_home}>{doubt.kind.label}</p>
-    <p class="topics">{explain(doubt, names)}</p>
+    <p class="topics"><Explanation doubt={doubt} menu_names={names}/></p>
   </li>
 }

@@ -3,6 +3,7 @@
 import ../agreement { Tally }
 import ../piles { Card, Piles }
 import ./parts { tone }
+import ./typed { isolated }
 
 pub view Heatmap(
   tally: Tally,
@@ -12,6 +13,8 @@ pub view Heatmap(
   picked: (Card, Card),
   on.pick: (Card, Card),
 ) {
+  live in_tips = topics.map(topic => isolated(topic))
+
   <div class="heatmap" role="img" aria-label="A heat map of the pairs in the table below">
     for row, b in order key b {
       <div class="step">
@@ -23,7 +26,7 @@ pub view Heatmap(
             class.strong={share.reaches(60)}
             class.picked={picked == (a, b) or picked == (b, a)}
             style.--share="{share.percent() else 0}%"
-            data-tip="{topics[a]} + {topics[b]}: {share.part} of {share.whole}"
+            data-tip="{@in_tips[a]} + {@in_tips[b]}: {share.part} of {share.whole}"
             on.click={on.pick((a, b))}
           >
             {share.percent().map(it => "{it}") else "–"}

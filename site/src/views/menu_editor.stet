@@ -9,7 +9,7 @@ import ../study { Study }
 import ./board { Board, Tray }
 import ./fit_panel { FitPanel }
 import ./menu_tools { MenuTools }
-import ./parts { explain }
+import ./parts { Explanation }
 import ./transfers
 
 const trays: List<Tray> = [
@@ -72,7 +72,7 @@ pub view MenuEditor(study: Study, tally: Tally, menus: Piles, proposed: Piles) {
 view DoubtNote(doubt: Doubt, names: [Text]) {
   <p class="doubt-note">
     <span class="badge" class.warning={doubt.kind == :no_home}>{doubt.kind.label}</span>
-    " {explain(doubt, names)}"
+    " " <Explanation doubt={doubt} menu_names={names}/>
   </p>
 }
 

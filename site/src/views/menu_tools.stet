@@ -34,7 +34,9 @@ pub view MenuTools(menus: Piles, menu: Size, sorts: [Sort]) {
       view label() { "Merge" }
       for other in first_menu..menus.all.size {
         if other == menu { continue }
-        <MenuItem on.click={merge_into(other)}>"Into {menu_name(menus, other)}"</MenuItem>
+        <MenuItem on.click={merge_into(other)}>
+          <span>"Into " <bdi>{menu_name(menus, other)}</bdi></span>
+        </MenuItem>
       }
       if menus.all.size == first_menu + 1 { <MenuItem disabled>"There's no other menu."</MenuItem> }
     </Menu>

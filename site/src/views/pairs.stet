@@ -50,7 +50,7 @@ view PairDetail(study: Study, tally: Tally, a: Card, b: Card) {
   live share = tally.pairs[a][b]
 
   <section class="sheet pair">
-    <h2 id="pair" tabindex="-1">"{@topics[a]} + {@topics[b]}"</h2>
+    <h2 id="pair" tabindex="-1"><PairName a={a} b={b} topics={@topics}/></h2>
     <p class="figure">
       <strong>{percent_text(@share.percent())}</strong>
       <span>
@@ -65,7 +65,9 @@ view PairDetail(study: Study, tally: Tally, a: Card, b: Card) {
       for index, sort in study.sorts.sorted_by(it => Int(verdict(it, a, b))) key index {
         <li>
           <Avatar name={sort.participant}/>
-          <div class="deed">{sort.participant}<small>{describe(sort, a, b, @topics)}</small></div>
+          <div class="deed">
+            {sort.participant}<small><Deed sort={sort} a={a} b={b} topics={@topics}/></small>
+          </div>
           match verdict(sort, a, b) {
             :together => <span class="badge success">"Together"</span>
             :apart => <span class="badge warning">"Apart"</span>
@@ -77,13 +79,22 @@ view PairDetail(study: Study, tally: Tally, a: Card, b: Card) {
   </section>
 }
 
-fn describe(sort: Sort, a: Card, b: Card, topics: [Text]) -> Text {
+view PairName(a: Card, b: Card, topics: [Text]) {
+  <span><bdi>{topics[a]}</bdi> " + " <bdi>{topics[b]}</bdi></span>
+}
+
+view Deed(sort: Sort, a: Card, b: Card, topics: [Text]) {
   piles = sort.piles.all
+
   match (sort.column_of(a), sort.column_of(b)) {
-    (some(first), some(second)) if first == second => "Both in “{piles[first].name}”"
-    (some(first), some(second)) => "In “{piles[first].name}” and “{piles[second].name}”"
-    (none, some(_)) => "Set aside {topics[a]}"
-    (some(_), none) => "Set aside {topics[b]}"
+    (some(first), some(second)) if first == second => {
+      "Both in “" <bdi>{piles[first].name}</bdi> "”"
+    }
+    (some(first), some(second)) => {
+      "In “" <bdi>{piles[first].name}</bdi> "” and “" <bdi>{piles[second].name}</bdi> "”"
+    }
+    (none, some(_)) => { "Set aside " <bdi>{topics[a]}</bdi> }
+    (some(_), none) => { "Set aside " <bdi>{topics[b]}</bdi> }
     (none, none) => "Set both aside"
   }
 }
@@ -104,7 +115,9 @@ view PairTable(tally: Tally, topics: [Text], on.pick: (Card, Card)) {
     <DataTable table={@table} label="Pairs">
       view cell(row, field) {
         match field {
-          "topics" => <button class="link" on.click={on.pick((row.a, row.b))}>{row.topics}</button>
+          "topics" => <button class="link" on.click={on.pick((row.a, row.b))}>
+            <PairName a={row.a} b={row.b} topics={topics}/>
+          </button>
           "percent" => "{percent_text(row.percent)}"
           else => "{@table.cell_text(row, field)}"
         }

@@ -13,16 +13,16 @@ pub fn tone(menu: Size) -> Int {
 
 pub fn percent_text(percent: Int?) -> Text { percent.map(it => "{it}%") else "–" }
 
-pub fn explain(doubt: Doubt, menu_names: [Text]) -> Text {
-  pulls = doubt.pulls.map(it => "{menu_names[it.menu]} ({percent_text(it.agreement.percent())})")
-  drawn = if pulls.is_empty() {
-    "Not drawn to any group."
-  } else {
-    "Drawn to {pulls.join(" and ")}."
+pub view Explanation(doubt: Doubt, menu_names: [Text]) {
+  if doubt.pulls.is_empty() { "Not drawn to any group" }
+  for index, pull in doubt.pulls {
+    if index == 0 { "Drawn to " } else { " and " }
+    <bdi>{menu_names[pull.menu]}</bdi> " ({percent_text(pull.agreement.percent())})"
   }
-
-  if doubt.set_aside.part == 0 { return drawn }
-  "{drawn} Set aside by {doubt.set_aside.part} of {doubt.set_aside.whole}."
+  "."
+  if doubt.set_aside.part > 0 {
+    " Set aside by {doubt.set_aside.part} of {doubt.set_aside.whole}."
+  }
 }
 
 // Tells someone that their step was taken back, and what that means for them.

@@ -8,6 +8,7 @@ import ../sorting { Sort }
 import ../state { Question }
 import ../study { Study }
 import ./parts { percent_text, tone }
+import ./typed { isolated }
 
 pub view People(study: Study, menus: Piles) {
   live names = menu_names(menus)
@@ -37,7 +38,7 @@ view Person(sort: Sort, topics: [Text], menus: Piles, names: [Text]) {
     <header>
       <Avatar name={sort.participant}/>
       <div>
-        <h3>"{sort.participant} · {percent_text(@fit.share().percent())} match"</h3>
+        <h3><bdi>{sort.participant}</bdi> " · {percent_text(@fit.share().percent())} match"</h3>
         <small class="muted">
           "The menus keep {@fit.kept} of their pairs, split {@fit.split} and add {@fit.added}."
         </small>
@@ -83,7 +84,7 @@ action ask_to_remove(sort: Sort) {
   skip if running
 
   question = Question {
-    title: "Remove {sort.participant}'s sort?",
+    title: "Remove {isolated(sort.participant)}'s sort?",
     detail: "This can't be undone.",
     accept: "Remove",
     is_destructive: true,

@@ -6,6 +6,7 @@ import ../example
 import ../leaving { ask_before_leaving }
 import ../state { Question }
 import ../study { Study }
+import ./typed { Joined, isolated }
 
 pub table Purpose | heading: Str     | accept: Str {
   create          | "New study"      | "Create the study"
@@ -77,7 +78,7 @@ pub view SetupDialog(study: Study, purpose: Purpose, on.close) {
           value={edit @lines}
         ></textarea>
       </label>
-      <p class="muted advice" role="status">{advice(@title, @list)}</p>
+      <p class="muted advice" role="status"><Advice title={@title} list={@list}/></p>
       <footer>
         <button type="button" on.click={close()}>"Cancel"</button>
         <button class="primary" disabled={@drafted is none}>{purpose.accept}</button>
@@ -91,16 +92,16 @@ fn draft(title: Str, topics: List<Text>) -> Brief? {
   Brief { title: unicode.trim(title), topics: try Topics.of(topics) }
 }
 
-fn advice(title: Str, list: TopicList) -> Text {
-  var text = "{list.topics.size.with_noun("card", "cards")}."
-  if list.topics.size < fewest_topics { text += " It takes at least {fewest_topics}." }
-  if list.topics.size > most_topics { text += " The most is {most_topics}." }
-  if not list.repeats.is_empty() { text += " Repeats are left out: {list.repeats.join(", ")}." }
-  if list.topics.size >= fewest_topics and looks_blank(title) {
-    text += " Say what you're organizing, too."
+view Advice(title: Str, list: TopicList) {
+  "{list.topics.size.with_noun("card", "cards")}."
+  if list.topics.size < fewest_topics { " It takes at least {fewest_topics}." }
+  if list.topics.size > most_topics { " The most is {most_topics}." }
+  if not list.repeats.is_empty() {
+    " Repeats are left out: " <Joined texts={list.repeats} separator=", "/> "."
   }
-
-  text
+  if list.topics.size >= fewest_topics and looks_blank(title) {
+    " Say what you're organizing, too."
+  }
 }
 
 // These two ask first, unless all that would be lost is the example. They always ask for a form
@@ -109,7 +110,7 @@ pub fn ask_to_replace(study: Study, go_on: fn(), is_outdated: Bool = false) {
   is_just_the_example = study.brief == example.example_brief() and not has_own_results(study)
   if is_just_the_example and not is_outdated { return go_on() }
   question = Question {
-    title: "Replace “{study.brief.title}”?",
+    title: "Replace “{isolated(study.brief.title)}”?",
     detail: "Only one study can be open at a time, so its topics, sorts and menus will be erased. To keep a copy, download it from the More menu first.",
     accept: "Replace it",
     decline: "Keep it",
@@ -142,7 +143,7 @@ fn saving_over(study: Study, new_brief: Brief) -> Question {
   }
 
   Question {
-    title: "Save over “{study.brief.title}”?",
+    title: "Save over “{isolated(study.brief.title)}”?",
     detail,
     accept: "Save over it",
     decline: "Keep it",

@@ -70,14 +70,22 @@ test "Undo doesn't reach back into the study before" {
   expect tab.is_disabled("Undo") and tab.count(css(".topic")) == 23
 }
 
+fn advice(title: Str, topics: Str) -> Text {
+  tab = open_tab("/")
+  tab.click("New study")
+  tab.paste(title_field, title)
+  tab.paste(topics_field, topics)
+  tab.texts(css(".advice"))[0]
+}
+
 test "too many topics are refused" {
   topics = List.filled_by(121, number => "Topic {number}")
-  expect advice("Library", TopicList { topics }) == "121 cards. The most is 120."
+  expect advice("Library", topics.join("\n")) == "121 cards. The most is 120."
   expect draft("Library", topics) is none and draft("Library", topics[1..]) is not none
 }
 
 test "a missing title is pointed out once there are enough topics" {
-  expect advice(" ", read_topics("A\nB\nC")) == "3 cards. Say what you're organizing, too."
+  expect advice(" ", "A\nB\nC") == "3 cards. Say what you're organizing, too."
 }
 
 test "topics that nobody has sorted yet aren't replaced without a yes" {

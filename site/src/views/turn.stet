@@ -44,7 +44,7 @@ pub view Sorting(brief: Brief, turn: Turn) {
   <main class="turn">
     <header>
       <hgroup>
-        <h1>"Which belong together, {turn.participant}?"</h1>
+        <h1>"Which belong together, " <bdi>{turn.participant}</bdi> "?"</h1>
         <p>"Drag each card, or tap its handle and then its new place."</p>
       </hgroup>
       <div class="row">
@@ -80,11 +80,11 @@ pub view Paused(participant: Str) {
   var is_carrying_on = false
 
   <main class="centered">
-    <h1>"Still there, {participant}?"</h1>
+    <h1>"Still there, " <bdi>{participant}</bdi> "?"</h1>
     <p>"Your cards are covered, so that nobody else sees them. They're just as you left them."</p>
     <div class="row">
       <button class="primary" on.click={@is_carrying_on = true}>
-        "I'm {participant}, carry on"
+        <span>"I'm " <bdi>{participant}</bdi> ", carry on"</span>
       </button>
       <button on.click={ask_to_quit()}>"I'm someone else"</button>
     </div>
