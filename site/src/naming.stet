@@ -27,11 +27,6 @@ spec fn Votes.is_over(self, other: Votes) -> Bool {
   @part.value() * other.whole.value() > other.part.value() * @whole.value()
 }
 
-// Sorting by votes relies on this.
-proof fn votes_are_ordered(a: Votes, b: Votes, c: Votes) {
-  claim if a.is_over(c) { a.is_over(b) or b.is_over(c) }
-}
-
 // `people` has the index of each sort that used the name.
 data Suggestion { name: Text, votes: Votes = Votes {}, people: Set<Size> = Set() }
 
@@ -70,18 +65,9 @@ fn settle(bids: [Bid]) -> List<Bid> {
 
   // A menu only goes without a name if it got another with at least as many votes, or that name
   // went to a menu with at least as many.
-  claim if can_compare(bids) { are_met(bids, result) }
+  claim if can_compare(bids) { are_fairly_settled(bids, result) }
 
   var ranked = bids.list(), winners = List<Bid>()
-  prove every a in bids {
-    every b in bids {
-      every c in bids {
-        not a.votes.is_over(c.votes) or a.votes.is_over(b.votes) or b.votes.is_over(c.votes)
-      }
-    }
-  } by {
-    votes_are_ordered(a.votes, b.votes, c.votes)
-  }
 
   prove if can_compare(bids) {
     is_strict_weak_order(ranked, (a, b) => a.votes.exceeds(b.votes))
@@ -96,7 +82,7 @@ fn settle(bids: [Bid]) -> List<Bid> {
 
   for index, bid in ranked {
     invariant every winner in winners { ranked[..index].has(winner) }
-    invariant if can_compare(bids) { are_met(ranked[..index], winners) }
+    invariant if can_compare(bids) { are_fairly_settled(ranked[..index], winners) }
 
     if not winners.any(winner => winner.clashes_with(bid)) { winners.push(bid) }
   }
@@ -104,7 +90,8 @@ fn settle(bids: [Bid]) -> List<Bid> {
   winners
 }
 
-spec fn are_met(bids: [Bid], winners: [Bid]) -> Bool {
+// Each bid won, or lost to one that has at least as many votes.
+spec fn are_fairly_settled(bids: [Bid], winners: [Bid]) -> Bool {
   every bid in bids {
     any winner in winners {
       winner.clashes_with(bid) and not bid.votes.is_over(winner.votes)
