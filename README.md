@@ -93,7 +93,7 @@ The rules are in site/src, and the screens in site/src/views. The proofs are abo
 - Proved: a card lands where it was put. Moving it, or adding, naming or removing a column, leaves the other cards and columns as they were.
 - Proved: a turn can be finished just when a card is placed and each column with cards has a name. Finishing a new turn adds its sort to the study once.
 - Proved: locking, unlocking, other people's turns and changes to the menus keep every sort. The designer's menus, cut and choice outlast a new sort, a removed sort and a new title.
-- Proved: the designer's own menus only give way to the proposal after a yes, or by Undo or Redo. That the right question was asked, and that a no changes nothing, are only tested. So is the question before the topics change or the study is replaced, which erases the menus too.
+- Proved: short of changing the topics or the study, the designer's own menus only give way to the proposal after a yes, or by Undo or Redo. That the right question was asked, and that a no changes nothing, are only tested. So are the questions before the topics change or the study is replaced.
 - Removing a sort removes just that one. It's proved that one sort goes and the others stay, but not which goes if two are identical, name and all.
 - Tested: that a study isn't replaced without a yes, and that without one a form never changes a title or topics that it wasn't opened on.
 

@@ -4,6 +4,7 @@ import widgets/toasts
 import ./calendar { Calendar, DeviceCalendar }
 import ./room { Room }
 import ./state
+import ./study { Study }
 import ./views/desk { Desk }
 import ./views/turn { Paused, Sorting }
 import ./views/welcome { Welcome }
@@ -18,7 +19,7 @@ claim before state.discard_and_unlock(_) { dialog.confirm returned true }
 
 // A reload empties Undo. So the designer's own menus only give way to the proposal after a yes, or
 // by stepping through their own history.
-claim before state.save_menus(menus) {
+claim before Study.set_menus(_, menus) {
   menus is not none
     or dialog.confirm returned true
     or History.undo returned true
