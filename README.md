@@ -22,6 +22,16 @@ It's written in Stet, whose pages are experimental. It has only been tried in Ch
 - A release from before sorts could be reopened takes a reopened turn for a new one, and would count it as a second sort. So don't roll back to one during such a turn, or leave one open in a tab.
 - Studies that are put away share the browser's storage, of about 5 MB, and leave it only by being brought back. A release from before they existed drops them at its next save, so don't roll back to one or leave one open in a tab.
 
+These faults are known, and haven't been mended:
+
+- In a tie, a name that starts with an accent comes after Z.
+- One person's "FOOD" wins over nine people's "Food".
+- On a phone, a name of over about 30 characters pushes the cover off the screen's sides.
+- Removing the later of two identical sorts removes the earlier.
+- From its fourth press, Escape doesn't dismiss "Discard what you've typed?".
+- A passcode depends on how its accent was typed.
+- The thanks stays for its five seconds, even if the sort is reopened.
+
 ## Using it
 
 The page opens on an example, whose people are made up.
