@@ -1,10 +1,9 @@
-import json
 import test_tabs { css, open_blank_tab, open_tab, role, wait }
 import ./brief { most_topics }
 import ./room { Room }
 import ./sorting { first_column }
 import ./views/visits {
-  cards_in, hand_over, largest_study, open_room, open_study, reopen, shop, unlock,
+  cards_in, hand_over, largest_study, open_room, open_study, reopen, shop, store_room, unlock,
 }
 
 with test_tabs
@@ -37,7 +36,7 @@ test "each tab follows a smaller study that's opened in another window" {
   tab = open_tab("/")
   tab.click(role(:tab, tab_names[each(0..4)]))
   expect tab.screen().contains("Zoo map")
-  tab.store(:unsent, "room", json.encode(Room(shop())))
+  store_room(tab, Room(shop()))
   expect tab.screen().contains("Eggcups") and not tab.screen().contains("Zoo map")
 }
 

@@ -1,6 +1,8 @@
 import json
-import test_tabs { BrowserTab, css, open_tab }
-import ./views/visits { carry_on, hand_over, open_room, open_study, shop, start }
+import test_tabs { css, open_tab }
+import ./views/visits {
+  carry_on, hand_over, open_room, open_study, shop, start, store_room, store_text, stored_text,
+}
 
 with test_tabs
 
@@ -96,7 +98,7 @@ test "a tab that has an unsaved change still follows a handover in another" {
   tab.set_storage_full(false)
   is_asleep = each(false, true)
   if is_asleep { tab.hide() }
-  tab.store(:unsent, "room", json.encode(locked_shop()), is_heard: not is_asleep)
+  store_room(tab, locked_shop(), is_heard: not is_asleep)
   if is_asleep { tab.show() }
   expect tab.is_visible("Start sorting")
 }
@@ -110,7 +112,7 @@ test "an unsaved change lasts until another tab saves, and never replaces that" 
   expect tab.value("Cut") == "30"
 
   tab.set_storage_full(false)
-  tab.store(:unsent, "room", json.encode(locked_shop()), is_heard: false)
+  store_room(tab, locked_shop(), is_heard: false)
   tab.type("Cut", "40")
   tab.reload()
   expect tab.is_visible("Start sorting")
@@ -118,7 +120,7 @@ test "an unsaved change lasts until another tab saves, and never replaces that" 
 
 test "starting in a tab that missed someone else's turn doesn't uncover it" {
   tab = open_room(locked_shop())
-  tab.store(:unsent, "room", json.encode(almost_finished()), is_heard: false)
+  store_room(tab, almost_finished(), is_heard: false)
   start(tab, "Jo")
   expect tab.is_visible("Still there, Ines?")
 }
@@ -127,14 +129,14 @@ test "a tab that slept from one turn into the next doesn't uncover it" {
   tab = open_room(almost_finished())
   carry_on(tab)
   tab.hide()
-  tab.store(:unsent, "room", json.encode(almost_finished(participant: "Jo")), is_heard: false)
+  store_room(tab, almost_finished(participant: "Jo"), is_heard: false)
   tab.show()
   expect tab.is_visible("Still there, Jo?")
 }
 
 test "a tab that still shows the example doesn't replace a real study unasked" {
   tab = open_tab("/")
-  tab.store(:unsent, "room", json.encode(Room(shop())), is_heard: false)
+  store_room(tab, Room(shop()), is_heard: false)
   for label in ["More", "Open the example"] { tab.click(label) }
   expect tab.texts(css("h1")) == ["Corner shop"]
 }
@@ -151,9 +153,9 @@ test "a tab that missed the handover can't change the locked study's choice or m
     ("What people called menu 2", css("[role=menuitem]:last-child")),
   )
   tab.click(opener)
-  tab.store(:unsent, "room", locked, is_heard: false)
+  store_text(tab, locked, is_heard: false)
   tab.click(target)
-  expect tab.stored(:unsent, "room") == locked and tab.is_visible("Start sorting")
+  expect stored_text(tab) == locked and tab.is_visible("Start sorting")
 }
 
 // Each of these is a room, and presses of which the last changes or uncovers it.
@@ -189,12 +191,12 @@ test "a step only changes the room that was shown, and another tab's turn arrive
 
   tab = open_room(shown)
   for index, label in presses {
-    if index == presses.size - 1 { tab.store(:unsent, "room", later, is_heard: false) }
+    if index == presses.size - 1 { store_text(tab, later, is_heard: false) }
     if tab.is_visible("Passcode") { tab.type("Passcode", "otter") }
     tab.click(label)
   }
 
-  expect tab.stored(:unsent, "room") == later
+  expect stored_text(tab) == later
   expect tab.texts(css("h1, .summary")) == open_tab("/").texts(css("h1, .summary"))
 }
 
@@ -202,9 +204,8 @@ test "a study that the first release saved keeps its sorts, and is numbered if i
   (topics, menu) = each((`["A","B","C"]`, "A · B"), (`["A","A",""]`, "1. A · 2. A"))
   sort = `{"participant":"Ada","piles":{"card_count":3,"all":[{"cards":[2]},{"name":"X","cards":[0,1]}]}}`
   tab = open_tab("/")
-  tab.store(
-    :unsent,
-    "room",
+  store_text(
+    tab,
     `{"study":{"brief":{"title":"Old","topics":` + topics + `},"sorts":[` + sort + "]}}",
   )
   expect tab.texts(css(".group .topics")) == [menu]
@@ -217,7 +218,7 @@ test "so does one that the second saved, and it's numbered if two topics look th
   (topic, menu) = each(("Beans", "Apples · Beans"), ("Ap\u{ad}ples", "1. Apples · 2. Ap\u{ad}ples"))
   saved = json.encode(Room(shop())).replace(`"stet_version":3`, `"stet_version":2`)
   tab = open_tab("/")
-  tab.store(:unsent, "room", saved.replace("Beans", topic))
+  store_text(tab, saved.replace("Beans", topic))
   tab.type("Cut", "50")
   tab.reload()
   expect tab.texts(css(".group .topics"))[0] == menu
@@ -230,7 +231,7 @@ test "a locked turn that was saved before studies could be put away carries on" 
     + `"turn":{"participant":"Ines","piles":{"card_count":3,"all":[{"name":"","cards":[]},`
     + `{"name":"","cards":[2,1]},{"name":"Secret","cards":[0]}]}}}`
   tab = open_tab("/")
-  tab.store(:unsent, "room", saved)
+  store_text(tab, saved)
   tab.reload()
   carry_on(tab)
   expect tab.value("Name of column 1") == "Secret"

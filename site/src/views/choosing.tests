@@ -1,13 +1,11 @@
 // Choosing the proposal by Best fit, a number of menus or a cut.
-import json
 import test_tabs { BrowserTab, css, open_tab, role }
 import ../brief { Brief }
-import ../room { Room }
 import ../samples { sort_of }
 import ../study { Study }
 import ./visits {
   cards_in, choose_file, choose_number, download, findings, hand_over, in_twos, market, open_study,
-  remove_sort, start, unlock,
+  remove_sort, start, store_text, stored_room, unlock,
 }
 
 with test_tabs
@@ -178,9 +176,7 @@ test "the choice outlasts a reload, a download and being put away" {
   hand_over(tab)
   unlock(tab, passcode: "beaver")
   for label in ["I've lost it", "Put it away"] { tab.click(label) }
-  expect json.try_decode<Room>(tab.stored(:unsent, "room") else "") is some(room)
-    and room.screen() is :desk(fresh)
-    and fresh.choice == :best_fit
+  expect stored_room(tab).screen() is :desk(fresh) and fresh.choice == :best_fit
   tab.click("Bring back a locked study")
   tab.type("Passcode", "otter")
   for label in ["Bring it back", "Replace it"] { tab.click(label) }
@@ -218,12 +214,12 @@ const old_market = `{"brief":{"title":"Market",`
 test "a study from before the choice opens on its cut, whether saved, downloaded or put away" {
   tab = open_tab("/")
   match each("saved", "downloaded", "put away") {
-    "saved" => tab.store(:unsent, "room", `{"study":` + old_saved_market() + "}")
+    "saved" => store_text(tab, `{"study":` + old_saved_market() + "}")
     "downloaded" => choose_file(tab, old_market)
     else => {
       locked = `{"study":` + old_saved_market() + `,"passcode":"otter"}`
       fresh = `{"brief":{"stet_version":3,"title":"Fresh","topics":["A","B","C"]}}`
-      tab.store(:unsent, "room", `{"study":` + fresh + `,"put_away":[` + locked + "]}")
+      store_text(tab, `{"study":` + fresh + `,"put_away":[` + locked + "]}")
       tab.click("Bring back a locked study")
       tab.type("Passcode", "otter")
       for label in ["Bring it back", "Replace it"] { tab.click(label) }

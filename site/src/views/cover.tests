@@ -1,7 +1,6 @@
 // The cover over an unfinished turn.
-import json
 import test_tabs { css, wait }
-import ./visits { cards_in, carry_on, open_room, secret_turn, unlock }
+import ./visits { cards_in, carry_on, open_room, secret_turn, store_room, unlock }
 
 with test_tabs
 
@@ -18,7 +17,7 @@ test "nothing that's done without the passcode shows a covered turn" {
     always(() => not tab.screen().contains("Secret"), () => tab.run_random_steps(6))
 
     // Those steps may have discarded the turn.
-    tab.store(:unsent, "room", json.encode(secret_turn()))
+    store_room(tab, secret_turn())
     tab.reload()
   }
 }

@@ -1,7 +1,9 @@
 // The page asks before a step just when someone's work would be lost by it.
 import json
 import test_tabs { BrowserTab, css, open_tab, role }
-import ./visits { choose_file, hand_over, open_study, shop, start }
+import ./visits {
+  choose_file, hand_over, open_study, shop, start, store_room, store_text, stored_room, stored_text,
+}
 import ../example
 import ../room
 import ../samples
@@ -108,7 +110,7 @@ test "a form stays open if its save is dropped because the tab was behind" {
   press_all(tab, opening)
   tab.type(title_field, "Mine")
   tab.type(topics_field, "A\nB\nC")
-  tab.store(:unsent, "room", json.encode(room.Room(shop())), is_heard: false)
+  store_room(tab, room.Room(shop()), is_heard: false)
   tab.click(accept)
   expect tab.value(topics_field) == "A\nB\nC"
   tab.click(accept)
@@ -158,7 +160,7 @@ test "whatever a form would change, and whatever another tab did while it was op
   }
 
   saved = json.encode(room.Room(theirs))
-  tab.store(:unsent, "room", saved)
+  store_text(tab, saved)
   typed = [title_field, topics_field].map(field => tab.value(field))
   tab.click(accept)
 
@@ -175,14 +177,13 @@ test "whatever a form would change, and whatever another tab did while it was op
     if form == :title { expect not question.contains("erase") }
 
     tab.press("escape")
-    expect tab.stored(:unsent, "room") == saved
+    expect stored_text(tab) == saved
     expect [title_field, topics_field].map(field => tab.value(field)) == typed
     tab.click(accept)
     tab.click(css("[role=alertdialog] button:last-child"))
   }
 
-  revised = json.decode<room.Room>(tab.stored(:unsent, "room") else "").screen()
-  expect revised is :desk(study)
+  expect stored_room(tab).screen() is :desk(study)
     and study.brief == expected
     and study.sorts == if form == :title { theirs.sorts } else { [] }
 }

@@ -3,7 +3,7 @@ import test_tabs { BrowserTab, css, open_tab, wait }
 import ../room { Room }
 import ./visits {
   between_turns, carry_on, download, hand_over, larder_shop, open_room, open_room_on_a_phone,
-  open_study, secret_turn, shop, start, unlock,
+  open_study, secret_turn, shop, start, store_room, stored_text, unlock,
 }
 
 with test_tabs
@@ -52,7 +52,7 @@ test "a tab that slept through the handover is locked when it's shown again" {
   var room = Room(shop())
   room.lock("otter")
   tab.hide()
-  tab.store(:unsent, "room", json.encode(room), is_heard: false)
+  store_room(tab, room, is_heard: false)
   tab.show()
   expect tab.is_visible("Start sorting")
 }
@@ -91,7 +91,7 @@ test "during a turn, a wrong passcode or a no keeps the turn, its cover and the 
   expect tab.is_visible("That isn't the passcode.") and not tab.is_visible("I've lost it")
   tab.type("Passcode", "otter")
   for label in ["Unlock", "Keep the turn"] { tab.click(label) }
-  expect tab.screen() == before and tab.stored(:unsent, "room") == json.encode(secret_turn())
+  expect tab.screen() == before and stored_text(tab) == json.encode(secret_turn())
 }
 
 test "the designer's question goes when the turn is covered" {
@@ -105,7 +105,7 @@ test "the designer's question goes when the turn is covered" {
 
 test "a tab that missed the start of a turn asks before it's discarded" {
   tab = open_room(between_turns())
-  tab.store(:unsent, "room", json.encode(secret_turn()), is_heard: false)
+  store_room(tab, secret_turn(), is_heard: false)
   unlock(tab)
   tab.click("Keep the turn")
   expect tab.is_visible("Still there, Ines?")

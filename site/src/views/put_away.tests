@@ -6,7 +6,7 @@ import ../room { Room }
 import ../study { Study }
 import ./visits {
   between_turns, cards_in, choose_file, download, hand_over, larder_shop, open_room, open_study,
-  shop, start, unlock,
+  shop, start, stored_text, unlock,
 }
 
 with test_tabs
@@ -53,8 +53,7 @@ fn headings(tab: BrowserTab) -> List<Text> { tab.texts(css("h1, .summary")) }
 test "saying that the passcode is lost doesn't destroy the study" {
   tab = open_room(between_turns())
   lose_passcode(tab)
-  expect tab.stored(:unsent, "room") is some(saved)
-    and saved.contains(json.encode(larder_shop().sorts))
+  expect stored_text(tab).contains(json.encode(larder_shop().sorts))
 }
 
 test "a lost passcode opens on the title and topics alone" {
@@ -123,10 +122,10 @@ test "each passcode brings back its own study, after a new one and a yes" {
   tab.type("What are you organizing?", "Garage")
   tab.type("Topics, one on each line", "A\nB\nC")
   for label in ["Create the study", "Replace it"] { tab.click(label) }
-  saved = tab.stored(:unsent, "room")
+  saved = stored_text(tab)
   bring_back(tab, "otter")
   tab.click("Keep it")
-  expect headings(tab)[0] == "Garage" and tab.stored(:unsent, "room") == saved
+  expect headings(tab)[0] == "Garage" and stored_text(tab) == saved
 
   for (passcode, people) in [("otter", "2 people"), ("mink", "1 person")] {
     bring_back(tab, passcode)

@@ -5,8 +5,10 @@ import ../changes { Change }
 import ../room { Room }
 import ../samples { sort_of }
 import ../sorting { aside }
-import ../study { Study }
-import ./visits { carry_on, findings, hand_over, market, open_room, reopen, start, unlock }
+import ./visits {
+  carry_on, findings, hand_over, market, open_room, reopen, start, store_room, store_text,
+  stored_room, stored_text, unlock,
+}
 
 with test_tabs
 
@@ -179,8 +181,7 @@ test "unlocking ends the offer, and a namesake who sorts alike changes only her 
   hand_over(first)
   expect first.is_visible("Start sorting") and not first.is_visible(offer)
 
-  saved = first.stored(:unsent, "room") else panic("the room is saved")
-  tab = finish_first_sort(json.decode<Room>(saved))
+  tab = finish_first_sort(stored_room(first))
   reopen(tab)
   make_changes(tab)
   tab.click("Finish")
@@ -203,7 +204,7 @@ test "the next person can't reopen a sort without the passcode" {
   tab = open_room(after_finish())
   always(() => not tab.screen().contains("Butcher"), () => reopen(tab, passcode: "beaver"))
   expect tab.is_visible("That isn't the passcode.") and not tab.is_visible("I've lost it")
-  expect tab.stored(:unsent, "room") == json.encode(after_finish())
+  expect stored_text(tab) == json.encode(after_finish())
   tab.type("Passcode", "otter")
   tab.press("enter")
   expect tab.screen().contains("Butcher")
@@ -230,9 +231,9 @@ test "a tab that missed the next person's turn doesn't reopen or uncover theirs"
   if each(false, true) { expect later.finish_turn() }
 
   tab = open_room(after_finish())
-  tab.store(:unsent, "room", json.encode(later), is_heard: false)
+  store_room(tab, later, is_heard: false)
   always(() => not tab.screen().contains("Secret"), () => reopen(tab))
-  expect tab.stored(:unsent, "room") == json.encode(later)
+  expect stored_text(tab) == json.encode(later)
 }
 
 test "a reopening that can't be saved is taken back, and can be tried again" {
@@ -278,7 +279,7 @@ test "or by someone else, who finds the turn covered" {
   tab.click("I'm someone else")
   expect question(tab).contains(stays)
   tab.click("Discard")
-  expect tab.is_visible(offer) and tab.stored(:unsent, "room") == json.encode(after_finish())
+  expect tab.is_visible(offer) and stored_text(tab) == json.encode(after_finish())
 }
 
 test "the questions still say that the next person's own turn won't count" {
@@ -292,7 +293,7 @@ test "a tab that missed the reopening tells the designer that the sort will stay
   var reopened = after_finish()
   expect reopened.reopen_sort("otter")
   tab = open_room(after_finish())
-  tab.store(:unsent, "room", json.encode(reopened), is_heard: false)
+  store_room(tab, reopened, is_heard: false)
   unlock(tab)
   expect question(tab).contains(stays)
 }
@@ -338,15 +339,15 @@ test "a sort that's reopened and finished in two tabs at once counts once" {
   expect finished.reopen_sort("otter")
   finished.change_turn(:rename(4, "Tools"))
   expect finished.finish_turn()
-  other.store(:unsent, "room", json.encode(finished), is_heard: false)
+  store_room(other, finished, is_heard: false)
   other.click("Finish")
-  expect other.is_visible(offer) and other.stored(:unsent, "room") == json.encode(finished)
+  expect other.is_visible(offer) and stored_text(other) == json.encode(finished)
 }
 
 test "a study that was locked before sorts could be reopened has none to reopen" {
   tab = open_room(after_finish())
   expect tab.is_visible(offer)
-  tab.store(:unsent, "room", json.encode(after_finish()).replace(`"is_last_sort_fresh":true,`, ""))
+  store_text(tab, json.encode(after_finish()).replace(`"is_last_sort_fresh":true,`, ""))
   tab.reload()
   expect tab.is_visible("Start sorting") and not tab.is_visible(offer)
 }

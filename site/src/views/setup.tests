@@ -2,7 +2,7 @@ import json
 import test_tabs { BrowserTab, css, open_tab, role }
 import ../room { Room }
 import ../study { Study }
-import ./visits { market, open_study, shop }
+import ./visits { market, open_study, shop, store_room, store_text, stored_text }
 
 with test_tabs
 
@@ -98,7 +98,7 @@ test "topics that nobody has sorted yet aren't replaced without a yes" {
 
 test "a saved study that can't be read is reported" {
   tab = open_tab("/")
-  tab.store(:unsent, "room", "damaged")
+  store_text(tab, "damaged")
   tab.reload()
   expect tab.is_visible("The study that was saved in this browser couldn't be read.")
 }
@@ -156,7 +156,7 @@ test "saving leaves a field that wasn't edited as it is, whatever it holds and w
   opened_on = each(saved, shop().brief)
   tab = open_study(Study(opened_on))
   start_editing(tab)
-  tab.store(:unsent, "room", json.encode(Room(Study(saved))))
+  store_room(tab, Room(Study(saved)))
 
   (field, typed, expected) = each(
     (title_field, "Mine", Brief { ..saved, title: "Mine" }),
@@ -165,7 +165,7 @@ test "saving leaves a field that wasn't edited as it is, whatever it holds and w
   tab.type(field, typed)
   tab.click("Save")
   if opened_on != saved { tab.click("Save over it") }
-  expect tab.stored(:unsent, "room") == json.encode(Room(Study(expected)))
+  expect stored_text(tab) == json.encode(Room(Study(expected)))
 }
 
 fn create_library(tab: BrowserTab) {

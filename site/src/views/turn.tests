@@ -2,7 +2,9 @@ import test_tabs { BrowserTab, css, open_tab, role, wait }
 import ../calendar { Calendar }
 import ../sorting { aside, deck }
 import ../study { Study }
-import ./visits { cards_in, carry_on, drag_card, hand_over, open_study, shop, start, unlock }
+import ./visits {
+  cards_in, carry_on, drag_card, hand_over, open_study, shop, start, stored_text, unlock,
+}
 
 with test_tabs
 
@@ -209,21 +211,21 @@ test "a press as the device wakes covers the turn, and doesn't change it"
     with Calendar = FakeCalendar {} {
   tab = open_turn()
   tab.click("New column")
-  saved = tab.stored(:unsent, "room")
+  saved = stored_text(tab)
   (control, key) = each(("Name of column 1", "a"), ("Remove column 1", "enter"), ("Quit", "left"))
   tab.focus(control)
   Calendar.jump = 1h
   tab.press(key)
-  expect tab.is_visible("Still there, Ines?") and tab.stored(:unsent, "room") == saved
+  expect tab.is_visible("Still there, Ines?") and stored_text(tab) == saved
 }
 
 test "nor does typing that comes with no key" with Calendar = FakeCalendar {} {
   tab = open_turn()
   tab.click("New column")
-  saved = tab.stored(:unsent, "room")
+  saved = stored_text(tab)
   Calendar.jump = 1h
   tab.paste("Name of column 1", "Larder")
-  expect tab.is_visible("Still there, Ines?") and tab.stored(:unsent, "room") == saved
+  expect tab.is_visible("Still there, Ines?") and stored_text(tab) == saved
 }
 
 test "the browser is asked not to suggest the names that earlier people typed" {

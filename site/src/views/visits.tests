@@ -79,11 +79,29 @@ pub fn remove_sort(tab: BrowserTab, participant: Str) {
   tab.click("Remove")
 }
 
+// This doesn't come from the page's code, since a new key there would lose everyone's studies.
+const room_key = "room"
+
+// These two save as another tab would. A tab that's asleep doesn't hear of it.
+pub fn store_room(tab: BrowserTab, room: Room, is_heard: Bool = true) {
+  store_text(tab, json.encode(room), is_heard: is_heard)
+}
+
+pub fn store_text(tab: BrowserTab, text: Str, is_heard: Bool = true) {
+  tab.store(:unsent, room_key, text, is_heard: is_heard)
+}
+
+pub fn stored_room(tab: BrowserTab) -> Room { json.decode<Room>(stored_text(tab)) }
+
+pub fn stored_text(tab: BrowserTab) -> Text {
+  tab.stored(:unsent, room_key) else panic("no room is saved")
+}
+
 pub fn open_study(study: Study) -> BrowserTab { open_room(Room(study)) }
 
 pub fn open_room(room: Room) -> BrowserTab {
   tab = open_tab("/")
-  tab.store(:unsent, "room", json.encode(room))
+  store_room(tab, room)
   tab.reload()
   tab
 }
@@ -93,7 +111,7 @@ pub fn open_room_on_a_phone(room: Room) -> BrowserTab {
   tab.add_touch_screen()
   tab.resize(360, 740)
   tab.visit("/")
-  tab.store(:unsent, "room", json.encode(room))
+  store_room(tab, room)
   tab
 }
 
