@@ -1,12 +1,11 @@
 import json
 import test_tabs { css, open_tab }
 import ./views/visits {
-  carry_on, hand_over, open_room, open_study, shop, start, store_room, store_text, stored_text,
+  carry_on, hand_over, headings, open_room, open_study, press_all, shop, start, store_room,
+  store_text, stored_text, thanks,
 }
 
 with test_tabs
-
-const thanks = "Thank you! Your sort is in. Please pass the device on."
 
 fn locked_shop() -> Room {
   var locked = Room(shop())
@@ -137,7 +136,7 @@ test "a tab that slept from one turn into the next doesn't uncover it" {
 test "a tab that still shows the example doesn't replace a real study unasked" {
   tab = open_tab("/")
   store_room(tab, Room(shop()), is_heard: false)
-  for label in ["More", "Open the example"] { tab.click(label) }
+  press_all(tab, ["More", "Open the example"])
   expect tab.texts(css("h1")) == ["Corner shop"]
 }
 
@@ -197,7 +196,7 @@ test "a step only changes the room that was shown, and another tab's turn arrive
   }
 
   expect stored_text(tab) == later
-  expect tab.texts(css("h1, .summary")) == open_tab("/").texts(css("h1, .summary"))
+  expect headings(tab) == headings(open_tab("/"))
 }
 
 test "a study that the first release saved keeps its sorts, and is numbered if its topics repeat" {
@@ -235,7 +234,7 @@ test "a locked turn that was saved before studies could be put away carries on" 
   tab.reload()
   carry_on(tab)
   expect tab.value("Name of column 1") == "Secret"
-  for label in ["Finish", "Set aside and finish"] { tab.click(label) }
+  press_all(tab, ["Finish", "Set aside and finish"])
   visits.unlock(tab)
   expect tab.texts(css(".summary")) == ["3 topics, sorted by 2 people"] and tab.value("Cut") == "75"
 }

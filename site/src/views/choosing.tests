@@ -4,8 +4,9 @@ import ../brief { Brief }
 import ../samples { sort_of }
 import ../study { Study }
 import ./visits {
-  cards_in, choose_file, choose_number, download, findings, hand_over, in_twos, market, open_study,
-  remove_sort, start, store_text, stored_room, unlock,
+  cards_in, choose_file, choose_number, download, findings, hand_over, in_twos, lose_passcode,
+  make_columns, market, open_menus, open_study, press_all, remove_sort, start, store_text,
+  stored_room, unlock,
 }
 
 with test_tabs
@@ -92,18 +93,7 @@ test "a number that the sorts stop giving is kept until they give it again" {
 
   hand_over(tab)
   start(tab, "P5")
-  for index, (name, topics) in [
-    ("Greens", "Apples Beans"), ("Meat", "Cod Duck Stamps"), ("Tools", "Nails Saws"),
-  ] {
-    tab.click("New column")
-    tab.type("Name of column {index + 1}", name)
-    for topic in topics.words() {
-      tab.press_in("Move {topic}", "space")
-      for _ in 0..=index { tab.press("right") }
-      tab.press("space")
-    }
-  }
-
+  make_columns(tab, ["Greens: Apples Beans", "Meat: Cod Duck Stamps", "Tools: Nails Saws"])
   tab.click("Finish")
   unlock(tab)
   expect findings(tab) == [greens, meat, tools, "54%"] and notice(tab) == ""
@@ -153,8 +143,7 @@ test "one person's thirteen columns are the best fit, and the only number" {
 }
 
 test "choosing leaves the designer's menus alone, and isn't a step to undo" {
-  tab = open_study(market())
-  tab.click(role(:tab, "Menus"))
+  tab = open_menus(market())
   tab.type("Name of menu 1", "Larder")
   choose_number(tab, 1)
   expect tab.value("Name of menu 1") == "Larder" and cards_in(tab, 2) == ["Nails", "Saws"]
@@ -174,12 +163,11 @@ test "the choice outlasts a reload, a download and being put away" {
   expect chosen(other) == ["3 menus"] and findings(other) == [greens, meat, tools, "54%"]
 
   hand_over(tab)
-  unlock(tab, passcode: "beaver")
-  for label in ["I've lost it", "Put it away"] { tab.click(label) }
+  lose_passcode(tab)
   expect stored_room(tab).screen() is :desk(fresh) and fresh.choice == :best_fit
   tab.click("Bring back a locked study")
   tab.type("Passcode", "otter")
-  for label in ["Bring it back", "Replace it"] { tab.click(label) }
+  press_all(tab, ["Bring it back", "Replace it"])
   expect chosen(tab) == ["3 menus"] and findings(tab) == [greens, meat, tools, "54%"]
 }
 
@@ -222,7 +210,7 @@ test "a study from before the choice opens on its cut, whether saved, downloaded
       store_text(tab, `{"study":` + fresh + `,"put_away":[` + locked + "]}")
       tab.click("Bring back a locked study")
       tab.type("Passcode", "otter")
-      for label in ["Bring it back", "Replace it"] { tab.click(label) }
+      press_all(tab, ["Bring it back", "Replace it"])
     }
   }
 

@@ -1,6 +1,6 @@
 // The cover over an unfinished turn.
 import test_tabs { css, wait }
-import ./visits { cards_in, carry_on, open_room, secret_turn, store_room, unlock }
+import ./visits { cards_in, carry_on, open_room, press_all, secret_turn, store_room, unlock }
 
 with test_tabs
 
@@ -37,7 +37,7 @@ test "carrying on takes the passcode each time, and leaves the results locked" {
   tab.reload()
   expect not tab.screen().contains("Secret")
   carry_on(tab)
-  for label in ["Finish", "Set aside and finish"] { tab.click(label) }
+  press_all(tab, ["Finish", "Set aside and finish"])
   unlock(tab)
   expect tab.texts(css(".summary")) == ["5 topics, sorted by 3 people"]
 }

@@ -2,7 +2,8 @@
 import json
 import test_tabs { BrowserTab, css, open_tab, role }
 import ./visits {
-  choose_file, hand_over, open_study, shop, start, store_room, store_text, stored_room, stored_text,
+  choose_file, draft_study, edit_field, hand_over, open_study, press_all, shop, start,
+  start_editing, store_room, store_text, stored_room, stored_text, title_field, topics_field,
 }
 import ../example
 import ../room
@@ -11,18 +12,6 @@ import ../brief { Brief }
 import ../study { Study }
 
 with test_tabs
-
-const title_field = "What are you organizing?"
-const topics_field = "Topics, one on each line"
-
-fn press_all(tab: BrowserTab, labels: [Str]) {
-  for label in labels { tab.click(label) }
-}
-
-fn edit_field(tab: BrowserTab, field: Str, text: Str) {
-  press_all(tab, ["More", "Edit the title and topics"])
-  tab.type(field, text)
-}
 
 fn is_asking(tab: BrowserTab) -> Bool { tab.is_visible(css("[role=alertdialog]")) }
 
@@ -48,9 +37,7 @@ test "whatever was added to the example, and whatever replaces it" {
     :open_example => press_all(tab, ["More", "Open the example"])
     :open_file => choose_file(tab, json.encode(shop()))
     :new_study => {
-      tab.click("New study")
-      tab.type(title_field, "Shop")
-      tab.type(topics_field, "A\nB\nC")
+      draft_study(tab, "Shop", "A\nB\nC")
       tab.click("Create the study")
     }
     :new_topics => {
@@ -66,11 +53,7 @@ test "whatever was added to the example, and whatever replaces it" {
 test "whichever field was typed in, and however the form is left" {
   set_time_limit(120s)
   tab = open_study(shop())
-  if each(false, true) {
-    tab.click("New study")
-  } else {
-    press_all(tab, ["More", "Edit the title and topics"])
-  }
+  if each(false, true) { tab.click("New study") } else { start_editing(tab) }
 
   typed_in: Str? = each(none, title_field, topics_field)
   if typed_in is some(field) { tab.type(field, "Mine") }
@@ -152,9 +135,7 @@ test "whatever a form would change, and whatever another tab did while it was op
       ("Save", Brief { ..theirs.brief, topics: ["A", "B", "C"] })
     }
     :new_study => {
-      tab.click("New study")
-      tab.type(title_field, "Mine")
-      tab.type(topics_field, "A\nB\nC")
+      draft_study(tab, "Mine", "A\nB\nC")
       ("Create the study", Brief { title: "Mine", topics: ["A", "B", "C"] })
     }
   }

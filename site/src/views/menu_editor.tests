@@ -1,17 +1,14 @@
 import test_tabs { BrowserTab, css, open_tab, role }
 import ../proposal { homeless }
-import ./visits { cards_in, choose_number, drag_card, hand_over, market, open_study, shop, unlock }
+import ./visits {
+  cards_in, choose_number, drag_card, hand_over, market, move_card, open_menus, press_all, shop,
+  unlock,
+}
 
 with test_tabs
 
-fn open_menus() -> BrowserTab {
-  tab = open_study(shop())
-  tab.click(role(:tab, "Menus"))
-  tab
-}
-
 test "the proposal has each topic once, and is matched against each person" {
-  tab = open_menus()
+  tab = open_menus(shop())
   expect [homeless, 1, 2].map(menu => cards_in(tab, menu).join(" "))
     == ["Eggcups", "Apples Beans", "Chisels Drills"]
   expect tab.texts(css(".fit"))
@@ -21,7 +18,7 @@ test "the proposal has each topic once, and is matched against each person" {
 
 test "moving a topic shows who gains and who loses" {
   set_time_limit(120s)
-  tab = open_menus()
+  tab = open_menus(shop())
   drag_card(tab, "Eggcups", 1)
   expect tab.texts(css(".fit")) == [
     "Ada 4 of 4 pairs +50 100%",
@@ -35,16 +32,15 @@ test "moving a topic shows who gains and who loses" {
 
 test "a topic can be moved with the keys" {
   set_time_limit(120s)
-  tab = open_menus()
-  tab.press_in("Move Eggcups", "space")
-  for key in ["right", "right", "space"] { tab.press(key) }
+  tab = open_menus(shop())
+  move_card(tab, "Eggcups", "right right")
   expect cards_in(tab, 2) == ["Chisels", "Drills", "Eggcups"]
 }
 
 test "a typed name is one step to undo, and so is going back to the proposal" {
-  tab = open_menus()
+  tab = open_menus(shop())
   tab.type("Name of menu 1", "Larder")
-  for label in ["Back to the proposal", "Discard them"] { tab.click(label) }
+  press_all(tab, ["Back to the proposal", "Discard them"])
   expect tab.value("Name of menu 1") == "Food"
   tab.click("Undo")
   expect tab.value("Name of menu 1") == "Larder"
@@ -55,44 +51,43 @@ test "a typed name is one step to undo, and so is going back to the proposal" {
 }
 
 // The first menu's name, the topics with no home and the average match.
-fn board(tab: BrowserTab) -> List<Text> {
+fn at_a_glance(tab: BrowserTab) -> List<Text> {
   [tab.value("Name of menu 1"), cards_in(tab, homeless).join(" ")]
     + tab.texts(css(".figure strong"))
 }
 
 test "going back to the proposal discards the designer's menus only after a yes" {
   set_time_limit(120s)
-  tab = open_study(market())
-  tab.click(role(:tab, "Menus"))
+  tab = open_menus(market())
   tab.type("Name of menu 1", "Larder")
   drag_card(tab, "Stamps", 2)
-  expect board(tab) == ["Larder", "", "58%"]
+  expect at_a_glance(tab) == ["Larder", "", "58%"]
 
   tab.click("Back to the proposal")
   expect tab.is_visible("Discard your own menus?")
   tab.click("Keep them")
   tab.reload()
   tab.click(role(:tab, "Menus"))
-  expect board(tab) == ["Larder", "", "58%"]
+  expect at_a_glance(tab) == ["Larder", "", "58%"]
 
-  for label in ["Back to the proposal", "Discard them"] { tab.click(label) }
-  expect board(tab) == ["Food", "Stamps", "61%"] and tab.value("Name of menu 2") == "Tools"
+  press_all(tab, ["Back to the proposal", "Discard them"])
+  expect at_a_glance(tab) == ["Food", "Stamps", "61%"] and tab.value("Name of menu 2") == "Tools"
   tab.click("Undo")
-  expect board(tab) == ["Larder", "", "58%"] and tab.is_disabled("Undo")
+  expect at_a_glance(tab) == ["Larder", "", "58%"] and tab.is_disabled("Undo")
 }
 
 test "a no to going back leaves Undo and Redo as they were" {
-  tab = open_menus()
+  tab = open_menus(shop())
   tab.type("Name of menu 1", "Larder")
   tab.type("Name of menu 2", "Shed")
-  for label in ["Undo", "Back to the proposal", "Keep them", "Redo"] { tab.click(label) }
+  press_all(tab, ["Undo", "Back to the proposal", "Keep them", "Redo"])
   expect tab.value("Name of menu 2") == "Shed" and tab.is_disabled("Redo")
-  for label in ["Undo", "Undo"] { tab.click(label) }
+  press_all(tab, ["Undo", "Undo"])
   expect tab.is_visible("Proposed menus") and tab.is_disabled("Undo")
 }
 
 test "the designer's menus outlast a new cut and a reload" {
-  tab = open_menus()
+  tab = open_menus(shop())
   tab.click("Remove menu 1")
   tab.click(role(:tab, "Groups"))
   tab.type("Cut", "30")
@@ -102,7 +97,7 @@ test "the designer's menus outlast a new cut and a reload" {
 }
 
 test "Undo can't erase another tab's work" {
-  tab = open_menus()
+  tab = open_menus(shop())
   tab.type("Name of menu 1", "Larder")
   other = open_tab("/")
   other.click(role(:tab, "Menus"))
@@ -113,14 +108,13 @@ test "Undo can't erase another tab's work" {
 
 test "a menu's topics can be put in order" {
   set_time_limit(120s)
-  tab = open_menus()
-  tab.press_in("Move Apples", "space")
-  for key in ["down", "space"] { tab.press(key) }
+  tab = open_menus(shop())
+  move_card(tab, "Apples", "down")
   expect tab.texts(css(".pile-1 .topic")) == ["Beans", "Apples"]
 }
 
 test "Undo and Redo are there again after a handover" {
-  tab = open_menus()
+  tab = open_menus(shop())
   tab.type("Name of menu 1", "Larder")
   tab.click("Remove menu 2")
   tab.click("Undo")
@@ -141,8 +135,7 @@ fn marks(tab: BrowserTab) -> List<Text> {
 }
 
 test "the topics to think about are marked against the menus on the board" {
-  tab = open_study(market())
-  tab.click(role(:tab, "Menus"))
+  tab = open_menus(market())
   choose_number(tab, 3)
   expect marks(tab) == [
     "Stamps: No home Drawn to Meat (38%) and Tools (25%). Set aside by 1 of 5.",
@@ -152,7 +145,7 @@ test "the topics to think about are marked against the menus on the board" {
     "Duck: Torn Drawn to Meat (80%) and Greens (40%).",
   ]
 
-  for label in ["Merge menu 1", "Into Meat"] { tab.click(label) }
+  press_all(tab, ["Merge menu 1", "Into Meat"])
   expect marks(tab) == ["Stamps: No home Drawn to Tools (25%) and Meat (19%). Set aside by 1 of 5."]
   tab.type("Name of menu 2", "Shed")
   expect marks(tab) == ["Stamps: No home Drawn to Shed (25%) and Meat (19%). Set aside by 1 of 5."]

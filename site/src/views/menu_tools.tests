@@ -4,8 +4,8 @@ import ../room { Room }
 import ../samples { sorts_of }
 import ../study { Choice, Study }
 import ./visits {
-  carry_on, choose_number, findings, market, open_room, open_room_on_a_phone, open_study,
-  secret_turn,
+  carry_on, choose_number, findings, market, menus_of, open_menus, open_room, open_room_on_a_phone,
+  open_study, press_all, secret_turn,
 }
 
 with test_tabs
@@ -16,61 +16,47 @@ fn market_on(choice: Choice) -> Study {
   study
 }
 
-fn open_menus(choice: Choice) -> BrowserTab {
-  tab = open_study(market_on(choice))
-  tab.click(role(:tab, "Menus"))
-  tab
-}
-
-fn open_menus_on_a_phone(choice: Choice) -> BrowserTab {
-  tab = open_room_on_a_phone(Room(market_on(choice)))
+fn open_menus_on_a_phone(study: Study) -> BrowserTab {
+  tab = open_room_on_a_phone(Room(study))
   tab.tap(role(:tab, "Menus"))
   tab
-}
-
-// Each menu's name, and its topics in order.
-fn board(tab: BrowserTab) -> List<Text> {
-  List.filled_by(tab.count(css(".column")), index => {
-    topics = tab.texts(css(".pile-{index + 1} .topic")).join(" ")
-    "{tab.value("Name of menu {index + 1}")}: {topics}"
-  })
 }
 
 const merged: List<Text> = ["Meat: Cod Duck Apples Beans", "Tools: Nails Saws"]
 
 test "a merged menu's topics go to the end of the other, as one step to undo" {
-  tab = open_menus(:menu_count(3))
+  tab = open_menus(market_on(:menu_count(3)))
   tab.click("Merge menu 1")
   expect tab.texts(role(:menuitem)) == ["Into Meat", "Into Tools"]
   tab.click("Into Meat")
-  expect board(tab) == merged and tab.is_visible("Your menus")
+  expect menus_of(tab) == merged and tab.is_visible("Your menus")
   expect tab.texts(css(".figure > *")) == ["61%", "average match +7"]
 
   choose_number(tab, 1)
-  expect board(tab) == merged
+  expect menus_of(tab) == merged
   tab.click("Undo")
-  expect board(tab) == ["Food: Apples Beans Cod Duck Nails Saws Stamps"]
+  expect menus_of(tab) == ["Food: Apples Beans Cod Duck Nails Saws Stamps"]
   expect tab.is_visible("Proposed menus") and tab.is_disabled("Undo")
   tab.click("Merge menu 1")
   expect tab.texts(role(:menuitem)) == ["There's no other menu."]
 }
 
 test "a menu can be merged with the keys, and the focus goes to the one that's kept" {
-  tab = open_menus(:menu_count(3))
+  tab = open_menus(market_on(:menu_count(3)))
   (menu, after) = each(
     (1, "Meat: Cod Duck, Tools: Nails Saws Apples Beans"),
     (3, "Greens: Apples Beans, Meat: Cod Duck Nails Saws"),
   )
   tab.press_in("Merge menu {menu}", "enter")
   for key in ["down", "enter"] { tab.press(key) }
-  expect board(tab).join(", ") == after and tab.is_focused("Merge menu 2")
+  expect menus_of(tab).join(", ") == after and tab.is_focused("Merge menu 2")
 }
 
 test "a menu can be merged by touch" {
   set_time_limit(120s)
-  tab = open_menus_on_a_phone(:menu_count(3))
+  tab = open_menus_on_a_phone(market_on(:menu_count(3)))
   for label in ["Merge menu 1", "Into Meat"] { tab.tap(label) }
-  expect board(tab) == merged
+  expect menus_of(tab) == merged
 }
 
 fn names(tab: BrowserTab, menu: Int) -> List<Text> {
@@ -81,20 +67,20 @@ fn names(tab: BrowserTab, menu: Int) -> List<Text> {
 }
 
 test "each menu lists what people called it, and picking a name is one step to undo" {
-  tab = open_menus(:best_fit)
+  tab = open_menus(market_on(:best_fit))
   expect names(tab, 1)
     == ["Food 2 people", "Greens 2 people", "Meat 2 people", "Groceries 1 person"]
   expect names(tab, 2) == ["Tools 4 people", "Hardware 1 person"]
-  for label in ["What people called menu 2", "Hardware 1 person"] { tab.click(label) }
-  expect tab.is_visible("Your menus") and board(tab)[1] == "Hardware: Nails Saws"
+  press_all(tab, ["What people called menu 2", "Hardware 1 person"])
+  expect tab.is_visible("Your menus") and menus_of(tab)[1] == "Hardware: Nails Saws"
   tab.click("Undo")
-  expect tab.is_visible("Proposed menus") and board(tab)[1] == "Tools: Nails Saws"
+  expect tab.is_visible("Proposed menus") and menus_of(tab)[1] == "Tools: Nails Saws"
 }
 
 test "the names follow the board, and an empty menu says that it has none" {
-  tab = open_menus(:menu_count(3))
+  tab = open_menus(market_on(:menu_count(3)))
   expect names(tab, 1) == ["Food 2 people", "Greens 2 people", "Groceries 1 person"]
-  for label in ["Merge menu 3", "Into Greens", "New menu"] { tab.click(label) }
+  press_all(tab, ["Merge menu 3", "Into Greens", "New menu"])
   expect names(tab, 1) == [
     "Tools 4 people", "Food 2 people", "Greens 2 people", "Groceries 1 person", "Hardware 1 person",
   ]
@@ -102,7 +88,7 @@ test "the names follow the board, and an empty menu says that it has none" {
 }
 
 test "a name that's picked with the keys isn't undone along with the typing around it" {
-  tab = open_menus(:best_fit)
+  tab = open_menus(market_on(:best_fit))
   tab.type("Name of menu 2", "Shed")
   tab.press_in("What people called menu 2", "enter")
   for key in ["down", "enter"] { tab.press(key) }
@@ -115,14 +101,14 @@ test "a name that's picked with the keys isn't undone along with the typing arou
 
 test "a name can be picked by touch" {
   set_time_limit(120s)
-  tab = open_menus_on_a_phone(:best_fit)
+  tab = open_menus_on_a_phone(market_on(:best_fit))
   for label in ["What people called menu 2", "Hardware 1 person"] { tab.tap(label) }
-  expect board(tab)[1] == "Hardware: Nails Saws"
+  expect menus_of(tab)[1] == "Hardware: Nails Saws"
 }
 
 test "a participant's columns have no tools, and their cards no marks" {
   help = css(".tools, .doubt-note")
-  expect open_menus(:best_fit).count(help) == 3
+  expect open_menus(market_on(:best_fit)).count(help) == 3
   tab = open_room(secret_turn())
   carry_on(tab)
   expect tab.count(css(".column")) == 1 and tab.count(help) == 0
@@ -140,7 +126,7 @@ test "a name goes to the menu that it fits best, on every screen" {
   tab.click(role(:tab, "People"))
   expect tab.texts(css(".legend .tile")) == ["No home", "1 Greens", "2 Food"]
   tab.click(role(:tab, "Menus"))
-  expect board(tab) == ["Greens: Apples Beans", "Food: Cod Duck"]
+  expect menus_of(tab) == ["Greens: Apples Beans", "Food: Cod Duck"]
   tab.click("Copy as text")
   expect tab.copied() == "Greens\n- Apples\n- Beans\n\nFood\n- Cod\n- Duck\n"
   tab.click("What people called menu 1")

@@ -2,8 +2,9 @@ import json
 import test_tabs { BrowserTab, css, open_tab, wait }
 import ../room { Room }
 import ./visits {
-  between_turns, carry_on, download, hand_over, larder_shop, open_room, open_room_on_a_phone,
-  open_study, secret_turn, shop, start, store_room, stored_text, unlock,
+  between_turns, carry_on, download, hand_over, larder_shop, lose_passcode, open_room,
+  open_room_on_a_phone, open_study, press_all, secret_turn, shop, start, store_room, stored_text,
+  unlock,
 }
 
 with test_tabs
@@ -41,9 +42,7 @@ test "a wrong passcode is refused, and nothing is put away without a yes" {
 test "a lost passcode opens the study with no sorts in it" {
   tab = open_study(shop())
   hand_over(tab)
-  unlock(tab, passcode: "beaver")
-  tab.click("I've lost it")
-  tab.click("Put it away")
+  lose_passcode(tab)
   expect tab.texts(css(".summary")) == ["5 topics, sorted by 0 people"]
 }
 
@@ -90,7 +89,7 @@ test "during a turn, a wrong passcode or a no keeps the turn, its cover and the 
   unlock(tab, passcode: "beaver")
   expect tab.is_visible("That isn't the passcode.") and not tab.is_visible("I've lost it")
   tab.type("Passcode", "otter")
-  for label in ["Unlock", "Keep the turn"] { tab.click(label) }
+  press_all(tab, ["Unlock", "Keep the turn"])
   expect tab.screen() == before and stored_text(tab) == json.encode(secret_turn())
 }
 

@@ -1,12 +1,13 @@
 // What becomes of a study whose passcode is said to be lost.
 import json
-import test_tabs { BrowserTab, css, open_tab, role }
+import test_tabs { BrowserTab, open_tab, role }
 import ../example
 import ../room { Room }
 import ../study { Study }
 import ./visits {
-  between_turns, cards_in, choose_file, download, hand_over, larder_shop, open_room, open_study,
-  shop, start, stored_text, unlock,
+  between_turns, bring_back, cards_in, choose_file, download, draft_study, hand_over, headings,
+  larder_shop, lose_passcode, make_columns, open_room, open_study, press_all, shop, start,
+  stored_text, unlock,
 }
 
 with test_tabs
@@ -19,19 +20,6 @@ fn after_loss() -> Room {
   room
 }
 
-fn lose_passcode(tab: BrowserTab) {
-  unlock(tab, passcode: "beaver")
-  tab.click("I've lost it")
-  tab.click("Put it away")
-}
-
-fn bring_back(tab: BrowserTab, passcode: Str) {
-  tab.click("More")
-  tab.click(role(:menuitem, offer))
-  tab.type("Passcode", passcode)
-  tab.click("Bring it back")
-}
-
 fn is_offered(tab: BrowserTab) -> Bool {
   tab.click("More")
   is_in_menu = tab.is_visible(role(:menuitem, offer))
@@ -41,14 +29,9 @@ fn is_offered(tab: BrowserTab) -> Bool {
 
 fn take_turn(tab: BrowserTab) {
   start(tab, "Jo")
-  tab.click("New column")
-  tab.type("Name of column 1", "Fruit")
-  tab.press_in("Move Apples", "space")
-  for key in ["right", "space"] { tab.press(key) }
-  for label in ["Finish", "Set aside and finish"] { tab.click(label) }
+  make_columns(tab, ["Fruit: Apples"])
+  press_all(tab, ["Finish", "Set aside and finish"])
 }
-
-fn headings(tab: BrowserTab) -> List<Text> { tab.texts(css("h1, .summary")) }
 
 test "saying that the passcode is lost doesn't destroy the study" {
   tab = open_room(between_turns())
@@ -67,7 +50,7 @@ test "a lost passcode opens on the title and topics alone" {
 test "Undo doesn't show the menus of a study that's put away" {
   set_time_limit(120s)
   tab = open_study(larder_shop())
-  for label in ["Menus", "Remove menu 2"] { tab.click(label) }
+  press_all(tab, ["Menus", "Remove menu 2"])
   hand_over(tab)
   lose_passcode(tab)
   hand_over(tab, passcode: "mink")
@@ -118,10 +101,8 @@ fn lose_twice(second_passcode: Str) -> BrowserTab {
 test "each passcode brings back its own study, after a new one and a yes" {
   set_time_limit(120s)
   tab = lose_twice("mink")
-  tab.click("New study")
-  tab.type("What are you organizing?", "Garage")
-  tab.type("Topics, one on each line", "A\nB\nC")
-  for label in ["Create the study", "Replace it"] { tab.click(label) }
+  draft_study(tab, "Garage", "A\nB\nC")
+  press_all(tab, ["Create the study", "Replace it"])
   saved = stored_text(tab)
   bring_back(tab, "otter")
   tab.click("Keep it")
@@ -147,7 +128,7 @@ test "of two studies with one passcode, the later comes back first" {
 test "a study outlasts Open, and comes back without the other's menus to undo" {
   tab = open_room(after_loss())
   choose_file(tab, json.encode(shop()))
-  for label in ["Replace it", "Menus", "Remove menu 1"] { tab.click(label) }
+  press_all(tab, ["Replace it", "Menus", "Remove menu 1"])
   expect not tab.is_visible(role(:button, offer)) and is_offered(tab)
   bring_back(tab, "otter")
   tab.click("Replace it")

@@ -4,16 +4,15 @@ import test_tabs { BrowserTab, css, open_tab, role, wait }
 import ../changes { Change }
 import ../room { Room }
 import ../samples { sort_of }
-import ../sorting { aside }
+import ../sorting { aside, first_column }
 import ./visits {
-  carry_on, findings, hand_over, market, open_room, reopen, start, store_room, store_text,
-  stored_room, stored_text, unlock,
+  carry_on, columns_of, findings, hand_over, market, move_card, open_room, press_all, reopen, start,
+  store_room, store_text, stored_room, stored_text, thanks, topics_in, unlock,
 }
 
 with test_tabs
 
 const offer = "Reopen the last sort"
-const thanks = "Thank you! Your sort is in. Please pass the device on."
 
 const first_sort: List<Text> = [
   "Fresh: Beans Apples",
@@ -52,14 +51,8 @@ fn after_finish() -> Room {
 fn finish_first_sort(room: Room) -> BrowserTab {
   tab = open_room(before_finish(room))
   carry_on(tab)
-  for label in ["Finish", "Set aside and finish", "Dismiss"] { tab.click(label) }
+  press_all(tab, ["Finish", "Set aside and finish", "Dismiss"])
   tab
-}
-
-fn move_card(tab: BrowserTab, topic: Str, keys: Str) {
-  tab.press_in("Move {topic}", "space")
-  for key in keys.words() { tab.press(key) }
-  tab.press("space")
 }
 
 fn move_duck(tab: BrowserTab) { move_card(tab, "Duck", "right right right down") }
@@ -74,14 +67,9 @@ fn make_changes(tab: BrowserTab) {
   make_other_changes(tab)
 }
 
-fn topics_in(tab: BrowserTab, pile: Int) -> Text { tab.texts(css(".pile-{pile} .topic")).join(" ") }
-
 // Each column's name and its topics in order, and then those that are set aside.
 fn table_of(tab: BrowserTab) -> List<Text> {
-  List.filled_by(
-    tab.count(css(".column")),
-    index => "{tab.value("Name of column {index + 1}")}: {topics_in(tab, 2 + index)}",
-  ) + ["Set aside: {topics_in(tab, aside)}"]
+  columns_of(tab, "column", first_column) + ["Set aside: {topics_in(tab, aside)}"]
 }
 
 // Best fit and its average, two pairs' counts, who sorted, and the last one's match.
@@ -137,7 +125,7 @@ test "the results follow a changed sort" {
   tab.click("Finish")
   unlock(tab)
   expect results(tab) == changed_results
-  for label in ["Menus", "What people called menu 3"] { tab.click(label) }
+  press_all(tab, ["Menus", "What people called menu 3"])
   expect tab.texts(role(:menuitem)) == ["Tools 5 people", "Hardware 1 person"]
 }
 
@@ -196,7 +184,7 @@ test "so does someone else's turn, even if it's discarded" {
   tab = open_room(after_finish())
   expect tab.is_visible(offer)
   start(tab, "Jo")
-  for label in ["Quit", "Discard"] { tab.click(label) }
+  press_all(tab, ["Quit", "Discard"])
   expect tab.is_visible("Start sorting") and not tab.is_visible(offer)
 }
 
@@ -317,7 +305,7 @@ test "a step that storage refused leaves the turn reopened, so its sort still co
   reopen(tab)
   tab.type("Name of column 3", "Tools")
   tab.set_storage_full(true)
-  for label in ["Finish", "Quit", "Discard"] { tab.click(label) }
+  press_all(tab, ["Finish", "Quit", "Discard"])
   expect tab.screen().contains("The changes weren't discarded")
 
   tab.set_storage_full(false)

@@ -4,7 +4,8 @@ import json
 import test_tabs { BrowserTab, css, open_tab, role, wait }
 import ../study { Study }
 import ./visits {
-  choose_file, choose_number, hand_over, larder_shop, open_study, shop, start, unlock,
+  choose_file, choose_number, draft_study, hand_over, larder_shop, make_columns, open_menus,
+  open_study, press_all, shop, start, thanks, unlock,
 }
 
 with test_tabs
@@ -56,7 +57,7 @@ test "earlier sorts, and the designer's work on them, change nothing that a part
   tab.click(role(:tab, "Menus"))
   choose_number(tab, 2)
   tab.type("Name of menu 1", "Larder")
-  for label in ["What people called menu 2", "Hardware 1 person"] { tab.click(label) }
+  press_all(tab, ["What people called menu 2", "Hardware 1 person"])
   tab.click("Remove menu 2")
   tab.click("Undo")
   hand_over(tab)
@@ -96,13 +97,11 @@ type Question = remove_sort | open_example | open_file | create_study | discard_
 
 fn bring_up(tab: BrowserTab, question: Question) {
   match question {
-    :remove_sort => for label in ["People", "Remove Ada's sort"] { tab.click(label) }
-    :open_example => for label in ["More", "Open the example"] { tab.click(label) }
+    :remove_sort => press_all(tab, ["People", "Remove Ada's sort"])
+    :open_example => press_all(tab, ["More", "Open the example"])
     :open_file => choose_file(tab, json.encode(shop()))
     :create_study | :discard_topics => {
-      tab.click("New study")
-      tab.type("What are you organizing?", "Library")
-      tab.type("Topics, one on each line", "A\nB\nC")
+      draft_study(tab, "Library", "A\nB\nC")
       tab.click(if question == :create_study { "Create the study" } else { "Cancel" })
     }
   }
@@ -121,8 +120,7 @@ test "nor does a question that the designer left open in another tab" {
 test "nor does a list of scores or names that was left open in another tab" {
   set_time_limit(120s)
   expected = tour_as_the_first()
-  tab = open_study(shop())
-  tab.click(role(:tab, "Menus"))
+  tab = open_menus(shop())
   tab.click(each("A number of menus", "What people called menu 1", "Merge menu 1"))
   expect tab.count(css("[role=option], [role=menuitem]")) > 0
   hand_over(open_tab("/"))
@@ -154,17 +152,12 @@ test "nor does the turn just before, but for the offer to reopen it if it was fi
   tab = open_study(Study(shop().brief))
   hand_over(tab)
   start(tab, "Ines")
-  tab.click("New column")
-  tab.type("Name of column 1", "Larder")
-  tab.press_in("Move Apples", "space")
-  for key in ["right", "space"] { tab.press(key) }
+  make_columns(tab, ["Larder: Apples"])
   tab.click(if is_finished { "Finish" } else { "Quit" })
   tab.click(if is_finished { "Set aside and finish" } else { "Discard" })
 
   // The thanks stay for a moment.
-  if tab.is_visible("Thank you! Your sort is in. Please pass the device on.") {
-    tab.click("Dismiss")
-  }
+  if tab.is_visible(thanks) { tab.click("Dismiss") }
 
   expect tour(tab) == expected
 }

@@ -2,24 +2,17 @@ import json
 import test_tabs { BrowserTab, css, open_tab, role }
 import ../room { Room }
 import ../study { Study }
-import ./visits { market, open_study, shop, store_room, store_text, stored_text }
+import ./visits {
+  draft_study, edit_field, headings, market, open_menus, open_study, press_all, shop, start_editing,
+  store_room, store_text, stored_text, title_field, topics_field,
+}
 
 with test_tabs
-
-const title_field = "What are you organizing?"
-const topics_field = "Topics, one on each line"
-
-fn start_editing(tab: BrowserTab) {
-  tab.click("More")
-  tab.click("Edit the title and topics")
-}
 
 test "a new study replaces the example, without blank or repeated topics" {
   tab = open_tab("/")
   expect tab.is_visible(css(".example"))
-  tab.click("New study")
-  tab.type(title_field, "Library")
-  tab.type(topics_field, "Loans\n\n loans\nHours")
+  draft_study(tab, "Library", "Loans\n\n loans\nHours")
   expect tab.texts(css(".advice")) == ["2 cards. It takes at least 3. Repeats are left out: loans."]
   expect tab.is_disabled("Create the study")
   tab.type(topics_field, "Loans\n\n loans\nHours\nRooms")
@@ -30,16 +23,14 @@ test "a new study replaces the example, without blank or repeated topics" {
 
 test "a new title keeps the sorts" {
   tab = open_study(shop())
-  start_editing(tab)
-  tab.type(title_field, "Big shop")
+  edit_field(tab, title_field, "Big shop")
   tab.click("Save")
-  expect tab.texts(css("h1, .summary")) == ["Big shop", "5 topics, sorted by 4 people"]
+  expect headings(tab) == ["Big shop", "5 topics, sorted by 4 people"]
 }
 
 test "new topics erase the sorts, but only after a yes" {
   tab = open_study(shop())
-  start_editing(tab)
-  tab.type(topics_field, "A\nB\nC")
+  edit_field(tab, topics_field, "A\nB\nC")
   tab.click("Save")
   tab.click("Keep them")
   expect tab.texts(css(".summary")) == ["5 topics, sorted by 4 people"]
@@ -61,8 +52,7 @@ test "Escape doesn't throw away a half-typed list" {
 }
 
 test "Undo doesn't reach back into the study before" {
-  tab = open_study(shop())
-  tab.click(role(:tab, "Menus"))
+  tab = open_menus(shop())
   tab.click("Remove menu 1")
   tab.click("More")
   tab.click("Open the example")
@@ -105,7 +95,7 @@ test "a saved study that can't be read is reported" {
 
 test "a yes to replacing one study can't erase another" {
   tab = open_study(Study(shop().brief))
-  for label in ["More", "Open the example"] { tab.click(label) }
+  press_all(tab, ["More", "Open the example"])
   expect tab.is_visible("Replace “Corner shop”?")
 
   other = open_tab("/")
@@ -118,7 +108,7 @@ test "menus that were made from the example aren't replaced without a yes" {
   tab = open_tab("/")
   tab.click(role(:tab, "Menus"))
   tab.type("Name of menu 1", "Mine")
-  for label in ["More", "Open the example"] { tab.click(label) }
+  press_all(tab, ["More", "Open the example"])
   expect tab.value("Name of menu 1") == "Mine"
 }
 
@@ -141,10 +131,9 @@ test "a reload doesn't throw away typed topics unasked" {
 test "a new title keeps the sorts of a file whose topic ends in a space" {
   tab = open_tab("/")
   visits.choose_file(tab, json.encode(shop()).replace("Beans", "Beans "))
-  start_editing(tab)
-  tab.type(title_field, "Big shop")
+  edit_field(tab, title_field, "Big shop")
   tab.click("Save")
-  expect tab.texts(css("h1, .summary")) == ["Big shop", "5 topics, sorted by 4 people"]
+  expect headings(tab) == ["Big shop", "5 topics, sorted by 4 people"]
 }
 
 test "saving leaves a field that wasn't edited as it is, whatever it holds and whoever set it" {
@@ -169,10 +158,8 @@ test "saving leaves a field that wasn't edited as it is, whatever it holds and w
 }
 
 fn create_library(tab: BrowserTab) {
-  tab.click("New study")
-  tab.type(title_field, "Library")
-  tab.type(topics_field, "Loans\nHours\nEvents\nRooms")
-  for label in ["Create the study", "Replace it"] { tab.click(label) }
+  draft_study(tab, "Library", "Loans\nHours\nEvents\nRooms")
+  press_all(tab, ["Create the study", "Replace it"])
 }
 
 fn cards(tab: BrowserTab) -> Text { tab.texts(css("h1, .unsorted li")).join(" ") }
@@ -193,28 +180,26 @@ test "an Edit form's topics aren't saved over another study without a yes" {
   other.reload()
   expect cards(other) == library and tab.value(topics_field) == typed
 
-  for label in ["Save", "Save over it"] { tab.click(label) }
+  press_all(tab, ["Save", "Save over it"])
   expect cards(tab) == "Library Apples Beans Cod Duck Nails Saws Stamps Eggs"
   expect not tab.is_visible(role(:dialog))
 }
 
 test "nor is its title" {
   tab = open_study(market())
-  start_editing(tab)
-  tab.type(title_field, "Farm shop")
+  edit_field(tab, title_field, "Farm shop")
   other = open_tab("/")
-  for label in ["More", "Open the example", "Replace it"] { other.click(label) }
+  press_all(other, ["More", "Open the example", "Replace it"])
   tab.click("Save")
   expect tab.is_visible("Save over “Harbor Zoo website”?")
   tab.click("Keep it")
-  expect tab.texts(css("h1, .summary")) == ["Harbor Zoo website", "23 topics, sorted by 8 people"]
+  expect headings(tab) == ["Harbor Zoo website", "23 topics, sorted by 8 people"]
 }
 
 test "a sort that's removed in another tab adds no question to Save" {
   tab = open_study(market())
-  start_editing(tab)
-  tab.type(title_field, "Farm shop")
+  edit_field(tab, title_field, "Farm shop")
   visits.remove_sort(open_tab("/"), "P5")
   tab.click("Save")
-  expect tab.texts(css("h1, .summary")) == ["Farm shop", "7 topics, sorted by 4 people"]
+  expect headings(tab) == ["Farm shop", "7 topics, sorted by 4 people"]
 }

@@ -4,7 +4,7 @@ import unicode
 import ../brief { Brief }
 import ../samples { sort_of }
 import ../study { Study }
-import ./visits { choose_file, download, open_study, shop }
+import ./visits { choose_file, download, headings, open_menus, open_study, press_all, shop }
 
 with test_tabs
 
@@ -12,7 +12,7 @@ test "a downloaded study opens in another browser" {
   saved = download(open_study(shop()), "Download the study")
   other = open_tab("/", browser: "laptop")
   choose_file(other, saved)
-  expect other.texts(css("h1, .summary")) == ["Corner shop", "5 topics, sorted by 4 people"]
+  expect headings(other) == ["Corner shop", "5 topics, sorted by 4 people"]
   choose_file(other, saved)
   expect other.is_visible("Replace “Corner shop”?")
 }
@@ -39,8 +39,7 @@ test "the CSV has a row of counts for each pair" {
 }
 
 test "the menus are copied as they're shown, with every topic" {
-  tab = open_study(shop())
-  tab.click(role(:tab, "Menus"))
+  tab = open_menus(shop())
   tab.type("Name of menu 2", " ")
   tab.click("Copy as text")
   expect tab.copied()
@@ -58,10 +57,10 @@ test "what's saved, downloaded or copied gains no characters for being in Arabic
   expect download(tab, "Download the study") == json.encode(study)
   expect download(tab, "Download the pairs as CSV").lines()[1..]
     == ["{apples},{beans},2,3", "{apples},{fish},0,3", "{beans},{fish},1,3"]
-  for label in ["Menus", "Copy as text"] { tab.click(label) }
+  press_all(tab, ["Menus", "Copy as text"])
   expect tab.copied() == "طعام\n- {apples}\n- {beans}\n\nNo home\n- {fish}\n"
 
-  for label in ["What people called menu 1", "A 1 person"] { tab.click(label) }
+  press_all(tab, ["What people called menu 1", "A 1 person"])
   tab.click("What people called menu 1")
   tab.click(css("[role=menuitem]:first-child"))
   expect tab.value("Name of menu 1") == "طعام"

@@ -3,7 +3,8 @@ import ../calendar { Calendar }
 import ../sorting { aside, deck }
 import ../study { Study }
 import ./visits {
-  cards_in, carry_on, drag_card, hand_over, open_study, shop, start, stored_text, unlock,
+  cards_in, carry_on, drag_card, hand_over, make_columns, open_study, shop, start, stored_text,
+  unlock,
 }
 
 with test_tabs
@@ -127,10 +128,7 @@ test "a turn that's left alone is covered, and can be carried on or discarded" {
 test "the cover hides how far someone had got, and can't finish for them" {
   set_time_limit(120s)
   tab = open_turn()
-  tab.click("New column")
-  tab.type("Name of column 1", "Larder")
-  tab.press_in("Move Apples", "space")
-  for key in ["right", "space"] { tab.press(key) }
+  make_columns(tab, ["Larder: Apples"])
   tab.click("Finish")
   expect tab.is_visible("Finish with 4 cards unsorted?")
   wait(3m)

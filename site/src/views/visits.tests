@@ -1,11 +1,16 @@
-// Opens the page on a study that's small enough to work out by hand.
+// What the page tests share: studies to open the page on, steps to take and ways to read it back.
 import json
 import test_tabs { BrowserTab, css, open_blank_tab, open_tab, role, wait }
 import ../brief { Brief, most_topics }
+import ../proposal { first_menu }
 import ../room { Room }
 import ../samples { letters, market_sorts, sort_of }
 import ../sorting { Turn, first_column }
 import ../study { Study }
+
+pub const title_field = "What are you organizing?"
+pub const topics_field = "Topics, one on each line"
+pub const thanks = "Thank you! Your sort is in. Please pass the device on."
 
 // Its pairs, as together/placed:  ab 3/4  ac 1/4  ad 0/3  ae 1/3  bc 0/4
 //                                 bd 0/3  be 1/3  cd 3/3  ce 1/3  de 1/3
@@ -59,6 +64,13 @@ pub fn largest_study(people: Size = 50) -> Study {
   study
 }
 
+pub fn press_all(tab: BrowserTab, labels: [Str]) {
+  for label in labels { tab.click(label) }
+}
+
+// The study's title, and how many topics and people it has.
+pub fn headings(tab: BrowserTab) -> List<Text> { tab.texts(css("h1, .summary")) }
+
 // The groups that are listed, and then their average match.
 pub fn findings(tab: BrowserTab) -> List<Text> {
   tab.click(role(:tab, "Groups"))
@@ -75,8 +87,7 @@ pub fn choose_number(tab: BrowserTab, count: Int) {
 
 pub fn remove_sort(tab: BrowserTab, participant: Str) {
   tab.click(role(:tab, "People"))
-  tab.click("Remove {participant}'s sort")
-  tab.click("Remove")
+  press_all(tab, ["Remove {participant}'s sort", "Remove"])
 }
 
 // This doesn't come from the page's code, since a new key there would lose everyone's studies.
@@ -99,6 +110,12 @@ pub fn stored_text(tab: BrowserTab) -> Text {
 
 pub fn open_study(study: Study) -> BrowserTab { open_room(Room(study)) }
 
+pub fn open_menus(study: Study) -> BrowserTab {
+  tab = open_study(study)
+  tab.click(role(:tab, "Menus"))
+  tab
+}
+
 pub fn open_room(room: Room) -> BrowserTab {
   tab = open_tab("/")
   store_room(tab, room)
@@ -115,14 +132,27 @@ pub fn open_room_on_a_phone(room: Room) -> BrowserTab {
   tab
 }
 
+// Fills in the New study form, and leaves it open.
+pub fn draft_study(tab: BrowserTab, title: Str, topics: Str) {
+  tab.click("New study")
+  tab.type(title_field, title)
+  tab.type(topics_field, topics)
+}
+
+pub fn start_editing(tab: BrowserTab) { press_all(tab, ["More", "Edit the title and topics"]) }
+
+pub fn edit_field(tab: BrowserTab, field: Str, text: Str) {
+  start_editing(tab)
+  tab.type(field, text)
+}
+
 pub fn choose_file(tab: BrowserTab, text: Str) {
   tab.add_file("study.json", "application/json", text.bytes)
   tab.type(css("input[type=file]"), "study.json")
 }
 
 pub fn download(tab: BrowserTab, item: Str) -> Text {
-  tab.click("More")
-  tab.click(item)
+  press_all(tab, ["More", item])
   tab.downloads().last()?.text() else panic("nothing was downloaded")
 }
 
@@ -155,6 +185,35 @@ pub fn reopen(tab: BrowserTab, passcode: Str = "otter") {
   tab.click("Reopen it")
 }
 
+pub fn lose_passcode(tab: BrowserTab) {
+  unlock(tab, passcode: "beaver")
+  press_all(tab, ["I've lost it", "Put it away"])
+}
+
+pub fn bring_back(tab: BrowserTab, passcode: Str) {
+  tab.click("More")
+  tab.click(role(:menuitem, "Bring back a locked study"))
+  tab.type("Passcode", passcode)
+  tab.click("Bring it back")
+}
+
+// Lifts a card, presses keys such as "right down", and drops it.
+pub fn move_card(tab: BrowserTab, topic: Str, keys: Str) {
+  tab.press_in("Move {topic}", "space")
+  for key in keys.words() { tab.press(key) }
+  tab.press("space")
+}
+
+// Deals from the deck into a turn's first columns, which are written as "Food: Apples Beans".
+pub fn make_columns(tab: BrowserTab, columns: [Str]) {
+  for index, column in columns {
+    (name, some(topics)) = column.cut(':') else panic("a column has a name and its topics")
+    tab.click("New column")
+    tab.type("Name of column {index + 1}", name)
+    for topic in topics.words() { move_card(tab, topic, "right ".repeat(index + 1)) }
+  }
+}
+
 // Drags a card to the pile with this index, and lets it settle.
 pub fn drag_card(tab: BrowserTab, topic: Str, pile: Int) {
   tab.drag(css(".topic", text: topic), css(".pile-{pile}"))
@@ -164,6 +223,21 @@ pub fn drag_card(tab: BrowserTab, topic: Str, pile: Int) {
 pub fn cards_in(tab: BrowserTab, pile: Int) -> List<Text> {
   tab.texts(css(".pile-{pile} .topic")).sorted()
 }
+
+// Unlike `cards_in`, this keeps the pile's order.
+pub fn topics_in(tab: BrowserTab, pile: Int) -> Text {
+  tab.texts(css(".pile-{pile} .topic")).join(" ")
+}
+
+// Each of a board's columns, as "Food: Apples Beans". `noun` is what the board calls one.
+pub fn columns_of(tab: BrowserTab, noun: Str, first_pile: Int) -> List<Text> {
+  List.filled_by(
+    tab.count(css(".column")),
+    index => "{tab.value("Name of {noun} {index + 1}")}: {topics_in(tab, first_pile + index)}",
+  )
+}
+
+pub fn menus_of(tab: BrowserTab) -> List<Text> { columns_of(tab, "menu", first_menu) }
 
 // The shop after two people, with a cut and a menu's name that the designer chose.
 pub fn larder_shop() -> Study {
