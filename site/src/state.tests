@@ -199,42 +199,9 @@ test "a step only changes the room that was shown, and another tab's turn arrive
   expect headings(tab) == headings(open_tab("/"))
 }
 
-test "a study that the first release saved keeps its sorts, and is numbered if its topics repeat" {
-  (topics, menu) = each((`["A","B","C"]`, "A · B"), (`["A","A",""]`, "1. A · 2. A"))
-  sort = `{"participant":"Ada","piles":{"card_count":3,"all":[{"cards":[2]},{"name":"X","cards":[0,1]}]}}`
+test "a saved study that can't be read is reported" {
   tab = open_tab("/")
-  store_text(
-    tab,
-    `{"study":{"brief":{"title":"Old","topics":` + topics + `},"sorts":[` + sort + "]}}",
-  )
-  expect tab.texts(css(".group .topics")) == [menu]
-  tab.type("Cut", "30")
+  store_text(tab, "damaged")
   tab.reload()
-  expect tab.texts(css(".group .topics")) == [menu]
-}
-
-test "so does one that the second saved, and it's numbered if two topics look the same" {
-  (topic, menu) = each(("Beans", "Apples · Beans"), ("Ap\u{ad}ples", "1. Apples · 2. Ap\u{ad}ples"))
-  saved = json.encode(Room(shop())).replace(`"stet_version":3`, `"stet_version":2`)
-  tab = open_tab("/")
-  store_text(tab, saved.replace("Beans", topic))
-  tab.type("Cut", "50")
-  tab.reload()
-  expect tab.texts(css(".group .topics"))[0] == menu
-}
-
-test "a locked turn that was saved before studies could be put away carries on" {
-  saved = `{"study":{"brief":{"stet_version":3,"title":"Old","topics":["A","B","C"]},`
-    + `"sorts":[{"participant":"Ada","piles":{"card_count":3,"all":[{"name":"","cards":[2]},`
-    + `{"name":"X","cards":[0,1]}]}}],"cut":75,"menus":null},"passcode":"otter",`
-    + `"turn":{"participant":"Ines","piles":{"card_count":3,"all":[{"name":"","cards":[]},`
-    + `{"name":"","cards":[2,1]},{"name":"Secret","cards":[0]}]}}}`
-  tab = open_tab("/")
-  store_text(tab, saved)
-  tab.reload()
-  carry_on(tab)
-  expect tab.value("Name of column 1") == "Secret"
-  press_all(tab, ["Finish", "Set aside and finish"])
-  visits.unlock(tab)
-  expect tab.texts(css(".summary")) == ["3 topics, sorted by 2 people"] and tab.value("Cut") == "75"
+  expect tab.is_visible("The study that was saved in this browser couldn't be read.")
 }

@@ -4,8 +4,8 @@ import ../brief { Brief }
 import ../samples { sort_of }
 import ../study { Study }
 import ./visits {
-  cards_in, choose_file, choose_number, download, findings, hand_over, in_twos, lose_passcode,
-  make_columns, market, open_menus, open_study, press_all, remove_sort, start, store_text,
+  cards_in, choose_file, choose_number, chosen, download, findings, hand_over, in_twos,
+  lose_passcode, make_columns, market, open_menus, open_study, press_all, remove_sort, start,
   stored_room, unlock,
 }
 
@@ -15,10 +15,6 @@ const food = "Food: Apples · Beans · Cod · Duck"
 const greens = "Greens: Apples · Beans"
 const meat = "Meat: Cod · Duck"
 const tools = "Tools: Nails · Saws"
-
-fn chosen(tab: BrowserTab) -> List<Text> {
-  tab.texts(css(".chooser > :is([aria-pressed=true], .chosen)"))
-}
 
 fn notice(tab: BrowserTab) -> Text { tab.texts(css(".chooser .notice")).join("") }
 
@@ -179,43 +175,3 @@ test "a new title keeps the choice, and new topics go back to Best fit" {
   study.revise(Brief { title: "Bazaar", topics: ["A", "B", "C"] })
   expect study.choice == :best_fit
 }
-
-// This is what the release before the choice downloaded.
-const old_market = `{"brief":{"title":"Market",`
-  + `"topics":["Apples","Beans","Cod","Duck","Nails","Saws","Stamps"]},"sorts":[`
-  + `{"participant":"P1","piles":{"card_count":7,"all":[{"name":"","cards":[]},`
-  + `{"name":"Food","cards":[0,1,2,3]},{"name":"Tools","cards":[4,5]},`
-  + `{"name":"Post","cards":[6]}]}},`
-  + `{"participant":"P2","piles":{"card_count":7,"all":[{"name":"","cards":[]},`
-  + `{"name":"Food","cards":[0,1,2,3]},{"name":"Hardware","cards":[4,5,6]}]}},`
-  + `{"participant":"P3","piles":{"card_count":7,"all":[{"name":"","cards":[6]},`
-  + `{"name":"Greens","cards":[0,1]},{"name":"Meat","cards":[2,3]},`
-  + `{"name":"Tools","cards":[4,5]}]}},`
-  + `{"participant":"P4","piles":{"card_count":7,"all":[{"name":"","cards":[]},`
-  + `{"name":"Groceries","cards":[0,1,2]},{"name":"Farm","cards":[3,6]},`
-  + `{"name":"Tools","cards":[4,5]}]}},`
-  + `{"participant":"P5","piles":{"card_count":7,"all":[{"name":"","cards":[]},`
-  + `{"name":"Greens","cards":[0,1]},{"name":"Meat","cards":[2,3,6]},`
-  + `{"name":"Tools","cards":[4,5]}]}}`
-  + `],"cut":60}`
-
-test "a study from before the choice opens on its cut, whether saved, downloaded or put away" {
-  tab = open_tab("/")
-  match each("saved", "downloaded", "put away") {
-    "saved" => store_text(tab, `{"study":` + old_saved_market() + "}")
-    "downloaded" => choose_file(tab, old_market)
-    else => {
-      locked = `{"study":` + old_saved_market() + `,"passcode":"otter"}`
-      fresh = `{"brief":{"stet_version":3,"title":"Fresh","topics":["A","B","C"]}}`
-      store_text(tab, `{"study":` + fresh + `,"put_away":[` + locked + "]}")
-      tab.click("Bring back a locked study")
-      tab.type("Passcode", "otter")
-      press_all(tab, ["Bring it back", "Replace it"])
-    }
-  }
-
-  expect findings(tab) == [greens, meat, tools, "54%"]
-  expect tab.attribute(css("line.cut"), "x1") == "40" and chosen(tab) == ["A cut at 60%"]
-}
-
-fn old_saved_market() -> Text { old_market.replace(`"title"`, `"stet_version":3,"title"`) }

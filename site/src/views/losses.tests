@@ -15,6 +15,33 @@ with test_tabs
 
 fn is_asking(tab: BrowserTab) -> Bool { tab.is_visible(css("[role=alertdialog]")) }
 
+test "topics that nobody has sorted yet aren't replaced without a yes" {
+  tab = open_study(Study(shop().brief))
+  tab.click("More")
+  tab.click("Open the example")
+  tab.click("Keep it")
+  expect tab.texts(css("h1")) == ["Corner shop"]
+}
+
+test "menus that were made from the example aren't replaced without a yes" {
+  tab = open_tab("/")
+  tab.click(role(:tab, "Menus"))
+  tab.type("Name of menu 1", "Mine")
+  press_all(tab, ["More", "Open the example"])
+  expect tab.value("Name of menu 1") == "Mine"
+}
+
+test "a yes to replacing one study can't erase another" {
+  tab = open_study(Study(shop().brief))
+  press_all(tab, ["More", "Open the example"])
+  expect tab.is_visible("Replace “Corner shop”?")
+
+  other = open_tab("/")
+  choose_file(other, json.encode(shop()).replace("Corner shop", "Market"))
+  other.click("Replace it")
+  expect tab.texts(css("h1")) == ["Market"] and not tab.is_visible("Replace “Corner shop”?")
+}
+
 type Work = nothing | title | menus | sort
 type Replacement = open_example | open_file | new_study | new_topics
 

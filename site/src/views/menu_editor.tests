@@ -154,3 +154,12 @@ test "the topics to think about are marked against the menus on the board" {
   tab.click(role(:tab, "Groups"))
   expect tab.count(css(".doubt")) == 5
 }
+
+test "Undo doesn't reach back into the study before" {
+  tab = open_menus(shop())
+  tab.click("Remove menu 1")
+  tab.click("More")
+  tab.click("Open the example")
+  tab.click("Replace it")
+  expect tab.is_disabled("Undo") and tab.count(css(".topic")) == 23
+}

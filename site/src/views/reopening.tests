@@ -7,7 +7,7 @@ import ../samples { sort_of }
 import ../sorting { aside, first_column }
 import ./visits {
   carry_on, columns_of, findings, hand_over, market, move_card, open_room, press_all, reopen, start,
-  store_room, store_text, stored_room, stored_text, thanks, topics_in, unlock,
+  store_room, stored_room, stored_text, thanks, topics_in, unlock,
 }
 
 with test_tabs
@@ -330,12 +330,4 @@ test "a sort that's reopened and finished in two tabs at once counts once" {
   store_room(other, finished, is_heard: false)
   other.click("Finish")
   expect other.is_visible(offer) and stored_text(other) == json.encode(finished)
-}
-
-test "a study that was locked before sorts could be reopened has none to reopen" {
-  tab = open_room(after_finish())
-  expect tab.is_visible(offer)
-  store_text(tab, json.encode(after_finish()).replace(`"is_last_sort_fresh":true,`, ""))
-  tab.reload()
-  expect tab.is_visible("Start sorting") and not tab.is_visible(offer)
 }

@@ -3,8 +3,8 @@ import test_tabs { BrowserTab, css, open_tab, role }
 import ../room { Room }
 import ../study { Study }
 import ./visits {
-  draft_study, edit_field, headings, market, open_menus, open_study, press_all, shop, start_editing,
-  store_room, store_text, stored_text, title_field, topics_field,
+  draft_study, edit_field, headings, market, open_study, press_all, shop, start_editing, store_room,
+  stored_text, title_field, topics_field,
 }
 
 with test_tabs
@@ -51,15 +51,6 @@ test "Escape doesn't throw away a half-typed list" {
   expect not tab.is_visible(role(:dialog))
 }
 
-test "Undo doesn't reach back into the study before" {
-  tab = open_menus(shop())
-  tab.click("Remove menu 1")
-  tab.click("More")
-  tab.click("Open the example")
-  tab.click("Replace it")
-  expect tab.is_disabled("Undo") and tab.count(css(".topic")) == 23
-}
-
 fn advice(title: Str, topics: Str) -> Text {
   tab = open_tab("/")
   tab.click("New study")
@@ -76,40 +67,6 @@ test "too many topics are refused" {
 
 test "a missing title is pointed out once there are enough topics" {
   expect advice(" ", "A\nB\nC") == "3 cards. Say what you're organizing, too."
-}
-
-test "topics that nobody has sorted yet aren't replaced without a yes" {
-  tab = open_study(Study(shop().brief))
-  tab.click("More")
-  tab.click("Open the example")
-  tab.click("Keep it")
-  expect tab.texts(css("h1")) == ["Corner shop"]
-}
-
-test "a saved study that can't be read is reported" {
-  tab = open_tab("/")
-  store_text(tab, "damaged")
-  tab.reload()
-  expect tab.is_visible("The study that was saved in this browser couldn't be read.")
-}
-
-test "a yes to replacing one study can't erase another" {
-  tab = open_study(Study(shop().brief))
-  press_all(tab, ["More", "Open the example"])
-  expect tab.is_visible("Replace “Corner shop”?")
-
-  other = open_tab("/")
-  visits.choose_file(other, json.encode(shop()).replace("Corner shop", "Market"))
-  other.click("Replace it")
-  expect tab.texts(css("h1")) == ["Market"] and not tab.is_visible("Replace “Corner shop”?")
-}
-
-test "menus that were made from the example aren't replaced without a yes" {
-  tab = open_tab("/")
-  tab.click(role(:tab, "Menus"))
-  tab.type("Name of menu 1", "Mine")
-  press_all(tab, ["More", "Open the example"])
-  expect tab.value("Name of menu 1") == "Mine"
 }
 
 test "Escape doesn't throw away a typed title" {

@@ -80,6 +80,11 @@ pub fn findings(tab: BrowserTab) -> List<Text> {
     + tab.texts(css(".figure strong"))
 }
 
+// The way of choosing the proposal that's marked as in use.
+pub fn chosen(tab: BrowserTab) -> List<Text> {
+  tab.texts(css(".chooser > :is([aria-pressed=true], .chosen)"))
+}
+
 pub fn choose_number(tab: BrowserTab, count: Int) {
   tab.click("A number of menus")
   tab.click(css("[role=option] b", text: count.with_noun("menu", "menus")))
