@@ -3,12 +3,43 @@ import ./brief { most_topics }
 import ./room { Room }
 import ./sorting { first_column }
 import ./views/visits {
-  cards_in, hand_over, largest_study, open_room, open_study, reopen, shop, store_room, unlock,
+  cards_in, draft_study, hand_over, largest_study, make_columns, open_room, open_study, press_all,
+  reopen, shop, start, store_room, unlock,
 }
 
 with test_tabs
 
 const tab_names = ["Pairs", "Menus", "People", "Groups"]
+
+test "the picnic in README.md goes as it's told there" {
+  set_time_limit(120s)
+  tab = open_tab("/")
+  draft_study(tab, "Picnic", "Bread\nCheese\nForks\nPlates\nKite")
+  tab.click("Create the study")
+  hand_over(tab)
+
+  start(tab, "Ann")
+  make_columns(tab, ["Food: Bread Cheese", "Tableware: Forks Plates", "Games: Kite"])
+  tab.click("Finish")
+  start(tab, "Raj")
+  make_columns(tab, ["Food: Bread Cheese", "Tableware: Forks Plates"])
+  press_all(tab, ["Finish", "Set aside and finish"])
+  start(tab, "Mei")
+  make_columns(tab, ["Lunch: Bread Cheese Plates", "Kit: Forks Kite"])
+  tab.click("Finish")
+
+  unlock(tab)
+  expect tab.texts(css(".group"))
+    == ["Food 100% agreement Bread · Cheese", "Tableware 67% agreement Forks · Plates"]
+  expect tab.texts(css(".figure strong")) == ["73%"]
+  expect tab.texts(css(".doubt")) == [
+    "Kite No home Drawn to Tableware (25%). Set aside by 1 of 3.",
+    "Plates Torn Drawn to Tableware (67%) and Food (33%).",
+  ]
+  tab.click(role(:tab, "Menus"))
+  expect tab.texts(css(".fit"))
+    == ["Ann 2 of 2 pairs 100%", "Raj 2 of 2 pairs 100%", "Mei 1 of 5 pairs 20%"]
+}
 
 test "every screen fits a phone, where a card can be placed with two taps" {
   set_time_limit(120s)

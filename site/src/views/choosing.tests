@@ -69,6 +69,22 @@ test "Groups and Menus each offer all three ways" {
   expect tab.texts(css(".figure strong")) == ["58%"]
 }
 
+test "the two sliders are one cut, which runs from 100% on the left to 5% on the right" {
+  set_time_limit(120s)
+  tab = open_menus(market())
+  tab.press_in("Cut", "end")
+  expect tab.screen().contains("These are the groups at 100% agreement.")
+  expect findings(tab) == [greens, tools, "40%"] and tab.value("Cut") == "100"
+  tab.press_in("Cut", "right")
+  expect tab.value("Cut") == "95"
+  tab.press_in("Cut", "home")
+  expect findings(tab) == ["{food} · Nails · Saws · Stamps", "29%"] and tab.value("Cut") == "5"
+  tab.click(role(:tab, "Menus"))
+  expect tab.value("Cut") == "5"
+  tab.press_in("Cut", "left")
+  expect tab.value("Cut") == "10" and chosen(tab) == ["A cut at 10%"]
+}
+
 test "Pairs and People follow the choice" {
   tab = open_study(market())
   choose_number(tab, 3)

@@ -1,8 +1,8 @@
 import test_tabs { BrowserTab, css, open_tab, role }
 import ../proposal { homeless }
 import ./visits {
-  cards_in, choose_number, drag_card, hand_over, market, move_card, open_menus, press_all, shop,
-  unlock,
+  cards_in, choose_number, drag_card, edit_field, hand_over, market, menus_of, move_card,
+  open_menus, press_all, shop, title_field, unlock,
 }
 
 with test_tabs
@@ -162,4 +162,16 @@ test "Undo doesn't reach back into the study before" {
   tab.click("Open the example")
   tab.click("Replace it")
   expect tab.is_disabled("Undo") and tab.count(css(".topic")) == 23
+}
+
+test "a new title keeps the designer's menus, and empties Undo and Redo" {
+  tab = open_menus(market())
+  tab.type("Name of menu 1", "Larder")
+  tab.type("Name of menu 2", "Shed")
+  tab.click("Undo")
+  expect tab.is_enabled("Undo") and tab.is_enabled("Redo")
+  edit_field(tab, title_field, "Farm shop")
+  tab.click("Save")
+  expect menus_of(tab) == ["Larder: Apples Beans Cod Duck", "Tools: Nails Saws"]
+  expect tab.is_disabled("Undo") and tab.is_disabled("Redo")
 }

@@ -2,7 +2,7 @@ import test_tabs { BrowserTab, css, role, wait }
 import ../example { example_study }
 import ../samples { sort_of }
 import ../study { Study }
-import ./visits { largest_study, open_study, shop }
+import ./visits { largest_study, market, open_study, shop }
 
 with test_tabs
 
@@ -30,6 +30,15 @@ test "the table has every pair's exact counts, with the most agreed first" {
   ]
   tab.click("Apples + Chisels")
   expect tab.texts(css(".square.picked")) == ["25"]
+}
+
+test "searching the table leaves the pairs that have that topic" {
+  tab = open_study(market())
+  tab.click(role(:tab, "Pairs"))
+  tab.type(css("input[type=search]"), "stamps")
+  wait(1s)
+  rows = tab.texts(css("tbody tr"))
+  expect rows.size == 6 and rows[0] == "Duck + Stamps 2 4 50%"
 }
 
 test "picking a square shows what each person did with the pair" {

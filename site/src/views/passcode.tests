@@ -2,9 +2,9 @@ import json
 import test_tabs { BrowserTab, css, open_tab, wait }
 import ../room { Room }
 import ./visits {
-  between_turns, carry_on, download, hand_over, larder_shop, lose_passcode, open_room,
-  open_room_on_a_phone, open_study, press_all, secret_turn, shop, start, store_room, stored_text,
-  unlock,
+  between_turns, bring_back, carry_on, download, hand_over, headings, larder_shop, lose_passcode,
+  make_columns, market, open_room, open_room_on_a_phone, open_study, press_all, reopen, secret_turn,
+  shop, start, store_room, stored_text, unlock,
 }
 
 with test_tabs
@@ -17,6 +17,43 @@ test "handing over hides the results in every tab, until the passcode is given" 
   expect not tab.screen().contains("Food") and not other.screen().contains("Food")
   unlock(tab)
   expect tab.screen().contains("Food") and other.screen().contains("Food")
+}
+
+// The dialog has just been given "Otter".
+fn retry_with_spaces(tab: BrowserTab) {
+  expect tab.is_visible("That isn't the passcode.")
+  tab.type("Passcode", "otter  ")
+  tab.press("enter")
+  expect not tab.is_visible("Passcode")
+}
+
+test "wherever a passcode is asked for, its case counts and the spaces round it don't" {
+  set_time_limit(120s)
+  tab = open_study(market())
+  hand_over(tab, passcode: " otter ")
+  start(tab, "Ines")
+  make_columns(tab, ["Fruit: Apples"])
+  press_all(tab, ["Finish", "Set aside and finish"])
+
+  reopen(tab, passcode: "Otter")
+  retry_with_spaces(tab)
+  expect tab.value("Name of column 1") == "Fruit"
+
+  tab.reload()
+  carry_on(tab, passcode: "Otter")
+  retry_with_spaces(tab)
+  tab.click("Finish")
+
+  unlock(tab, passcode: "Otter")
+  retry_with_spaces(tab)
+  expect headings(tab) == ["Market", "7 topics, sorted by 6 people"]
+
+  hand_over(tab, passcode: " otter ")
+  lose_passcode(tab)
+  bring_back(tab, "Otter")
+  retry_with_spaces(tab)
+  tab.click("Replace it")
+  expect headings(tab) == ["Market", "7 topics, sorted by 6 people"]
 }
 
 test "a blank passcode doesn't lock anything" {

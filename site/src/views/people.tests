@@ -1,5 +1,6 @@
 import test_tabs { css, role }
-import ./visits { in_twos, open_study, shop }
+import ../samples { sort_of }
+import ./visits { findings, in_twos, market, open_study, shop }
 
 with test_tabs
 
@@ -36,4 +37,17 @@ test "a removed sort no longer counts" {
   expect tab.texts(css("article h3")) == ["Ada · 50% match", "Bo · 50% match", "Cy · 100% match"]
   tab.click(role(:tab, "Groups"))
   expect tab.texts(css(".group .agreement")) == ["100% agreement", "100% agreement"]
+}
+
+test "someone who placed no pair has no match, and doesn't count toward the average" {
+  var study = market()
+  study.add_sort(sort_of(7, "Post:g", participant: "P6"))
+  tab = open_study(study)
+  expect findings(tab) == ["Food: Apples · Beans · Cod · Duck", "Tools: Nails · Saws", "61%"]
+  expect tab.texts(css(".doubt h3")) == ["Stamps"]
+    and tab.texts(css(".doubt .topics"))[0].ends_with("Set aside by 1 of 6.")
+  tab.click(role(:tab, "Menus"))
+  expect tab.texts(css(".figure strong, .fit:last-child")) == ["61%", "P6 0 of 0 pairs –"]
+  tab.click(role(:tab, "People"))
+  expect tab.texts(css("article:last-child h3")) == ["P6 · – match"]
 }

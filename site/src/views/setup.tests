@@ -4,7 +4,7 @@ import ../room { Room }
 import ../study { Study }
 import ./visits {
   draft_study, edit_field, headings, market, open_study, press_all, shop, start_editing, store_room,
-  stored_text, title_field, topics_field,
+  stored_room, stored_text, title_field, topics_field,
 }
 
 with test_tabs
@@ -37,6 +37,18 @@ test "new topics erase the sorts, but only after a yes" {
   tab.click("Save")
   tab.click("Erase the sorts")
   expect tab.texts(css(".summary")) == ["3 topics, sorted by 0 people"]
+}
+
+test "blank lines, spaces and repeats don't change the topics, but a topic's case does" {
+  tab = open_study(market())
+  edit_field(tab, topics_field, "Apples\nBeans\n\n Cod \nDuck\nNails\nSaws\nStamps\napples")
+  tab.click("Save")
+  expect not tab.is_visible(css("dialog")) and stored_room(tab) == Room(market())
+  expect headings(tab) == ["Market", "7 topics, sorted by 5 people"]
+
+  edit_field(tab, topics_field, "Apples\nBeans\ncod\nDuck\nNails\nSaws\nStamps")
+  tab.click("Save")
+  expect tab.is_visible("Erase the sorts, and the menus with them?")
 }
 
 test "Escape doesn't throw away a half-typed list" {
@@ -159,4 +171,19 @@ test "a sort that's removed in another tab adds no question to Save" {
   visits.remove_sort(open_tab("/"), "P5")
   tab.click("Save")
   expect headings(tab) == ["Farm shop", "7 topics, sorted by 4 people"]
+}
+
+test "nor does a title that another tab changed, and then changed back" {
+  tab = open_study(market())
+  edit_field(tab, title_field, "Farm shop")
+  other = open_tab("/")
+  for title in ["Bazaar", "Market"] {
+    edit_field(other, title_field, title)
+    other.click("Save")
+    expect headings(tab)[0] == title
+  }
+
+  tab.click("Save")
+  expect not tab.is_visible(css("dialog"))
+  expect headings(tab) == ["Farm shop", "7 topics, sorted by 5 people"]
 }

@@ -4,7 +4,7 @@ import unicode
 import ../brief { Brief }
 import ../samples { sort_of }
 import ../study { Study }
-import ./visits { choose_file, download, headings, open_menus, open_study, press_all, shop }
+import ./visits { choose_file, download, headings, market, open_menus, open_study, press_all, shop }
 
 with test_tabs
 
@@ -36,6 +36,17 @@ test "the CSV has a row of counts for each pair" {
   rows = csv.rows(download(open_study(shop()), "Download the pairs as CSV"), ',')
   expect rows.size == 11
   expect rows[1] == ["Apples", "Beans", "3", "4"] and rows[10] == ["Drills", "Eggcups", "1", "3"]
+}
+
+test "the downloads are named after the study, and the CSV starts with a byte order mark" {
+  tab = open_study(market())
+  _ = download(tab, "Download the study")
+  expect download(tab, "Download the pairs as CSV").lines()[..2]
+    == ["First topic,Second topic,Put together,Placed both", "Apples,Beans,5,5"]
+
+  // Reading a file as text drops the mark, so this looks at the bytes.
+  expect tab.downloads()[1].body[..4] == "\u{feff}F".bytes
+  expect tab.downloads().map(file => file.name) == ["Market.json", "Market pairs.csv"]
 }
 
 test "the menus are copied as they're shown, with every topic" {
