@@ -15,7 +15,7 @@ import ./room { Room }
 import ./sorting { Sort }
 import ./study { Choice, Cut, Study }
 
-part state/saving, state/questions, state/cover, state/lock, state/history
+part state/saving, state/questions, state/cover, state/lock, state/passcode, state/history
 
 pub live screen = @room.value.screen(is_attended: @is_attended)
 live is_locked = @screen is not :desk(_)

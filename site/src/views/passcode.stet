@@ -1,7 +1,7 @@
 // The dialogs that lock the results away, and bring them back.
 import icons { Icon }
 import widgets/dialog
-import ../state { Question }
+import ../state { Question, Request }
 import ./parts { report_unsaved }
 import ./setup { ask_to_replace }
 
@@ -39,36 +39,43 @@ pub view LockDialog(on.close) {
   </dialog.Dialog>
 }
 
-// What the passcode is being asked for.
-pub table Request | heading: Str                             | accept: Str {
-  unlock          | "Back to the results"                    | "Unlock"
-  carry_on        | "Ask the designer to uncover your cards" | "Carry on"
-  reopen          | "Ask the designer to reopen your sort"   | "Reopen it"
-  bring_back      | "Bring back a locked study"              | "Bring it back"
+data Wording { heading: Text, accept: Text }
+
+fn wording_for(request: Request) -> Wording {
+  match request {
+    :unlock => Wording { heading: "Back to the results", accept: "Unlock" }
+    :carry_on => Wording { heading: "Ask the designer to uncover your cards", accept: "Carry on" }
+    :reopen => Wording { heading: "Ask the designer to reopen your sort", accept: "Reopen it" }
+    :bring_back => Wording { heading: "Bring back a locked study", accept: "Bring it back" }
+  }
 }
 
 pub view PasscodeDialog(request: Request, on.close) {
   var guess = ""
   var has_missed = false
+  live wording = wording_for(request)
 
   fn try_guess() {
-    is_right = match request {
-      :unlock => try_to_unlock(@guess.trim())
-      :carry_on => state.resume_turn(@guess.trim())
-      :reopen => try_to_reopen(@guess.trim())
-      :bring_back => try_to_bring_back(@guess.trim())
+    passcode: Text = @guess.trim()
+    reply = state.give_passcode(request, passcode)
+    match reply {
+      :wrong_passcode => @has_missed = true
+      :done | :overtaken => {}
+      :not_reopened => report_unsaved("Your sort can't be reopened, but it still counts.")
+      :would_discard_turn => ask_to_discard_turn(passcode)
+      :would_replace_study => ask_to_bring_back(passcode)
     }
 
     @guess = ""
-    if is_right { on.close() } else { @has_missed = true }
+    if reply != :wrong_passcode { on.close() }
   }
 
   // One dialog shows at a time. This one makes way for that question, and comes back after a no.
   if ask_to_put_away.running { return }
 
-  <dialog.Dialog aria-label={request.heading} on.close={on.close()}>
+  <dialog.Dialog aria-label={@wording.heading} on.close={on.close()}>
     <form class="stack" on.submit={try_guess()}>
-      <h2>{request.heading}</h2>
+      <h2>{@wording.heading}</h2>
       <label>
         "Passcode"
         <input type="password" autofocus autocomplete="one-time-code" value={edit @guess}/>
@@ -83,7 +90,7 @@ pub view PasscodeDialog(request: Request, on.close) {
       }
       <footer>
         <button type="button" on.click={on.close()}>"Cancel"</button>
-        <button class="primary" disabled={@guess.is_blank()}>{request.accept}</button>
+        <button class="primary" disabled={@guess.is_blank()}>{@wording.accept}</button>
       </footer>
     </form>
   </dialog.Dialog>
@@ -98,12 +105,6 @@ pub view DesignerButton() {
   if @is_unlocking {
     <PasscodeDialog request={:unlock} on.close={@is_unlocking = false}/>
   }
-}
-
-fn try_to_unlock(guess: Str) -> Bool {
-  if not state.is_passcode(guess) { return false }
-  if not state.unlock(guess) { ask_to_discard_turn(guess) }
-  true
 }
 
 action ask_to_discard_turn(passcode: Text) {
@@ -140,21 +141,6 @@ action ask_to_put_away() {
       report_unsaved("That couldn't be saved, so the study wasn't put away, and is still locked.")
     }
   })
-}
-
-fn try_to_reopen(guess: Str) -> Bool {
-  outcome = state.reopen_sort(guess) else return false
-  if outcome == :unsaved {
-    report_unsaved("Your sort can't be reopened, but it still counts.")
-  }
-
-  true
-}
-
-fn try_to_bring_back(guess: Str) -> Bool {
-  if not state.can_bring_back(guess) { return false }
-  ask_to_bring_back(guess)
-  true
 }
 
 action ask_to_bring_back(passcode: Text) {
