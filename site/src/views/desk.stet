@@ -5,9 +5,10 @@ import widgets/menus { Menu, MenuItem }
 import ../example
 import ../state
 import ../study { Study }
+import ./losses { ask_to_replace }
 import ./passcode { LockDialog, PasscodeDialog }
 import ./results { Results }
-import ./setup { Purpose, SetupDialog, ask_to_replace }
+import ./setup { Purpose, SetupDialog }
 import ./transfers
 
 pub view Desk(study: Study) {

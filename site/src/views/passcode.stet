@@ -2,8 +2,8 @@
 import icons { Icon }
 import widgets/dialog
 import ../state { Question, Request }
+import ./losses { ask_to_replace }
 import ./parts { report_unsaved }
-import ./setup { ask_to_replace }
 
 pub view LockDialog(on.close) {
   var passcode = ""

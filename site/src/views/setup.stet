@@ -2,11 +2,11 @@
 import unicode
 import widgets/dialog
 import ../brief { Brief, TopicList, Topics, fewest_topics, looks_blank, most_topics, read_topics }
-import ../example
 import ../leaving { ask_before_leaving }
 import ../state { Question }
 import ../study { Study }
-import ./typed { Joined, isolated }
+import ./losses { ask_to_create, ask_to_revise }
+import ./typed { Joined }
 
 pub table Purpose | heading: Str     | accept: Str {
   create          | "New study"      | "Create the study"
@@ -16,15 +16,13 @@ pub table Purpose | heading: Str     | accept: Str {
 pub view SetupDialog(study: Study, purpose: Purpose, on.close) {
   // Another tab can change the study while the form is open.
   var opened_on = study.brief
-  live is_outdated = study.brief != @opened_on
+  live untouched = first_fields(purpose, @opened_on)
 
-  var first_lines = if purpose == :revise { study.brief.topics.join("\n") } else { "" }
-  var first_title: Text = if purpose == :revise { study.brief.title } else { "" }
-  var title = @first_title
-  var lines = @first_lines
+  var title = @untouched.title
+  var lines = @untouched.lines
   live list = read_topics(@lines)
   live drafted = draft(@title, @list.topics)
-  live is_touched = @title != @first_title or @lines != @first_lines
+  live is_touched = @title != @untouched.title or @lines != @untouched.lines
 
   task guard_typing {
     run while @is_touched
@@ -32,22 +30,39 @@ pub view SetupDialog(study: Study, purpose: Purpose, on.close) {
     await ask_before_leaving()
   }
 
-  action save() {
+  fn submit() {
+    typed = copy @drafted else return
+    match purpose {
+      :create => create(typed)
+      :revise => revise(edits_only(typed))
+    }
+  }
+
+  // A field that wasn't edited keeps what the study has now. It may not read back as it was, or
+  // another tab may have changed it.
+  fn edits_only(typed: Brief) -> Brief {
+    is_title_edited = @title != @untouched.title
+    are_topics_edited = @list.topics != read_topics(@untouched.lines).topics
+    Brief {
+      title: if is_title_edited { typed.title } else { study.brief.title },
+      topics: if are_topics_edited { typed.topics } else { study.brief.topics },
+    }
+  }
+
+  action create(new_brief: Brief) {
     skip if running
 
-    var new_brief = copy @drafted else return
-    if purpose == :create {
-      await ask_to_replace(study, () => {
-        if state.replace_study(Study(new_brief)) { _ = on.close() }
-      }, is_outdated: @is_outdated)
-    } else {
-      // A field that wasn't edited may not read back as it was, or another tab may have changed it.
-      if @title == @first_title { new_brief.title = study.brief.title }
-      if @list.topics == read_topics(@first_lines).topics { new_brief.topics = study.brief.topics }
-      await ask_to_revise(study, new_brief, () => {
-        if state.revise(new_brief) { _ = on.close() }
-      }, is_outdated: @is_outdated)
-    }
+    await ask_to_create(study, @opened_on, () => {
+      if state.replace_study(Study(new_brief)) { _ = on.close() }
+    })
+  }
+
+  action revise(new_brief: Brief) {
+    skip if running
+
+    await ask_to_revise(study, @opened_on, new_brief, () => {
+      if state.revise(new_brief) { _ = on.close() }
+    })
   }
 
   action close() {
@@ -64,7 +79,7 @@ pub view SetupDialog(study: Study, purpose: Purpose, on.close) {
   }
 
   <dialog.Dialog aria-label={purpose.heading} on.close={close()}>
-    <form class="stack" on.submit={save()}>
+    <form class="stack" on.submit={submit()}>
       <h2>{purpose.heading}</h2>
       <label>
         "What are you organizing?"
@@ -87,6 +102,15 @@ pub view SetupDialog(study: Study, purpose: Purpose, on.close) {
   </dialog.Dialog>
 }
 
+data Fields { title: Text, lines: Text }
+
+fn first_fields(purpose: Purpose, opened_on: Brief) -> Fields {
+  match purpose {
+    :create => Fields { title: "", lines: "" }
+    :revise => Fields { title: opened_on.title, lines: opened_on.topics.join("\n") }
+  }
+}
+
 fn draft(title: Str, topics: List<Text>) -> Brief? {
   if looks_blank(title) { return none }
   Brief { title: unicode.trim(title), topics: try Topics.of(topics) }
@@ -102,55 +126,4 @@ view Advice(title: Str, list: TopicList) {
   if list.topics.size >= fewest_topics and looks_blank(title) {
     " Say what you're organizing, too."
   }
-}
-
-// These two ask first, unless all that would be lost is the example. They always ask for a form
-// that's outdated, which means that it was opened on another title or other topics.
-pub fn ask_to_replace(study: Study, go_on: fn(), is_outdated: Bool = false) {
-  is_just_the_example = study.brief == example.example_brief() and not has_own_results(study)
-  if is_just_the_example and not is_outdated { return go_on() }
-  question = Question {
-    title: "Replace “{isolated(study.brief.title)}”?",
-    detail: "Only one study can be open at a time, so its topics, sorts and menus will be erased. To keep a copy, download it from the More menu first.",
-    accept: "Replace it",
-    decline: "Keep it",
-    is_destructive: true,
-  }
-
-  await state.ask(question, go_on)
-}
-
-fn ask_to_revise(study: Study, new_brief: Brief, go_on: fn(), is_outdated: Bool = false) {
-  if is_outdated { return await state.ask(saving_over(study, new_brief), go_on) }
-  if new_brief.topics == study.brief.topics or not has_own_results(study) { return go_on() }
-
-  question = Question {
-    title: "Erase the sorts, and the menus with them?",
-    detail: "They were made with the old cards, so they can't count toward the new ones.",
-    accept: "Erase the sorts",
-    decline: "Keep them",
-    is_destructive: true,
-  }
-
-  await state.ask(question, go_on)
-}
-
-fn saving_over(study: Study, new_brief: Brief) -> Question {
-  var detail = "Another tab has changed the study since you opened this form. Each field that you've edited will replace what it has now."
-  has_results = not study.sorts.is_empty() or study.menus is not none
-  if has_results and new_brief.topics != study.brief.topics {
-    detail += " Its sorts will be erased, and the menus with them."
-  }
-
-  Question {
-    title: "Save over “{isolated(study.brief.title)}”?",
-    detail,
-    accept: "Save over it",
-    decline: "Keep it",
-    is_destructive: true,
-  }
-}
-
-fn has_own_results(study: Study) -> Bool {
-  study.menus is not none or not study.sorts.all(example.is_made_up)
 }

@@ -6,7 +6,7 @@ import ../exports
 import ../piles { Piles }
 import ../state
 import ../study { Study }
-import ./setup { ask_to_replace }
+import ./losses { ask_to_replace }
 
 pub fn download_study(study: Study) {
   Files.download(File([json.encode(study)], "{study.brief.title}.json"))
