@@ -5,63 +5,61 @@ pub proof fn clusters_fit_as_their_menus(fit: Fit, menus: Piles, clusters: Piles
   require follow(menus, clusters)
   claim fit.is_of(menus, sort) == fit.is_of_clusters(clusters, sort)
 
-  // The pairs that are kept, those that are split and those that are added.
-  same_pairs(menus, clusters, sort, true, true)
-  same_pairs(menus, clusters, sort, true, false)
-  same_pairs(menus, clusters, sort, false, true)
+  same_pairs(menus, clusters, sort, :kept)
+  same_pairs(menus, clusters, sort, :split)
+  same_pairs(menus, clusters, sort, :added)
 }
 
-proof fn same_pairs(menus: Piles, clusters: Piles, sort: Sort, in_sort: Bool, in_menus: Bool) {
+proof fn same_pairs(menus: Piles, clusters: Piles, sort: Sort, fate: Fate) {
   require follow(menus, clusters)
-  claim pairs_before(menus, sort, in_sort, in_menus, menus.card_count)
-    == clustered_pairs(clusters, sort, in_sort, in_menus)
+  claim pairs_before(menus, sort, fate, menus.card_count) == clustered_pairs(clusters, sort, fate)
 
   prove every a in 0..menus.card_count {
     every b in 0..a { share_a_menu(menus, a, b) == share_a_cluster(clusters, a, b) }
   }
 
   prove every a in 0..menus.card_count {
-    pairs_with(menus, sort, in_sort, in_menus, a, a)
-      == clustered_with(clusters, sort, in_sort, in_menus, a)
+    pairs_with(menus, sort, fate, a, a) == clustered_with(clusters, sort, fate, a)
   }
 }
 
-proof fn a_join_adds_its_pairs(
+// Across a join, each pair whose fate was `was` has `now` instead. No other pair changes.
+proof fn a_join_turns_its_pairs(
   level: Level,
   next: Piles,
   sort: Sort,
   columns: [Size?],
-  in_sort: Bool,
+  was: Fate,
+  now: Fate,
 ) {
+  require was.in_sort == now.in_sort and not was.in_menus and now.in_menus
   require level.leads_to(next) and describes(columns, sort) and columns.size <= Size.max_items()
   require level.clusters.card_count == columns.size and next.card_count == columns.size
 
   spec first = level.clusters.all[level.join.first].cards
   spec second = level.clusters.all[level.join.second].cards
-  spec verdict = if in_sort { Verdict.together } else { Verdict.apart }
+  spec verdict = if now.in_sort { Verdict.together } else { Verdict.apart }
   spec across = pairs_across(first, second, columns, verdict)
-  claim clustered_pairs(next, sort, in_sort, true)
-    == clustered_pairs(level.clusters, sort, in_sort, true) + across
-  claim clustered_pairs(next, sort, in_sort, false)
-    == clustered_pairs(level.clusters, sort, in_sort, false) - across
+  claim clustered_pairs(next, sort, now) == clustered_pairs(level.clusters, sort, now) + across
+  claim clustered_pairs(next, sort, was) == clustered_pairs(level.clusters, sort, was) - across
 
   a_join_moves_no_other_card(level, next)
   across_as_rows(first, second, columns, verdict)
   prove every a in 0..columns.size {
     every b in 0..a {
-      is_sorted_so(sort, a, b, in_sort) == is_judged(columns, a, b, verdict)
+      is_sorted_so(sort, a, b, now) == is_judged(columns, a, b, verdict)
     }
   }
 
   prove every a in 0..columns.size {
-    clustered_with(next, sort, in_sort, true, a)
-      == clustered_with(level.clusters, sort, in_sort, true, a)
+    clustered_with(next, sort, now, a)
+      == clustered_with(level.clusters, sort, now, a)
         + across_with(first, second, columns, verdict, a)
   }
 
   prove every a in 0..columns.size {
-    clustered_with(next, sort, in_sort, false, a)
-      == clustered_with(level.clusters, sort, in_sort, false, a)
+    clustered_with(next, sort, was, a)
+      == clustered_with(level.clusters, sort, was, a)
         - across_with(first, second, columns, verdict, a)
   }
 }
