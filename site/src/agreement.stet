@@ -1,6 +1,6 @@
 // How often each pair of cards landed together.
 import ./piles { Card }
-import ./sorting { Sort }
+import ./sorting { Sort, first_sort_column }
 
 // An exact fraction, such as 3 people out of 4. It's never reduced, so the counts can be shown.
 pub data Share { part: Size = 0, whole: Size = 0 }
@@ -22,11 +22,11 @@ pub fn Share.exceeds(self, other: Share) -> Bool {
 }
 
 pub spec fn placed(sort: Sort, card: Card) -> Bool {
-  any column in 1..sort.piles.all.size { sort.piles.all[column].cards.has(card) }
+  any column in first_sort_column..sort.piles.all.size { sort.piles.all[column].cards.has(card) }
 }
 
 pub spec fn put_together(sort: Sort, a: Card, b: Card) -> Bool {
-  any column in 1..sort.piles.all.size {
+  any column in first_sort_column..sort.piles.all.size {
     sort.piles.all[column].cards.has(a) and sort.piles.all[column].cards.has(b)
   }
 }

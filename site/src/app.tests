@@ -1,7 +1,7 @@
 import test_tabs { css, open_blank_tab, open_tab, role, wait }
 import ./brief { most_topics }
 import ./room { Room }
-import ./sorting { first_column }
+import ./sorting { first_turn_column }
 import ./views/visits {
   cards_in, draft_study, hand_over, largest_study, make_columns, open_room, open_study, press_all,
   reopen, shop, start, store_room, unlock,
@@ -89,10 +89,13 @@ test "the largest study's last sort can be reopened and changed" {
   expect room.begin_turn("Ines", 1)
   for column in 0..10 {
     room.change_turn(:add_column)
-    room.change_turn(:rename(first_column + column, "Column {column}"))
+    room.change_turn(:rename(first_turn_column + column, "Column {column}"))
   }
 
-  for card in 0..most_topics { room.change_turn(:move(card, first_column + card % 10, 0)) }
+  for card in 0..most_topics {
+    room.change_turn(:move(card, first_turn_column + card % 10, 0))
+  }
+
   expect room.finish_turn()
 
   tab = open_room(room)

@@ -4,7 +4,7 @@
 import json { Json }
 import ./brief { Brief }
 import ./changes { Change }
-import ./sorting { Turn, first_column }
+import ./sorting { Turn, first_turn_column }
 import ./study { Study }
 
 data LockedStudy { study: Study, passcode: Text }
@@ -246,7 +246,7 @@ pub fn Room.change_turn(edit self, change: Change) {
   claim if old @turn is some(before) {
     @turn is some(after)
       and after.participant == before.participant
-      and change.turns(before.piles, after.piles, first_column)
+      and change.turns(before.piles, after.piles, first_turn_column)
   } else {
     @turn is none
   }

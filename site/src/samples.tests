@@ -41,7 +41,7 @@ pub fn named_sort_from(choices: Choices, names: [Text]) -> Sort {
   var turn = Turn("Ada", choices.size, 0)
   for index, name in names {
     turn.change(:add_column)
-    turn.change(:rename(sorting.first_column + index, name))
+    turn.change(:rename(sorting.first_turn_column + index, name))
   }
 
   for card, column in choices {

@@ -9,15 +9,16 @@ import ./piles { Card, Pile, Piles }
 // columns. A sort's are the same, without the deck.
 pub const aside = 0
 pub const deck = 1
-pub const first_column = 2
+pub const first_turn_column = 2
+pub const first_sort_column = 1
 
 pub type Turn { pub readonly participant: Text, pub readonly piles: Piles }
-  claim @piles.all.size >= first_column
+  claim @piles.all.size >= first_turn_column
 
 pub Turn is Json
 
 pub type Sort { pub readonly participant: Text, pub readonly piles: Piles }
-  claim @piles.all.size > aside
+  claim @piles.all.size >= first_sort_column
 
 pub Sort is Json
 
@@ -40,30 +41,30 @@ pub fn Turn.new(participant: Str, card_count: Size, seed: Int) -> Turn {
 }
 
 pub spec fn Turn.is_untouched(self) -> Bool {
-  @piles.all.size == first_column
+  @piles.all.size == first_turn_column
     and every card in 0..@piles.card_count { @piles.all[deck].cards.has(card) }
 }
 
 pub fn Turn.change(edit self, change: Change) {
   claim @piles.card_count == old @piles.card_count and @participant == old @participant
-  claim change.turns(old @piles, @piles, first_column)
+  claim change.turns(old @piles, @piles, first_turn_column)
 
-  change.apply(edit @piles, first_column)
+  change.apply(edit @piles, first_turn_column)
 }
 
 pub fn Turn.cards_left(self) -> Size { @piles.all[deck].cards.size }
 
 pub fn Turn.obstacle(self) -> Obstacle? {
   claim (result is none)
-    == ((any column in @piles.all[first_column..] { column.cards.size > 0 })
-      and every column in @piles.all[first_column..] {
+    == ((any column in @piles.all[first_turn_column..] { column.cards.size > 0 })
+      and every column in @piles.all[first_turn_column..] {
         column.cards.size == 0 or not looks_blank(column.name)
       })
 
-  columns = @piles.all[first_column..]
+  columns = @piles.all[first_turn_column..]
   if columns.all(column => column.cards.is_empty()) { return :nothing_placed }
   unnamed = try columns.find_where(needs_name)
-  :unnamed(first_column + unnamed)
+  :unnamed(first_turn_column + unnamed)
 }
 
 fn needs_name(column: Pile) -> Bool { not column.cards.is_empty() and looks_blank(column.name) }
@@ -71,7 +72,7 @@ fn needs_name(column: Pile) -> Bool { not column.cards.is_empty() and looks_blan
 // Any cards that are still in the deck count as set aside.
 pub fn Turn.to_sort(self) -> Sort {
   claim result.piles.card_count == @piles.card_count and result.participant == @participant
-  claim result.piles.all[1..] == @piles.all[first_column..]
+  claim result.piles.all[first_sort_column..] == @piles.all[first_turn_column..]
 
   var piles = copy @piles
   piles.merge(aside, deck)
@@ -82,7 +83,7 @@ pub fn Turn.to_sort(self) -> Sort {
 pub fn Sort.to_turn(self) -> Turn {
   claim result.piles.card_count == @piles.card_count and result.participant == @participant
   claim result.piles.all[aside] == @piles.all[aside] and result.cards_left() == 0
-  claim result.piles.all[first_column..] == @piles.all[1..]
+  claim result.piles.all[first_turn_column..] == @piles.all[first_sort_column..]
 
   var piles = copy @piles
   piles.insert_pile(deck)
@@ -102,7 +103,7 @@ pub fn Sort.column_of(self, card: Card) -> Size? {
 
 // The columns that have cards in them.
 pub fn Sort.columns(self) -> List<Pile> {
-  @piles.all[aside + 1..].filter(column => not column.cards.is_empty())
+  @piles.all[first_sort_column..].filter(column => not column.cards.is_empty())
 }
 
 pub fn Sort.set_aside(self) -> List<Card> { @piles.all[aside].cards }

@@ -4,7 +4,7 @@ import test_tabs { BrowserTab, css, open_tab, role, wait }
 import ../changes { Change }
 import ../room { Room }
 import ../samples { sort_of }
-import ../sorting { aside, first_column }
+import ../sorting { aside, first_turn_column }
 import ./visits {
   carry_on, columns_of, findings, hand_over, market, move_card, open_room, press_all, reopen, start,
   store_room, stored_room, stored_text, thanks, topics_in, unlock,
@@ -69,7 +69,7 @@ fn make_changes(tab: BrowserTab) {
 
 // Each column's name and its topics in order, and then those that are set aside.
 fn table_of(tab: BrowserTab) -> List<Text> {
-  columns_of(tab, "column", first_column) + ["Set aside: {topics_in(tab, aside)}"]
+  columns_of(tab, "column", first_turn_column) + ["Set aside: {topics_in(tab, aside)}"]
 }
 
 // Best fit and its average, two pairs' counts, who sorted, and the last one's match.

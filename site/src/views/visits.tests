@@ -5,7 +5,7 @@ import ../brief { Brief, most_topics }
 import ../proposal { first_menu }
 import ../room { Room }
 import ../samples { letters, market_sorts, sort_of }
-import ../sorting { Turn, first_column }
+import ../sorting { Turn, first_turn_column }
 import ../study { Study }
 
 pub const title_field = "What are you organizing?"
@@ -55,7 +55,7 @@ pub fn largest_study(people: Size = 50) -> Study {
     for _ in 0..10 { turn.change(:add_column) }
     for card in 0..most_topics {
       column = (card + Int((card + person) % 11 == 0)) % 10
-      turn.change(:move(card, first_column + column, 0))
+      turn.change(:move(card, first_turn_column + column, 0))
     }
 
     study.add_sort(turn.to_sort())
