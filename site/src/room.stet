@@ -137,14 +137,17 @@ pub fn Room.lock(edit self, passcode: Str) -> ignorable Bool {
   true
 }
 
+// Only the studies outlast the lock. Any turn ends with it, and no sort can be reopened. This gives
+// a new room, since a method that edited one would break the type's claims by taking no passcode.
+fn Room.unlocked(take self) -> Room { Room { study: @study, put_away: @put_away } }
+
 // During a turn it stays locked, even for the right passcode, so that no turn is lost unasked.
 pub fn Room.unlock(edit self, guess: Str) -> Bool {
   claim result == (old @passcode == guess and old @turn is none)
   claim if result { not @is_locked() and @study == old @study } else { self == old self }
 
   if not @has_passcode(guess) or @turn is not none { return false }
-  @passcode = none
-  @is_last_sort_fresh = false
+  self = @unlocked()
   true
 }
 
@@ -155,10 +158,7 @@ pub fn Room.discard_and_unlock(edit self, guess: Str) {
     self == old self
   }
 
-  if not @has_passcode(guess) { return }
-  @turn = none
-  @passcode = none
-  @is_last_sort_fresh = false
+  if @has_passcode(guess) { self = @unlocked() }
 }
 
 // This is the way out for a designer who has forgotten the passcode. Anyone can say so, so the
@@ -172,10 +172,10 @@ pub fn Room.put_study_away(edit self) -> Bool {
   }
 
   if @turn is not none { return false }
-  passcode = @passcode.take() else return false
+  passcode = copy @passcode else return false
+  self = @unlocked()
   @put_away.push(LockedStudy { study: @study, passcode })
   @study = Study(@study.brief)
-  @is_last_sort_fresh = false
   true
 }
 
