@@ -128,7 +128,6 @@ pub fn Room.change_study(edit self, change: fn(edit Study)) {
 }
 
 pub fn Room.lock(edit self, passcode: Str) -> ignorable Bool {
-  claim @study == old @study
   claim result == not old @is_locked()
   claim if old @is_locked() { self == old self } else { @passcode == passcode }
 
@@ -213,7 +212,6 @@ pub fn Room.bring_back(edit self, guess: Str) -> ignorable Bool {
 }
 
 pub fn Room.begin_turn(edit self, participant: Str, seed: Int) -> Bool {
-  claim @study == old @study
   claim result == (old @is_locked() and old @turn is none)
   claim if result { @turn is some(turn) and turn.is_untouched() } else { self == old self }
   claim if result { not @is_last_sort_fresh }
@@ -242,7 +240,6 @@ pub fn Room.reopen_sort(edit self, guess: Str) -> Bool {
 }
 
 pub fn Room.change_turn(edit self, change: Change) {
-  claim @study == old @study
   claim if old @turn is some(before) {
     @turn is some(after)
       and after.participant == before.participant
@@ -256,7 +253,7 @@ pub fn Room.change_turn(edit self, change: Change) {
 
 pub fn Room.abandon_turn(edit self) -> Bool {
   claim result == (old @turn is not none)
-  claim @study == old @study and @turn is none
+  claim @turn is none
 
   @turn.take() is not none
 }

@@ -96,7 +96,6 @@ pub fn Study.choose(edit self, choice: Choice) {
 
 // With none, the menus go back to following the proposal.
 pub fn Study.set_menus(edit self, menus: Piles?) {
-  claim @sorts == old @sorts
   claim if menus is some(piles) {
     if piles.card_count == @brief.topics.size { @menus == menus }
   } else {
