@@ -6,7 +6,9 @@ import ./proposal { first_menu }
 import ./sorting { Sort }
 
 // How much agreement it takes to make a group, in percent.
-pub type Cut = Int where 5 <= it <= 100
+pub type Cut = Int where lowest_cut <= it <= highest_cut
+pub const lowest_cut = 5
+pub const highest_cut = 100
 
 // Which stage of the tree is proposed. `cut` goes by the study's cut, which outlasts other choices.
 pub type Choice = best_fit | menu_count(MenuCount) | cut

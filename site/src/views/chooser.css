@@ -19,7 +19,6 @@
 .chooser > :global(.numbers) { justify-content: space-between; width: 12.5em; }
 .cut { width: 8.5em; }
 
-input { width: 12rem; }
-input.idle { filter: grayscale(1); opacity: 0.6; }
+.slider { width: 12rem; }
 .offer { font-variant-numeric: tabular-nums; }
 .notice { font-weight: 600; }

@@ -4,6 +4,7 @@ import widgets/menus { Option, Select }
 import ../stages { Stage, Stages }
 import ../state
 import ../study { Choice, Cut }
+import ./cut_slider { CutSlider }
 import ./parts { percent_text }
 
 // `stage` is the one that's proposed. Groups has its own slider, on the tree.
@@ -43,17 +44,7 @@ pub view Chooser(stages: Stages, stage: Stage, choice: Choice, cut: Cut, has_sli
       "A cut at {cut}%"
     </button>
     if has_slider {
-      <input
-        type="range"
-        dir="rtl"
-        min="5"
-        max="100"
-        step="5"
-        aria-label="Cut"
-        class.idle={choice != :cut}
-        value={cut}
-        on.input={state.set_cut(value)}
-      />
+      <CutSlider class="slider" cut={cut} is_idle={choice != :cut}/>
     }
     <p class="notice" role="status">
       if @wanted is some(count) and count != stage.menu_count {

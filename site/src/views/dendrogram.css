@@ -14,9 +14,8 @@ label {
 }
 
 /* The slider stops at 5%, and its thumb has to sit on the dashed line. */
-input { max-width: none; width: calc(95% + 1rem); margin: 0.5rem -0.5rem; }
+.slider { max-width: none; width: calc(95% + 1rem); margin: 0.5rem -0.5rem; }
 .uncut label { color: var(--muted-foreground); }
-.uncut input { filter: grayscale(1); opacity: 0.6; }
 .last-join { font-size: 0.85rem; }
 
 .leaves {

@@ -5,6 +5,7 @@ import ../piles { Pile, Piles }
 import ../proposal { homeless }
 import ../study { Cut }
 import ../tree { Tree }
+import ./cut_slider { CutSlider }
 import ./parts { percent_text, tone }
 
 // `groups` are what the first `join_count` joins make.
@@ -15,7 +16,6 @@ pub view Dendrogram(
   join_count: Size,
   cut: Cut,
   is_cut_chosen: Bool,
-  on.cut: Cut,
 ) {
   live laid_out = branches.lay_out(tree)
   live last_join = @laid_out[..join_count].last()
@@ -26,17 +26,7 @@ pub view Dendrogram(
       if is_cut_chosen { "Cut at " } else { "Or cut at " }
       <strong>"{cut}%"</strong> " agreement"
     </label>
-    <input
-      id="cut"
-      type="range"
-      dir="rtl"
-      min="5"
-      max="100"
-      step="5"
-      aria-label="Cut"
-      value={cut}
-      on.input={on.cut(value)}
-    />
+    <CutSlider id="cut" class="slider" cut={cut} is_idle={not is_cut_chosen}/>
     <ol class="leaves">
       for card in tree.leaves() {
         <li class="tone-{tone(groups.pile_of(card))}">

@@ -4,7 +4,6 @@ import ../doubts { Doubt }
 import ../piles { Piles }
 import ../proposal { first_menu, menu_names }
 import ../stages { Stage }
-import ../state
 import ../study { Study }
 import ../tree { Tree }
 import ./dendrogram { Dendrogram }
@@ -29,7 +28,6 @@ pub view Groups(study: Study, tally: Tally, tree: Tree, stage: Stage, proposed: 
         join_count={stage.join_count}
         cut={study.cut}
         is_cut_chosen={study.choice == :cut}
-        on.cut={state.set_cut(value)}
       />
     </section>
     <section class="findings">

@@ -1,0 +1,1 @@
+.idle { filter: grayscale(1); opacity: 0.6; }
