@@ -4,7 +4,7 @@ import icons { Icon }
 import extra/sortable
 import ../changes { Change }
 import ../piles { Card, Piles }
-import ./parts { tone }
+import ./tones { tone }
 
 // One of the piles that a board always has.
 pub data Tray { key pile: Size, title: Text, hint: Text }

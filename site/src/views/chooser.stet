@@ -5,7 +5,7 @@ import ../stages { Stage, Stages }
 import ../state
 import ../study { Choice, Cut }
 import ./cut_slider { CutSlider }
-import ./parts { percent_text }
+import ./percents { percent_text }
 
 // `stage` is the one that's proposed. Groups has its own slider, on the tree.
 pub view Chooser(stages: Stages, stage: Stage, choice: Choice, cut: Cut, has_slider: Bool) {

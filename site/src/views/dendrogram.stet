@@ -6,7 +6,8 @@ import ../proposal { homeless }
 import ../study { Cut }
 import ../tree { Tree }
 import ./cut_slider { CutSlider }
-import ./parts { percent_text, tone }
+import ./percents { percent_text }
+import ./tones { tone }
 
 // `groups` are what the first `join_count` joins make.
 pub view Dendrogram(

@@ -3,7 +3,7 @@ import ../agreement { Share }
 import ../fit { Fit, average_percent }
 import ../piles { Piles }
 import ../sorting { Sort }
-import ./parts { percent_text }
+import ./percents { percent_text }
 
 pub view FitPanel(sorts: [Sort], menus: Piles, proposed: Piles) {
   live fits = sorts.map(sort => Fit(menus, sort))

@@ -7,7 +7,9 @@ import ../stages { Stage }
 import ../study { Study }
 import ../tree { Tree }
 import ./dendrogram { Dendrogram }
-import ./parts { Explanation, percent_text, tone }
+import ./doubt_marks { DoubtBadge, Explanation }
+import ./percents { percent_text }
+import ./tones { tone }
 import ./typed { Joined }
 
 pub view Groups(study: Study, tally: Tally, tree: Tree, stage: Stage, proposed: Piles) {
@@ -73,7 +75,7 @@ pub view Groups(study: Study, tally: Tally, tree: Tree, stage: Stage, proposed: 
 view DoubtRow(doubt: Doubt, topic: Str, names: [Text]) {
   <li class="doubt">
     <h3>{topic}</h3>
-    <p class="badge" class.warning={doubt.kind == :no_home}>{doubt.kind.label}</p>
+    <DoubtBadge doubt={doubt}/>
     <p class="topics"><Explanation doubt={doubt} menu_names={names}/></p>
   </li>
 }

@@ -2,7 +2,7 @@
 // for the pointer, and the table of pairs does the same job for the keys and for screen readers.
 import ../agreement { Tally }
 import ../piles { Card, Piles }
-import ./parts { tone }
+import ./tones { tone }
 import ./typed { isolated }
 
 pub view Heatmap(

@@ -16,7 +16,7 @@ header {
 }
 
 .doubt-note { color: var(--muted-foreground); font-size: 0.75rem; }
-.doubt-note .badge { padding-block: 0; font-size: inherit; }
+.doubt-note :global(.badge) { padding-block: 0; font-size: inherit; }
 
 @media (width < 60rem) {
   .editor { grid-template-columns: minmax(0, 1fr); }

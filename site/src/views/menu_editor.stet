@@ -7,9 +7,9 @@ import ../proposal { homeless, menu_names }
 import ../state { Question }
 import ../study { Study }
 import ./board { Board, Tray }
+import ./doubt_marks { DoubtBadge, Explanation }
 import ./fit_panel { FitPanel }
 import ./menu_tools { MenuTools }
-import ./parts { Explanation }
 import ./transfers
 
 const trays: List<Tray> = [
@@ -71,7 +71,7 @@ pub view MenuEditor(study: Study, tally: Tally, menus: Piles, proposed: Piles) {
 
 view DoubtNote(doubt: Doubt, names: [Text]) {
   <p class="doubt-note">
-    <span class="badge" class.warning={doubt.kind == :no_home}>{doubt.kind.label}</span>
+    <DoubtBadge doubt={doubt}/>
     " " <Explanation doubt={doubt} menu_names={names}/>
   </p>
 }

@@ -7,7 +7,7 @@ import ../piles { Card, Piles }
 import ../sorting { Sort }
 import ../study { Study }
 import ./heatmap { Heatmap }
-import ./parts { percent_text }
+import ./percents { percent_text }
 
 pub view Pairs(study: Study, tally: Tally, order: List<Card>, proposed: Piles) {
   var chosen: (Card, Card)? = none

@@ -3,7 +3,7 @@ import icons { Icon }
 import widgets/dialog
 import ../state { Question, Request }
 import ./losses { ask_to_replace }
-import ./parts { report_unsaved }
+import ./unsaved { report_unsaved }
 
 pub view LockDialog(on.close) {
   var passcode = ""

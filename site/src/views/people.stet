@@ -7,7 +7,8 @@ import ../proposal { homeless, menu_names }
 import ../sorting { Sort }
 import ../state { Question }
 import ../study { Study }
-import ./parts { percent_text, tone }
+import ./percents { percent_text }
+import ./tones { tone }
 import ./typed { isolated }
 
 pub view People(study: Study, menus: Piles) {

@@ -5,8 +5,8 @@ import ../brief { Brief }
 import ../sorting { Turn }
 import ../state { Question }
 import ./board { Board, Tray }
-import ./parts { report_unsaved }
 import ./passcode { DesignerButton, PasscodeDialog }
+import ./unsaved { report_unsaved }
 
 const trays: List<Tray> = [
   Tray {

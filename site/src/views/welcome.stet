@@ -1,8 +1,8 @@
 // What the page shows between turns.
 import ../brief { Brief, looks_blank }
 import ../state
-import ./parts { report_unsaved }
 import ./passcode { DesignerButton, PasscodeDialog }
+import ./unsaved { report_unsaved }
 
 pub view Welcome(brief: Brief, can_reopen: Bool) {
   var name = ""
