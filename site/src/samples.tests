@@ -1,5 +1,5 @@
 // Ways for tests to write down sorts, or to generate them.
-import ./piles { Card, Piles }
+import ./piles { Card }
 import ./sorting { Sort, Turn }
 
 // Reads a sort such as "Fruit:ab cd", whose cards are letters. Any that aren't there are set aside.
